@@ -1,0 +1,99 @@
+// Small registers for the tests of the rules.
+import ./changes
+import ./register { Barrier, Demand, Id, Kind, Link, Register, Section, Setting, Setup, Spot }
+
+// A game that starts at section 1 and has these connections. Its one setup, whose id is 1, can't
+// hear and has tested every section.
+pub fn game(links: [(Id, Id)], ending: Id) -> Register {
+  ids = Set.of([1] + links.flat_map(((from, to)) => [from, to])).keys().sorted()
+  Register {
+    ..Register("Test"),
+    start: 1,
+    sections: ids.map(id => Section {
+      id,
+      name: "S{id}",
+      kind: if id == ending { :ending } else { :play },
+    }),
+    links: links.map(((from, to)) => Link { from, to }),
+    setups: [Setup { id: 1, name: "No sound", limits: [:hearing], tested: ids }],
+  }
+}
+
+pub fn along(from: Id, to: Id) -> Spot { :along(Link { from, to }) }
+
+pub fn add_barrier(edit register: Register, id: Id, spot: Spot, demand: Demand = :hearing) {
+  changes.apply(edit register, :put_barrier(Barrier { id, name: "B{id}", spot, demand }, []))
+}
+
+pub fn add_setting(edit register: Register, id: Id, places: [Id], barriers: [Id]) {
+  changes.apply(edit register, :put_setting(Setting { id, name: "W{id}", places }, barriers))
+}
+
+pub fn untest(edit register: Register, section: Id) {
+  changes.apply(edit register, :set_tested(1, section, false))
+}
+
+// Generated steps use few ids, so that they often name the same thing.
+pub type Place = Int where 1 <= it <= 6
+pub type Few = Int where 1 <= it <= 3
+
+pub type Step =
+  | section(id: Place, kind: Kind, entries: List<Place>, exits: List<Place>, is_start: Bool)
+  | barrier(id: Place, section: Place, is_on_exit: Bool, is_sound: Bool, settings: List<Few>)
+  | setting(id: Few, place: Place, barriers: List<Place>)
+  | setup(id: Few, is_deaf: Bool, is_one_handed: Bool)
+  | fix(barrier: Place, is_fixed: Bool)
+  | mark(setup: Few, section: Place, is_tested: Bool)
+  | remove_section(Place)
+  | remove_barrier(Place)
+  | remove_setting(Few)
+  | remove_setup(Few)
+
+// Takes the steps on a game that already has a fork, a side path, two barriers and a setting.
+pub fn generated(steps: [Step]) -> Register {
+  var register = game([(1, 2), (1, 3), (3, 4), (3, 5), (4, 6), (5, 6)], 6)
+  add_barrier(edit register, 1, :inside(3))
+  add_barrier(edit register, 2, along(4, 6))
+  add_setting(edit register, 1, [2], [1])
+  for step in steps {
+    change = change_for(register, step)
+    changes.apply(edit register, change)
+  }
+
+  register
+}
+
+fn change_for(register: Register, step: Step) -> changes.Change {
+  match step {
+    :section(id, kind, entries, exits, is_start) => {
+      section = Section { id, name: "S{id}", kind }
+      :put_section(section, ids(entries), ids(exits), is_start or register.start == id)
+    }
+    :barrier(id, section, is_on_exit, is_sound, settings) => {
+      spot = if is_on_exit {
+        along(section, register.exits(section).last() else 0)
+      } else {
+        Spot.inside(section)
+      }
+
+      demand = if is_sound { Demand.hearing } else { Demand.two_hands }
+      :put_barrier(Barrier { id, name: "B{id}", spot, demand }, settings.map(it => Int(it)))
+    }
+    :setting(id, place, barriers) =>
+      :put_setting(Setting { id, name: "W{id}", places: [place] }, ids(barriers))
+    :setup(id, is_deaf, is_one_handed) => {
+      var limits = List<Demand>()
+      if is_deaf { limits.push(:hearing) }
+      if is_one_handed { limits.push(:two_hands) }
+      :put_setup(id, "P{id}", limits)
+    }
+    :fix(barrier, is_fixed) => :set_fixed(barrier, is_fixed)
+    :mark(setup, section, is_tested) => :set_tested(setup, section, is_tested)
+    :remove_section(id) => :remove_section(id)
+    :remove_barrier(id) => :remove_barrier(id)
+    :remove_setting(id) => :remove_setting(id)
+    :remove_setup(id) => :remove_setup(id)
+  }
+}
+
+fn ids(places: [Place]) -> List<Id> { places.map(place => Int(place)) }
