@@ -103,16 +103,12 @@ fn set_tested(edit setups: List<Setup>, id: Id, section: Id, is_tested: Bool) {
 }
 
 fn put<T: Copy + Owned>(edit items: List<T>, item: T, is_same: fn(T) -> Bool) {
-  from item
-
   if items.find_where(is_same) is some(at) { items[at] = item } else { items.push(item) }
 }
 
 // Replaces the items that `is_replaced` picks with `wanted`. Those that are in both keep their
 // places, so that saving a section unchanged doesn't rearrange the map.
 fn swap_in<T: Equal + Copy + Owned>(edit items: List<T>, wanted: [T], is_replaced: fn(T) -> Bool) {
-  from wanted
-
   items.retain(item => not is_replaced(item) or wanted.has(item))
   for item in wanted {
     if not items.has(item) { items.push(item) }

@@ -1,0 +1,72 @@
+// What it means for a player to get through a section. These definitions never run. They're what
+// the code in trace.stet is proved to follow, so they have to stay apart from it.
+//
+// `passed` is always the sections that the player has got through so far. Settings stay on, and a
+// player can always begin again, so nothing that has been passed is ever lost.
+import ./register { Barrier, Id, Register, Setup, Spot }
+
+// Whether a trace goes only through sections that were tested, or hopes for the best of the rest.
+pub type Trust = tested_only | untested_too
+
+pub spec fn can_switch_on(register: Register, passed: [Id], id: Id) -> Bool {
+  any setting in register.settings {
+    setting.id == id and (any place in setting.places { passed.has(place) })
+  }
+}
+
+pub spec fn is_worked_around(register: Register, passed: [Id], barrier: Id) -> Bool {
+  any workaround in register.workarounds {
+    workaround.barrier == barrier and can_switch_on(register, passed, workaround.setting)
+  }
+}
+
+pub spec fn is_in_the_way(
+  register: Register,
+  setup: Setup,
+  passed: [Id],
+  barrier: Barrier,
+) -> Bool {
+  not barrier.is_fixed
+    and setup.limits.has(barrier.demand)
+    and not is_worked_around(register, passed, barrier.id)
+}
+
+pub spec fn is_clear(register: Register, setup: Setup, passed: [Id], spot: Spot) -> Bool {
+  every barrier in register.barriers {
+    barrier.spot != spot or not is_in_the_way(register, setup, passed, barrier)
+  }
+}
+
+pub spec fn can_enter(register: Register, setup: Setup, passed: [Id], section: Id) -> Bool {
+  register.start == section
+    or (any link in register.links {
+      link.to == section
+        and passed.has(link.from)
+        and is_clear(register, setup, passed, :along(link))
+    })
+}
+
+pub spec fn can_pass(
+  register: Register,
+  setup: Setup,
+  trust: Trust,
+  passed: [Id],
+  section: Id,
+) -> Bool {
+  (trust is :untested_too or setup.tested.has(section))
+    and can_enter(register, setup, passed, section)
+    and is_clear(register, setup, passed, :inside(section))
+}
+
+// The sections can be played in this order. Each relies only on those before it, so a setting
+// can't open the way to itself.
+pub spec fn is_playable(register: Register, setup: Setup, trust: Trust, order: [Id]) -> Bool {
+  every at in 0..order.size { can_pass(register, setup, trust, order[..at], order[at]) }
+}
+
+// There's nothing more that the player could get through.
+pub spec fn is_exhausted(register: Register, setup: Setup, trust: Trust, passed: [Id]) -> Bool {
+  every section: Id {
+    passed.has(section) or not can_pass(register, setup, trust, passed, section)
+  }
+}
