@@ -70,3 +70,12 @@ pub spec fn is_exhausted(register: Register, setup: Setup, trust: Trust, passed:
     passed.has(section) or not can_pass(register, setup, trust, passed, section)
   }
 }
+
+// These are all the sections that the player can get through, and no others.
+pub spec fn is_full_trace(register: Register, setup: Setup, trust: Trust, passed: [Id]) -> Bool {
+  is_playable(register, setup, trust, passed) and is_exhausted(register, setup, trust, passed)
+}
+
+pub spec fn has_ending(register: Register, sections: [Id]) -> Bool {
+  any section in register.sections { section.kind is :ending and sections.has(section.id) }
+}
