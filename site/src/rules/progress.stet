@@ -85,7 +85,7 @@ fn verdict_on(register: Register, sure: [Id], hoped: [Id]) -> Verdict {
   }
 }
 
-fn includes_ending(register: Register, sections: [Id]) -> Bool {
+pub fn includes_ending(register: Register, sections: [Id]) -> Bool {
   register.sections.any(section => section.kind is :ending and sections.has(section.id))
 }
 
