@@ -1,0 +1,4 @@
+// The register that's open.
+import ./sample { sample }
+
+pub live register = sample
