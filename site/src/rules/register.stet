@@ -110,6 +110,10 @@ pub fn Register.has_both(self, workaround: Workaround) -> Bool {
     and @barriers.any(it => it.id == workaround.barrier)
 }
 
+pub fn Register.entries(self, section: Id) -> List<Id> {
+  @links.filter(link => link.to == section).map(link => link.from)
+}
+
 pub fn Register.exits(self, section: Id) -> List<Id> {
   @links.filter(link => link.from == section).map(link => link.to)
 }
