@@ -45,3 +45,5 @@ body { background: var(--canvas) }
 }
 
 .bare-list > li { margin: 0; min-width: 0 }
+
+.shell > main { width: 100%; max-width: 94rem; margin-inline: auto; padding: 1rem 1.25rem 3rem }

@@ -1,8 +1,8 @@
 // A register of the barriers in a game, which shows how far each kind of player can get.
 import icons { Icon }
 import site
-import ./screens/setup_list { SetupList }
-import ./store
+import widgets/tooltips
+import ./screens/trace_screen { TraceScreen }
 
 const config = site.Config { base: "./" }
 
@@ -12,8 +12,8 @@ view Page() {
       <span class="brand"><Icon name={icons.route}/>"Barrier Register"</span>
     </header>
     <main>
-      <h1>{store.register.game}</h1>
-      <SetupList/>
+      <TraceScreen/>
     </main>
+    <tooltips.Tooltips/>
   </div>
 }

@@ -3,20 +3,20 @@ import ./rules/register {
   Barrier, Demand, Id, Kind, Link, Register, Section, Setting, Setup, Spot, Workaround,
 }
 
-table Place | label: Str          | kind: Kind {
-  title     | "Title screen"      | :play
-  options   | "Options menu"      | :menu
-  wreck     | "The shipwreck"     | :play
-  harbor    | "Harbor town"       | :play
-  pause     | "Pause menu"        | :menu
-  fishing   | "Fishing contest"   | :play
-  cliffs    | "Cliff path"        | :play
-  caves     | "Sea caves"         | :play
-  tower     | "Bell tower"        | :play
-  vault     | "Smugglers' vault"  | :play
-  clockwork | "Clockwork hall"    | :play
-  duel      | "Keeper's duel"     | :play
-  dawn      | "The light returns" | :ending
+table Place | label: Str         | kind: Kind {
+  title     | "Title screen"     | :play
+  options   | "Options menu"     | :menu
+  wreck     | "The shipwreck"    | :play
+  harbor    | "Harbor town"      | :play
+  pause     | "Pause menu"       | :menu
+  fishing   | "Fishing contest"  | :play
+  cliffs    | "Cliff path"       | :play
+  caves     | "Sea caves"        | :play
+  tower     | "Bell tower"       | :play
+  vault     | "Smugglers' vault" | :play
+  clockwork | "Clockwork hall"   | :play
+  duel      | "Keeper's duel"    | :play
+  dawn      | "First light"      | :ending
 }
 
 fn Place.id(self) -> Id { Int(self) + 1 }

@@ -1,16 +1,26 @@
 // What the person has chosen to look at. None of it is saved.
+import ./rules/effects { Effect, effect_of }
 import ./rules/progress { Progress, assess }
-import ./rules/register { Id, Setup }
+import ./rules/register { Barrier, Id, Register, Section, Setup }
 import ./store
 
 pub data Traced { setup: Setup, progress: Progress }
 
+pub fn Traced.effect(self, register: Register, barrier: Barrier) -> Effect {
+  effect_of(register, @setup, @progress, barrier)
+}
+
 var chosen_setup: Id? = none
+var chosen_section: Id? = none
 
 pub live shown = store.register
 pub live traces = @shown.setups.map(setup => Traced { setup, progress: assess(@shown, setup) })
 
 pub live current: Traced? =
   @traces.first_where(it => it.setup.id == @chosen_setup) else @traces.first()
+
+pub live section: Section? = @shown.sections.first_where(it => it.id == @chosen_section)
+
+pub fn choose_section(id: Id?) { @chosen_section = id }
 
 pub fn choose_setup(id: Id) { @chosen_setup = id }

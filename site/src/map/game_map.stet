@@ -1,0 +1,125 @@
+// The map of the game, colored by how far one setup gets. The sections are buttons that lie over a
+// drawing of the connections, and everything is sized in shares of the map's width.
+import icons { Icon }
+import extra/zoomable { Zoomable }
+import ../parts/marks { Pip, StandingMark, effect_tone, standing_tone }
+import ../rules/effects { crossing_of }
+import ../rules/register { Barrier, Register, Section, Spot }
+import ../viewing { Traced }
+import ./layout { Layout, Node, Point, Wire, box_height, box_width, lay_out }
+
+const most_pips = 4
+
+pub view GameMap(register: Register, traced: Traced) {
+  live layout = lay_out(register)
+
+  <Zoomable label="Map of the game" class="frame">
+    <div class="map" style.--map-width={@layout.width}>
+      <svg viewBox="0 0 {@layout.width} {@layout.height}" aria-hidden="true">
+        for wire in @layout.wires {
+          <g
+            class="wire"
+            data-crossing={crossing_of(register, traced.setup, traced.progress, wire.link)}
+          >
+            <path class="line" d={curve(wire.points)}/>
+            <path class="head" d={arrowhead(wire.points)}/>
+          </g>
+        }
+      </svg>
+      for node in @layout.nodes {
+        section = register.section(node.section) else continue
+        <SectionNode register={register} traced={traced} section={section} node={node}/>
+      }
+      for wire in @layout.wires {
+        if register.barriers.any(it => it.spot == :along(wire.link)) {
+          at = halfway(wire.points[0], wire.points[1])
+          <span class="placed on-wire" style.--x={at.x} style.--y={at.y}>
+            <Pips register={register} traced={traced} spot={:along(wire.link)}/>
+          </span>
+        }
+      }
+    </div>
+  </Zoomable>
+}
+
+view SectionNode(register: Register, traced: Traced, section: Section, node: Node) {
+  standing = traced.progress.standing(register, section.id) else return
+  is_open = viewing.section?.id == section.id
+
+  <button
+    id="section-{section.id}"
+    class="plain placed node"
+    data-tone={standing_tone(standing)}
+    aria-label="{section.name}: {standing.label}"
+    aria-pressed={is_open}
+    style.--x={node.center.x}
+    style.--y={node.center.y}
+    style.--row={min(node.row, 12)}
+    style.--width={box_width}
+    style.--height={box_height}
+    on.click={viewing.choose_section(if is_open { none } else { section.id })}
+  >
+    <span class="name">
+      if register.start == section.id { <Icon name={icons.play}/> }
+      match section.kind {
+        :menu => <Icon name={icons.settings}/>
+        :ending => <Icon name={icons.flag}/>
+        :play => {}
+      }
+      {section.name}
+    </span>
+    <StandingMark standing={standing}/>
+    <span class="corner">
+      <Pips register={register} traced={traced} spot={:inside(section.id)}/>
+    </span>
+  </button>
+}
+
+// The open barriers at one spot that matter to this setup. Those that are in the way come first.
+view Pips(register: Register, traced: Traced, spot: Spot) {
+  barriers = register.barriers
+    .filter(it => it.spot == spot and it.affects(traced.setup))
+    .sorted_by(it => traced.effect(register, it) is not :in_the_way)
+
+  for barrier in barriers[..min(barriers.size, most_pips)] {
+    <Pip
+      demand={barrier.demand}
+      tone={effect_tone(traced.effect(register, barrier))}
+      data-tip={barrier.name}
+    />
+  }
+  if barriers.size > most_pips { <span class="more">"+{barriers.size - most_pips}"</span> }
+}
+
+fn halfway(a: Point, b: Point) -> Point { Point { x: (a.x + b.x) / 2.0, y: (a.y + b.y) / 2.0 } }
+
+// How far above the tip of a wire its arrowhead begins, which is negative for one that leads up.
+fn head_length(points: [Point]) -> F64 {
+  if points[0].y < points[1].y { 7.0 } else { -7.0 }
+}
+
+// Each stretch leaves and arrives upright, so the whole wire is smooth. It stops at its arrowhead.
+fn curve(points: [Point]) -> Text {
+  var path = "M{points[0].x} {points[0].y}"
+  for at in 1..points.size {
+    var to = points[at]
+    if at == points.size - 1 { to.y -= head_length(points) }
+    middle = halfway(points[at - 1], to).y
+    path.add(" C{points[at - 1].x} {middle} {to.x} {middle} {to.x} {to.y}")
+  }
+
+  path
+}
+
+fn arrowhead(points: [Point]) -> Text {
+  tip = points[points.size - 1]
+  "M{tip.x} {tip.y} l-4.5 {-head_length(points)} h9 z"
+}
+
+pub view Legend() {
+  <ul class="legend" aria-label="Key to the map">
+    <li><Pip demand={:hearing} tone={:bad}/>"Barrier in the way"</li>
+    <li><Pip demand={:hearing} tone={:good}/>"Worked around"</li>
+    <li><Pip demand={:hearing} tone={:maybe}/>"Workaround not confirmed"</li>
+  </ul>
+}

@@ -1,0 +1,17 @@
+// The first screen: the setups, and a map of how far the chosen one gets.
+import ../map/game_map { GameMap, Legend }
+import ../viewing
+import ./setup_list { SetupList }
+
+pub view TraceScreen() {
+  <div class="trace">
+    <SetupList/>
+    if viewing.current is some(traced) {
+      <section class="panel map-panel" aria-label="Map">
+        <header><h1>{viewing.shown.game}</h1></header>
+        <Legend/>
+        <GameMap register={viewing.shown} traced={traced}/>
+      </section>
+    }
+  </div>
+}
