@@ -47,3 +47,26 @@ body { background: var(--canvas) }
 .bare-list > li { margin: 0; min-width: 0 }
 
 .shell > main { width: 100%; max-width: 94rem; margin-inline: auto; padding: 1rem 1.25rem 3rem }
+
+.bare-list.tight { --gap: 0.25rem }
+.bare-list.loose { --gap: 0.875rem }
+.spread { display: flex; justify-content: space-between; align-items: center; gap: 0.75rem }
+button.link { text-align: start; white-space: normal }
+
+/* The panel beside the map, which shows a setup's findings or one section. */
+.side-panel, .side-panel > section { display: grid; grid-template-columns: minmax(0, 1fr) }
+.side-panel { gap: 1.25rem }
+.side-panel > section { gap: 0.5rem }
+.side-panel p { margin: 0 }
+
+.banner {
+  display: grid;
+  gap: 0.25rem;
+  padding: 0.875rem 1rem;
+  border-radius: var(--radius);
+  background: var(--tone-soft);
+}
+
+.banner h2 { margin: 0; font-size: 1rem }
+.shell .banner .mark { font-size: 1.375rem; font-weight: 700 }
+.banner .mark svg { width: 1em; height: 1em }

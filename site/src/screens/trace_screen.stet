@@ -1,6 +1,7 @@
 // The first screen: the setups, and a map of how far the chosen one gets.
 import ../map/game_map { GameMap, Legend }
 import ../viewing
+import ./findings_panel { FindingsPanel }
 import ./setup_list { SetupList }
 
 pub view TraceScreen() {
@@ -12,6 +13,7 @@ pub view TraceScreen() {
         <Legend/>
         <GameMap register={viewing.shown} traced={traced}/>
       </section>
+      <FindingsPanel register={viewing.shown} traced={traced}/>
     }
   </div>
 }

@@ -1,0 +1,11 @@
+// Steps that the page tests share.
+import test_tabs { BrowserTab, css }
+
+pub fn choose_setup(tab: BrowserTab, name: Str) { tab.click(css(".setup", showing: name)) }
+
+pub fn verdicts(tab: BrowserTab) -> List<Text> { tab.texts(css(".setup .mark")) }
+
+// The sections that the map draws in this tone.
+pub fn drawn_as(tab: BrowserTab, tone: Str) -> List<Text> {
+  tab.texts(css(".node[data-tone={tone}] .name"))
+}

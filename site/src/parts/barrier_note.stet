@@ -1,0 +1,17 @@
+import ../rules/register { Barrier, Register }
+import ../viewing { Traced }
+import ../wording { effect_sentence, spot_name }
+import ./marks { Pip, effect_tone }
+
+// A barrier, and what it means for one setup. `children` goes underneath.
+pub view BarrierNote(register: Register, traced: Traced, barrier: Barrier, children: view()) {
+  <li class="note">
+    <Pip demand={barrier.demand} tone={effect_tone(traced.effect(register, barrier))}/>
+    <div>
+      <strong>{barrier.name}</strong>
+      <small>"{spot_name(register, barrier.spot)} · {barrier.demand.label}"</small>
+      <p>{effect_sentence(register, traced.setup, traced.progress, barrier)}</p>
+      children()
+    </div>
+  </li>
+}

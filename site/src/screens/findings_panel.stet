@@ -1,0 +1,80 @@
+// Says in words what the map shows for one setup.
+import ../parts/barrier_note { BarrierNote }
+import ../parts/marks { StandingMark, VerdictMark, verdict_tone }
+import ../rules/findings { findings_for }
+import ../rules/register { Barrier, Register }
+import ../viewing { Traced }
+import ../wording { listed, verdict_sentence }
+
+pub view FindingsPanel(register: Register, traced: Traced) {
+  live findings = findings_for(register, traced.setup, traced.progress)
+
+  <aside class="panel side-panel" aria-label="Findings">
+    <header class="banner" data-tone={verdict_tone(traced.progress.verdict)} role="status">
+      <h2>{traced.setup.name}</h2>
+      <VerdictMark verdict={traced.progress.verdict}/>
+      <p>{verdict_sentence(register, traced.progress)}</p>
+    </header>
+    <section id="menus">
+      <h3 class="eyebrow">"Settings menus"</h3>
+      if @findings.menus.is_empty() {
+        <p class="muted">"No section is marked as a settings menu."</p>
+      }
+      <ul class="bare-list tight">
+        for (menu, standing) in @findings.menus key menu.id {
+          <li class="spread">
+            <button class="link" on.click={viewing.choose_section(menu.id)}>{menu.name}</button>
+            <StandingMark standing={standing}/>
+          </li>
+        }
+      </ul>
+    </section>
+    <Barriers
+      id="stopping"
+      title="Stopped by"
+      barriers={@findings.stopping}
+      register={register}
+      traced={traced}
+    />
+    <Barriers
+      id="further-on"
+      title="Waiting further on"
+      barriers={@findings.further_on}
+      register={register}
+      traced={traced}
+    />
+    <Barriers
+      id="worked-around"
+      title="Relies on settings"
+      barriers={@findings.worked_around}
+      register={register}
+      traced={traced}
+    />
+    <section id="untested">
+      <h3 class="eyebrow">"Not tested with this setup"</h3>
+      if @findings.untested.is_empty() {
+        <p class="muted">"Nothing is left to test."</p>
+      } else {
+        <p>{listed(@findings.untested.map(section => section.name))}</p>
+      }
+    </section>
+  </aside>
+}
+
+view Barriers(
+  id: HtmlName,
+  title: Str,
+  barriers: List<Barrier>,
+  register: Register,
+  traced: Traced,
+) {
+  if barriers.is_empty() { return }
+  <section id={id}>
+    <h3 class="eyebrow">{title}</h3>
+    <ul class="bare-list loose">
+      for barrier in barriers {
+        <BarrierNote register={register} traced={traced} barrier={barrier}/>
+      }
+    </ul>
+  </section>
+}

@@ -1,0 +1,39 @@
+import test_tabs { css, open_tab }
+import ../helpers { choose_setup }
+
+with test_tabs
+
+test "a workaround in a blocked menu doesn't count, and the panel says why" {
+  tab = open_tab("/")
+  expect tab.texts(css(".banner p")) == ["Barriers close every route to an ending."]
+  expect tab.texts(css("#menus .link")) == ["Options menu", "Pause menu"]
+  expect tab.texts(css("#menus .mark")) == ["Passable", "Blocked"]
+  expect tab.texts(css("#stopping strong"))
+    == ["Pause wheel needs two hands", "Two levers must be pulled at once"]
+  expect tab.texts(css("#stopping p")) == [
+    "No setting gets around it.",
+    "“Remap controls” would get around it, but it's switched on in Pause menu, which this setup can't get through.",
+  ]
+  expect tab.texts(css("#worked-around p")) == ["“Auto-row”, in Options menu, gets around it."]
+  expect tab.texts(css("#untested p")) == ["Sea caves and Keeper's duel"]
+}
+
+test "narration that's switched on in an unnarrated menu helps nobody" {
+  tab = open_tab("/")
+  choose_setup(tab, "Without sight")
+  expect tab.texts(css("#menus .mark")) == ["Blocked", "Cut off"]
+  expect tab.texts(css("#stopping p"))[0]
+    == "“Menu narration” would get around it, but it's switched on behind this very barrier."
+  expect tab.texts(css("#further-on strong"))
+    == ["Gears differ only in color", "Gears give no audio cue"]
+  expect tab.count(css("#worked-around")) == 0
+}
+
+test "a barrier on a side path is listed, but the game can still be finished" {
+  tab = open_tab("/")
+  choose_setup(tab, "Without sound")
+  expect tab.texts(css(".banner .mark")) == ["Can finish"]
+  expect tab.has_text(css(".banner"), "though 1 optional section is closed")
+  expect tab.texts(css("#stopping small")) == ["Sea caves → Smugglers' vault · Hearing"]
+  expect tab.texts(css("#untested p")) == ["Nothing is left to test."]
+}

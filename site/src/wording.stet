@@ -1,0 +1,88 @@
+// The sentences that explain a trace. The screens and the report share them.
+import ./rules/effects { Effect, effect_of }
+import ./rules/progress { Progress, Standing, connected }
+import ./rules/register { Barrier, Id, Register, Setting, Setup, Spot }
+
+// Joins names as in "a, b and c".
+pub fn listed(names: [Text], last_word: Str = "and") -> Text {
+  last = names.last() else return ""
+  if names.size == 1 { last } else { "{names[..names.size - 1].join(", ")} {last_word} {last}" }
+}
+
+// The names of these sections, in the register's order.
+pub fn section_names(register: Register, ids: [Id]) -> List<Text> {
+  register.sections.filter(section => ids.has(section.id)).map(section => section.name)
+}
+
+pub fn section_name(register: Register, id: Id) -> Text {
+  register.section(id)?.name else "a section that has been deleted"
+}
+
+pub fn spot_name(register: Register, spot: Spot) -> Text {
+  match spot {
+    :inside(id) => section_name(register, id)
+    :along(link) => "{section_name(register, link.from)} → {section_name(register, link.to)}"
+  }
+}
+
+pub fn verdict_sentence(register: Register, progress: Progress) -> Text {
+  shut = progress.count(:blocked) + progress.count(:cut_off)
+  match progress.verdict {
+    :finishable if shut > 0 => "A tested route reaches an ending, though {shut.with_noun("optional section is", "optional sections are")} closed."
+    :finishable => "A tested route reaches an ending."
+    :unconfirmed => "No known barrier closes the way to an ending, but that relies on sections that haven't been tested."
+    :impossible => "Barriers close every route to an ending."
+    :unmapped if register.start is none => "No section is marked as the start."
+    :unmapped if not register.sections.any(it => it.kind is :ending) =>
+      "No section is marked as an ending."
+    :unmapped => "No connections lead from the start to an ending."
+  }
+}
+
+pub fn standing_sentence(register: Register, section: Id, standing: Standing) -> Text {
+  match standing {
+    :passable => "It has been tested, and so has a way to it."
+    :unconfirmed => "It has been tested, but the way to it, or to a setting that it needs, hasn't."
+    :untested => "No known barrier is in the way, but it hasn't been tested with this setup."
+    :blocked => "No known barrier keeps this setup out, but one inside stops it."
+    :cut_off if connected(register).has(section) => "Every way to it is closed by a barrier."
+    :cut_off => "No connections lead here from the start."
+  }
+}
+
+pub fn effect_sentence(
+  register: Register,
+  setup: Setup,
+  progress: Progress,
+  barrier: Barrier,
+) -> Text {
+  match effect_of(register, setup, progress, barrier) {
+    :fixed => "Fixed."
+    :harmless => "It doesn't affect this setup."
+    :worked_around(id) => "{switched_on(register, id, progress.sure)}, gets around it."
+    :maybe_worked_around(id) => "{switched_on(register, id, progress.hoped)}, may get around it. Getting there still needs testing."
+    :in_the_way => {
+      settings = register.settings_for(barrier.id)
+      if settings.is_empty() { return "No setting gets around it." }
+      settings.map(setting => out_of_reach(register, setting, barrier)).join(" ")
+    }
+  }
+}
+
+fn switched_on(register: Register, id: Id, passed: [Id]) -> Text {
+  setting = register.setting(id) else panic("an effect names only settings of the register")
+  places = section_names(register, setting.places.filter(place => passed.has(place)))
+  "“{setting.name}”, in {listed(places, last_word: "or")}"
+}
+
+fn out_of_reach(register: Register, setting: Setting, barrier: Barrier) -> Text {
+  reason = match setting.places {
+    [] => "there's nowhere to switch it on"
+    [only] if barrier.spot == :inside(only) => "it's switched on behind this very barrier"
+    else => "it's switched on in {listed(section_names(register, setting.places), last_word: "or")}, which this setup can't get through"
+  }
+
+  "“{setting.name}” would get around it, but {reason}."
+}
+
+expect listed([]) == "" and listed(["a"]) == "a" and listed(["a", "b", "c"]) == "a, b and c"
