@@ -9,3 +9,5 @@ pub fn verdicts(tab: BrowserTab) -> List<Text> { tab.texts(css(".setup .mark")) 
 pub fn drawn_as(tab: BrowserTab, tone: Str) -> List<Text> {
   tab.texts(css(".node[data-tone={tone}] .name"))
 }
+
+pub fn open_section(tab: BrowserTab, name: Str) { tab.click(css(".node", showing: name)) }

@@ -1,4 +1,76 @@
-// The register that's open.
+// The register that's open. It's saved in the browser at each change, and any change can be undone.
+import storage
+import extra/undo { History }
+import widgets/toasts
+import ./rules/changes { Change }
+import ./rules/file_format
+import ./rules/register { Register }
 import ./sample { sample }
 
-pub live register = sample
+const most_undo_steps = 200
+
+var history = History<Register>.new(max_steps: most_undo_steps)
+
+live saved = storage.slot(
+  "register",
+  sample,
+  from_text: file_format.from_text,
+  shows_notice: false,
+  on.outside_change: forget_history(),
+)
+
+pub live register = @saved.value
+pub live can_undo = @history.can_undo()
+pub live can_redo = @history.can_redo()
+pub live has_save_failed = @saved.has_failed
+pub live is_unreadable = @saved.is_unreadable
+
+pub fn change(wanted: Change) {
+  before = @saved.change(register => {
+    earlier = copy register
+    changes.apply(edit register, wanted)
+    earlier
+  })
+
+  remember(before)
+}
+
+// Makes a change whose subject then leaves the screen, so it says what happened.
+pub fn change_and_say(wanted: Change, message: Str) {
+  change(wanted)
+  offer_undo(message)
+}
+
+pub fn undo() {
+  offer_undo.stop()
+  step_back()
+}
+
+pub fn redo() {
+  offer_undo.stop()
+  var next = copy @register
+  if @history.redo(edit next) { @saved.set(next) }
+}
+
+fn step_back() {
+  var previous = copy @register
+  if @history.undo(edit previous) { @saved.set(previous) }
+}
+
+// The toast's Undo takes back the latest change, so the toast goes as soon as there's a later one.
+action offer_undo(message: Text) {
+  restart if running
+
+  if await toasts.show_with_button(message, "Undo that") { step_back() }
+}
+
+fn remember(take before: Register) {
+  offer_undo.stop()
+  if before != @register { @history.record(before) }
+}
+
+// Undoing past another tab's change would erase it.
+fn forget_history() {
+  offer_undo.stop()
+  @history.clear()
+}

@@ -2,6 +2,7 @@
 import ../map/game_map { GameMap, Legend }
 import ../viewing
 import ./findings_panel { FindingsPanel }
+import ./section_panel { SectionPanel }
 import ./setup_list { SetupList }
 
 pub view TraceScreen() {
@@ -13,7 +14,11 @@ pub view TraceScreen() {
         <Legend/>
         <GameMap register={viewing.shown} traced={traced}/>
       </section>
-      <FindingsPanel register={viewing.shown} traced={traced}/>
+      if viewing.section is some(section) {
+        <SectionPanel key={section.id} register={viewing.shown} traced={traced} section={section}/>
+      } else {
+        <FindingsPanel register={viewing.shown} traced={traced}/>
+      }
     }
   </div>
 }

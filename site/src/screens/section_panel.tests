@@ -1,0 +1,37 @@
+import test_tabs { css, open_tab }
+import ../helpers { choose_setup, drawn_as, open_section, verdicts }
+
+with test_tabs
+
+test "recording a test confirms the section and what lies beyond it, for that setup alone" {
+  tab = open_tab("/")
+  open_section(tab, "Sea caves")
+  expect tab.texts(css(".banner .mark")) == ["Untested"]
+  tab.click("Tested with “One-handed”")
+  expect tab.texts(css(".banner .mark")) == ["Passable"]
+  expect drawn_as(tab, "good").has("Smugglers' vault")
+  choose_setup(tab, "Without sight")
+  expect not tab.is_checked("Tested with “Without sight”")
+}
+
+test "fixing the pause menu brings its setting within reach, but doesn't vouch for the duel" {
+  tab = open_tab("/")
+  open_section(tab, "Pause menu")
+  expect tab.texts(css("#settings-here p"))
+    == ["Sound captions, Remap controls, Toggle holds and Shape markers"]
+  tab.click("Mark fixed: Pause wheel needs two hands")
+  expect drawn_as(tab, "good").has("Clockwork hall")
+  expect drawn_as(tab, "unknown") == ["Sea caves", "Keeper's duel"]
+  expect verdicts(tab)[0] == "Not confirmed"
+  tab.click("Reopen: Pause wheel needs two hands")
+  expect verdicts(tab)[0] == "Can't finish"
+}
+
+test "the focus goes to the section's panel, and comes back on Escape" {
+  tab = open_tab("/")
+  tab.press_in("Bell tower: Passable", "enter")
+  expect tab.is_focused(css("h2", text: "Bell tower"))
+  expect tab.texts(css("#barriers-here p")) == ["It doesn't affect this setup."]
+  tab.press("escape")
+  expect tab.is_focused("Bell tower: Passable") and tab.is_visible("Stopped by")
+}

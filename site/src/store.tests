@@ -1,0 +1,56 @@
+import test_tabs { BrowserTab, css, open_blank_tab, open_tab, role }
+import ./helpers { drawn_as, open_section }
+
+with test_tabs
+
+fn record_test(tab: BrowserTab, section: Str) {
+  open_section(tab, section)
+  tab.click("Tested with “One-handed”")
+}
+
+test "a change outlasts a reload" {
+  tab = open_tab("/")
+  record_test(tab, "Sea caves")
+  tab.reload()
+  expect tab.is_visible("Sea caves: Passable")
+}
+
+test "a change can be undone and redone, by button or by key" {
+  tab = open_tab("/")
+  expect tab.is_disabled("Undo") and tab.is_disabled("Redo")
+  record_test(tab, "Sea caves")
+  tab.click("Undo")
+  expect tab.is_visible("Sea caves: Untested") and not tab.is_checked("Tested with “One-handed”")
+  tab.press("ctrl+shift+z")
+  expect tab.is_visible("Sea caves: Passable")
+  tab.press("ctrl+z")
+  tab.reload()
+  expect tab.is_visible("Sea caves: Untested")
+}
+
+test "two tabs keep each other's work, and neither can undo the other's" {
+  (first, second) = (open_tab("/"), open_tab("/"))
+  record_test(first, "Sea caves")
+  record_test(second, "Fishing contest")
+  expect drawn_as(first, "unknown") == ["Fishing contest"] and first.is_disabled("Undo")
+  second.click("Undo")
+  expect drawn_as(first, "unknown").is_empty() and second.is_disabled("Undo")
+}
+
+test "a full storage is reported, and the work stays on the screen" {
+  tab = open_tab("/")
+  tab.set_storage_full(true)
+  record_test(tab, "Sea caves")
+  record_test(tab, "Fishing contest")
+  expect tab.has_text(role(:alert), "couldn't save")
+  expect drawn_as(tab, "unknown") == ["Fishing contest"]
+}
+
+test "saved text that can't be read is reported, and isn't erased" {
+  tab = open_blank_tab()
+  tab.store(:local, "register", "\{broken")
+  tab.visit("/")
+  expect tab.has_text(role(:alert), "can't be read")
+  record_test(tab, "Sea caves")
+  expect tab.stored(:local, "register.unread") == "\{broken"
+}
