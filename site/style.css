@@ -74,3 +74,19 @@ button.link { text-align: start; white-space: normal }
 .shell > header { padding-inline: max(1.25rem, (100% - 94rem) / 2 + 1.25rem) }
 .shell > main > .alert { margin: 0 0 1rem }
 .tools { --gap: 0.25rem; flex-wrap: nowrap }
+
+.screen-title { display: flex; flex-wrap: wrap; justify-content: space-between; align-items: center; gap: 0.75rem }
+.screen-title h1 { margin: 0; font-size: 1.5rem }
+.screen-title p { margin: 0.125rem 0 0; color: var(--muted-foreground) }
+.screen-title select { width: auto; max-width: 100% }
+
+.with-aside {
+  display: grid;
+  grid-template-columns: minmax(0, 1fr) 17rem;
+  align-items: start;
+  gap: 1.5rem;
+  max-width: 72rem;
+  margin-inline: auto;
+}
+
+[tabindex="-1"]:focus { outline: none }

@@ -1,13 +1,30 @@
 // A register of the barriers in a game, which shows how far each kind of player can get.
-import icons { Icon }
+import icons { Drawing, Icon }
+import router
 import site
 import widgets/shortcuts { Command }
 import widgets/toasts
 import widgets/tooltips
+import ./screens/fixes_screen { FixesScreen }
 import ./screens/trace_screen { TraceScreen }
 import ./store
 
 const config = site.Config { base: "./" }
+
+// The screen is named in the query, so the page works from any folder of any host.
+table Screen | label: Str {
+  trace      | "Trace"
+  fixes      | "Fixes"
+}
+
+live screen = Screen.from_name(router.query("screen") else "") else :trace
+
+fn Screen.icon(self) -> Drawing {
+  match self {
+    :trace => icons.waypoints
+    :fixes => icons.wrench
+  }
+}
 
 type Shortcut = undo | redo
 
@@ -27,8 +44,17 @@ view Page() {
       none => {}
     }}
   >
+    <title>"{@screen.label} · {store.register.game} · Barrier Register"</title>
     <header>
       <span class="brand"><Icon name={icons.route}/>"Barrier Register"</span>
+      <nav>
+        for screen in Screen.all {
+          <a href="?screen={screen.name}" aria-current={if screen == @screen { "page" }}>
+            <Icon name={screen.icon()}/>
+            {screen.label}
+          </a>
+        }
+      </nav>
       <div class="row tools">
         <button
           class="ghost icon"
@@ -52,7 +78,10 @@ view Page() {
     </header>
     <main>
       <StorageWarning/>
-      <TraceScreen/>
+      match @screen {
+        :trace => <TraceScreen/>
+        :fixes => <FixesScreen/>
+      }
     </main>
     <toasts.ToastList/>
     <tooltips.Tooltips/>

@@ -1,6 +1,7 @@
 // What the person has chosen to look at. None of it is saved.
 import ./rules/effects { Effect, effect_of }
 import ./rules/progress { Progress, assess }
+import ./rules/ranking { with_fixed }
 import ./rules/register { Barrier, Id, Register, Section, Setup }
 import ./store
 
@@ -12,8 +13,13 @@ pub fn Traced.effect(self, register: Register, barrier: Barrier) -> Effect {
 
 var chosen_setup: Id? = none
 var chosen_section: Id? = none
+var preview_ids = List<Id>()
 
-pub live shown = store.register
+// A preview shows the game as if some open barriers were fixed, and leaves the register alone.
+pub live previewed =
+  store.register.barriers.filter(it => @preview_ids.has(it.id) and not it.is_fixed)
+
+pub live shown = with_fixed(store.register, @preview_ids)
 pub live traces = @shown.setups.map(setup => Traced { setup, progress: assess(@shown, setup) })
 
 pub live current: Traced? =
@@ -24,3 +30,12 @@ pub live section: Section? = @shown.sections.first_where(it => it.id == @chosen_
 pub fn choose_section(id: Id?) { @chosen_section = id }
 
 pub fn choose_setup(id: Id) { @chosen_setup = id }
+
+pub fn is_previewed(barrier: Id) -> Bool { @previewed.any(it => it.id == barrier) }
+
+pub fn set_previewed(barrier: Id, is_on: Bool) {
+  @preview_ids.retain(id => id != barrier)
+  if is_on { @preview_ids.push(barrier) }
+}
+
+pub fn end_preview() { @preview_ids.clear() }

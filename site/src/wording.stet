@@ -1,6 +1,7 @@
 // The sentences that explain a trace. The screens and the report share them.
 import ./rules/effects { Effect, effect_of }
 import ./rules/progress { Progress, Standing, connected }
+import ./rules/ranking { Gain }
 import ./rules/register { Barrier, Id, Register, Setting, Setup, Spot }
 
 // Joins names as in "a, b and c".
@@ -83,6 +84,39 @@ fn out_of_reach(register: Register, setting: Setting, barrier: Barrier) -> Text 
   }
 
   "“{setting.name}” would get around it, but {reason}."
+}
+
+pub fn gain_sentence(register: Register, gain: Gain) -> Text {
+  var parts = List<Text>()
+  if not gain.passable.is_empty() {
+    parts.push("Passable at once: {listed(section_names(register, gain.passable))}.")
+  }
+
+  if not gain.to_confirm.is_empty() {
+    parts.push("Open, pending tests: {listed(section_names(register, gain.to_confirm))}.")
+  }
+
+  parts.join(" ")
+}
+
+// Why fixing this barrier alone would unlock nothing for these setups.
+pub fn no_gain_sentence(register: Register, traces: [(Setup, Progress)], barrier: Barrier) -> Text {
+  affected = traces.filter(((setup, _)) => barrier.affects(setup))
+  stopped = affected.filter(
+    ((setup, progress)) => effect_of(register, setup, progress, barrier) is :in_the_way
+  )
+  if affected.is_empty() {
+    "It affects no setup that's counted here."
+  } else if stopped.is_empty() {
+    "There's a setting for it that no known barrier keeps out of reach."
+  } else if barrier.spot is :along(link)
+      and stopped.all(((_, progress)) => progress.hoped.has(link.to)) {
+    "There's another way to {section_name(register, link.to)}."
+  } else if not connected(register).has(barrier.spot.section()) {
+    "No connections lead to it from the start."
+  } else {
+    "Another barrier has to be fixed as well."
+  }
 }
 
 expect listed([]) == "" and listed(["a"]) == "a" and listed(["a", "b", "c"]) == "a, b and c"

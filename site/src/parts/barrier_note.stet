@@ -10,7 +10,11 @@ pub view BarrierNote(register: Register, traced: Traced, barrier: Barrier, child
     <div>
       <strong>{barrier.name}</strong>
       <small>"{spot_name(register, barrier.spot)} · {barrier.demand.label}"</small>
-      <p>{effect_sentence(register, traced.setup, traced.progress, barrier)}</p>
+      if viewing.is_previewed(barrier.id) {
+        <p>"Fixed in this preview only."</p>
+      } else {
+        <p>{effect_sentence(register, traced.setup, traced.progress, barrier)}</p>
+      }
       children()
     </div>
   </li>

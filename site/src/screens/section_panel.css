@@ -1,3 +1,2 @@
-h2:focus { outline: none }
 .notes { white-space: pre-line }
 .row { --gap: 0.375rem; margin-top: 0.375rem }

@@ -1,8 +1,9 @@
 // One section as one setup finds it. This is where a tester records what they've just played.
 import icons { Icon }
 import ../parts/barrier_note { BarrierNote }
+import ../parts/fix_buttons { FixButtons }
 import ../parts/marks { StandingMark, standing_tone }
-import ../rules/register { Barrier, Register, Section }
+import ../rules/register { Register, Section }
 import ../store
 import ../viewing { Traced }
 import ../wording { listed, standing_sentence }
@@ -42,7 +43,7 @@ pub view SectionPanel(register: Register, traced: Traced, section: Section) {
         for barrier in barriers {
           <BarrierNote register={register} traced={traced} barrier={barrier}>
             if not barrier.notes.is_empty() { <p class="muted notes">{barrier.notes}</p> }
-            <div class="row"><FixButton barrier={barrier}/></div>
+            <div class="row"><FixButtons id={barrier.id}/></div>
           </BarrierNote>
         }
       </ul>
@@ -55,16 +56,4 @@ pub view SectionPanel(register: Register, traced: Traced, section: Section) {
       </section>
     }
   </aside>
-}
-
-view FixButton(barrier: Barrier) {
-  label = if barrier.is_fixed { "Reopen" } else { "Mark fixed" }
-
-  <button
-    class="small"
-    aria-label="{label}: {barrier.name}"
-    on.click={store.change(:set_fixed(barrier.id, not barrier.is_fixed))}
-  >
-    {label}
-  </button>
 }

@@ -12,7 +12,9 @@
   background: var(--card);
   border: 1px solid var(--border);
   border-radius: var(--radius);
+  color: inherit;
   text-align: start;
+  text-decoration: none;
 }
 
 .setup:hover { border-color: var(--input) }

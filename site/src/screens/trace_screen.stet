@@ -1,11 +1,13 @@
 // The first screen: the setups, and a map of how far the chosen one gets.
 import ../map/game_map { GameMap, Legend }
+import ../parts/preview_banner { PreviewBanner }
 import ../viewing
 import ./findings_panel { FindingsPanel }
 import ./section_panel { SectionPanel }
 import ./setup_list { SetupList }
 
 pub view TraceScreen() {
+  <PreviewBanner/>
   <div class="trace">
     <SetupList/>
     if viewing.current is some(traced) {

@@ -1,0 +1,17 @@
+.preview {
+  position: sticky;
+  top: calc(var(--look-bars) + 0.25rem);
+  z-index: 5;
+  display: flex;
+  flex-wrap: wrap;
+  align-items: center;
+  gap: 0.5rem;
+  margin-bottom: 1rem;
+  padding: 0.5rem 0.75rem;
+  border: 1.5px dashed var(--ring);
+  border-radius: var(--radius);
+  background: var(--selected);
+}
+
+strong { display: flex; align-items: center; gap: 0.4em; color: var(--primary-text) }
+button { max-width: 100%; white-space: normal }

@@ -1,0 +1,21 @@
+import icons { Icon }
+import ../viewing
+
+// Every screen that shows a preview says so, and names the fixes that haven't really been made.
+pub view PreviewBanner() {
+  if viewing.previewed.is_empty() { return }
+  <section class="preview" aria-label="Preview">
+    <strong><Icon name={icons.flask_conical}/>"Previewing as if fixed"</strong>
+    for barrier in viewing.previewed {
+      <button
+        class="small"
+        aria-label="Stop previewing {barrier.name}"
+        on.click={viewing.set_previewed(barrier.id, false)}
+      >
+        {barrier.name}
+        <Icon name={icons.x}/>
+      </button>
+    }
+    <button class="small primary end" on.click={viewing.end_preview()}>"End preview"</button>
+  </section>
+}

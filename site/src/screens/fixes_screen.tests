@@ -1,0 +1,88 @@
+import test_tabs { BrowserTab, css, open_tab }
+import ../helpers { drawn_as, open_section, verdicts }
+
+with test_tabs
+
+fn ranking(tab: BrowserTab) -> List<Text> {
+  scores = tab.texts(css(".score strong"))
+  names = tab.texts(css("#ranked h3"))
+  List.filled_by(names.size, at => "{scores[at]} {names[at]}")
+}
+
+test "the sample's barriers are ranked by the sections that each would unlock" {
+  tab = open_tab("/")
+  tab.click("Fixes")
+  expect ranking(tab) == [
+    "+9 Options aren't narrated",
+    "+8 Rocks give no audio warning",
+    "+4 Pause wheel needs two hands",
+    "+3 Two levers must be pulled at once",
+    "+2 Half a second to parry",
+    "+1 Mash to reel in",
+    "+1 Hidden door is found by its echo",
+  ]
+  expect tab.texts(css("#ranked li:nth-child(3) dt")) == ["One-handed +4 Opens an ending"]
+  expect tab.texts(css("#ranked li:nth-child(3) dd")) == [
+    "Passable at once: Pause menu and Clockwork hall. Open, pending tests: Keeper's duel and First light.",
+  ]
+  expect tab.attribute(css("#ranked li:nth-child(1) .sure"), "style") == "width: 44.4444%;"
+}
+
+test "a barrier that unlocks nothing says why" {
+  tab = open_tab("/?screen=fixes")
+  expect tab.texts(css("#idle h3")).size == 5
+  expect tab.has_text(css("#idle li", showing: "Rowing"), "There's a setting for it")
+  expect tab.has_text(
+    css("#idle li", showing: "no audio cue"),
+    "Another barrier has to be fixed as well.",
+  )
+}
+
+test "the ranking can be for one setup" {
+  tab = open_tab("/?screen=fixes")
+  tab.type("Rank for", "Low dexterity")
+  expect ranking(tab) == ["+2 Half a second to parry", "+1 Mash to reel in"]
+  expect tab.has_text(css("#idle li", showing: "Rowing"), "It affects no setup")
+  tab.type("Rank for", "All setups")
+  expect ranking(tab).size == 7
+}
+
+test "a preview ranks what's left and shows on the map, but is never saved" {
+  tab = open_tab("/?screen=fixes")
+  tab.click("Preview fix: Pause wheel needs two hands")
+  expect verdicts(tab)[0] == "Not confirmed"
+  expect tab.texts(css("#idle h3")).has("Two levers must be pulled at once")
+  tab.click(css(".setup", showing: "One-handed"))
+  expect tab.is_visible("End preview") and drawn_as(tab, "bad").is_empty()
+  open_section(tab, "Pause menu")
+  expect tab.is_visible("Fixed in this preview only.")
+  tab.click("Tested with “One-handed”")
+  tab.reload()
+  expect verdicts(tab)[0] == "Can't finish" and not tab.is_visible("End preview")
+}
+
+test "ending a preview brings the real figures back" {
+  tab = open_tab("/?screen=fixes")
+  tab.click("Preview fix: Options aren't narrated")
+  expect tab.texts(css(".setup small"))[2] == "5 of 13 passable"
+  tab.click("End preview")
+  expect tab.texts(css(".setup small"))[2] == "1 of 13 passable"
+}
+
+test "a double click marks one barrier as fixed, and the toast takes it back" {
+  tab = open_tab("/?screen=fixes")
+  tab.double_click("Mark fixed: Mash to reel in")
+  expect tab.count(css("h3")) == 11
+  tab.click("Undo that")
+  expect tab.count(css("h3")) == 12
+}
+
+test "the toast's Undo goes once there's a later change, which it would take back by mistake" {
+  tab = open_tab("/?screen=fixes")
+  tab.click("Mark fixed: Mash to reel in")
+  tab.click("Trace")
+  open_section(tab, "Sea caves")
+  expect tab.is_visible("Undo that")
+  tab.click("Tested with “One-handed”")
+  expect not tab.is_visible("Undo that")
+}
