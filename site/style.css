@@ -90,3 +90,5 @@ button.link { text-align: start; white-space: normal }
 }
 
 [tabindex="-1"]:focus { outline: none }
+
+.reading-width { max-width: 72rem; margin-inline: auto }

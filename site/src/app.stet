@@ -6,6 +6,7 @@ import widgets/shortcuts { Command }
 import widgets/toasts
 import widgets/tooltips
 import ./screens/fixes_screen { FixesScreen }
+import ./screens/testing_screen { TestingScreen }
 import ./screens/trace_screen { TraceScreen }
 import ./store
 
@@ -15,6 +16,7 @@ const config = site.Config { base: "./" }
 table Screen | label: Str {
   trace      | "Trace"
   fixes      | "Fixes"
+  testing    | "Testing"
 }
 
 live screen = Screen.from_name(router.query("screen") else "") else :trace
@@ -23,6 +25,7 @@ fn Screen.icon(self) -> Drawing {
   match self {
     :trace => icons.waypoints
     :fixes => icons.wrench
+    :testing => icons.list_checks
   }
 }
 
@@ -81,6 +84,7 @@ view Page() {
       match @screen {
         :trace => <TraceScreen/>
         :fixes => <FixesScreen/>
+        :testing => <TestingScreen/>
       }
     </main>
     <toasts.ToastList/>
