@@ -2,9 +2,11 @@
 import icons { Drawing, Icon }
 import router
 import site
+import widgets/dialog
 import widgets/shortcuts { Command }
 import widgets/toasts
 import widgets/tooltips
+import ./forms/open_form { OpenForm }
 import ./screens/fixes_screen { FixesScreen }
 import ./screens/testing_screen { TestingScreen }
 import ./screens/trace_screen { TraceScreen }
@@ -87,6 +89,8 @@ view Page() {
         :testing => <TestingScreen/>
       }
     </main>
+    <OpenForm/>
+    <dialog.ConfirmDialog/>
     <toasts.ToastList/>
     <tooltips.Tooltips/>
   </div>

@@ -1,5 +1,5 @@
 // Steps that the page tests share.
-import test_tabs { BrowserTab, css }
+import test_tabs { BrowserTab, css, role }
 
 pub fn choose_setup(tab: BrowserTab, name: Str) { tab.click(css(".setup", showing: name)) }
 
@@ -11,3 +11,9 @@ pub fn drawn_as(tab: BrowserTab, tone: Str) -> List<Text> {
 }
 
 pub fn open_section(tab: BrowserTab, name: Str) { tab.click(css(".node", showing: name)) }
+
+// Adds a record to one of a form's pickers.
+pub fn pick(tab: BrowserTab, field: Str, option: Str) {
+  tab.type(field, option)
+  tab.click(role(:option, option))
+}

@@ -1,5 +1,6 @@
 // One section as one setup finds it. This is where a tester records what they've just played.
 import icons { Icon }
+import ../forms/editing
 import ../parts/barrier_note { BarrierNote }
 import ../parts/fix_buttons { FixButtons }
 import ../parts/marks { StandingMark, standing_tone }
@@ -55,5 +56,13 @@ pub view SectionPanel(register: Register, traced: Traced, section: Section) {
         <p>{listed(settings.map(setting => setting.name))}</p>
       </section>
     }
+    <footer class="row">
+      <button on.click={editing.open(:section(section.id, none))}>
+        <Icon name={icons.pencil}/>"Edit section"
+      </button>
+      <button on.click={editing.open(:section(editing.new_id(), section.id))}>
+        <Icon name={icons.plus}/>"Add next section"
+      </button>
+    </footer>
   </aside>
 }

@@ -1,4 +1,6 @@
 // The first screen: the setups, and a map of how far the chosen one gets.
+import icons { Icon }
+import ../forms/editing
 import ../map/game_map { GameMap, Legend }
 import ../parts/preview_banner { PreviewBanner }
 import ../viewing
@@ -12,7 +14,12 @@ pub view TraceScreen() {
     <SetupList/>
     if viewing.current is some(traced) {
       <section class="panel map-panel" aria-label="Map">
-        <header><h1>{viewing.shown.game}</h1></header>
+        <header>
+          <h1>{viewing.shown.game}</h1>
+          <button on.click={editing.open(:section(editing.new_id(), none))}>
+            <Icon name={icons.plus}/>"Add section"
+          </button>
+        </header>
         <Legend/>
         <GameMap register={viewing.shown} traced={traced}/>
       </section>

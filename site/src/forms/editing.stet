@@ -1,0 +1,15 @@
+// Which record's form is open. A new record gets its id as its form opens, so sending that form
+// twice can't add two.
+import ../rules/register { Id }
+
+// `at` is the section from which the form was opened, which a new record starts out attached to.
+pub type Subject = | section(id: Id, at: Id?)
+
+pub var subject: Subject? = none
+
+pub fn open(wanted: Subject) { @subject = wanted }
+
+pub fn close() { @subject = none }
+
+// Ids are random, so that two tabs don't hand out the same one.
+pub fn new_id() -> Id { Random.below(1 << 50) }

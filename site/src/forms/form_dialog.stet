@@ -1,0 +1,113 @@
+// The frame and the fields that the forms share.
+import text_search
+import unicode
+import widgets/combobox { MultiSelect, Option }
+import widgets/dialog
+import ../rules/changes { Change }
+import ../rules/register { Id }
+import ../store
+import ./editing
+
+// How to delete the record, and what to say once it has gone.
+pub data Removal { change: Change, message: Text }
+
+// `change` is what saving would do now, and `problem` is why that would be refused.
+pub view FormDialog(
+  title: Str,
+  change: Change,
+  problem: Text?,
+  removal: Removal? = none,
+  children: view(),
+) {
+  var untouched = change
+  var has_tried = false
+
+  fn save() {
+    @has_tried = true
+    if problem is not none { return }
+    store.change(change)
+    editing.close()
+  }
+
+  // Escape is easy to press by mistake, so it asks before it throws any work away.
+  action dismiss() {
+    skip if running
+
+    if change == @untouched
+        or await dialog.confirm(
+          "Discard what you've entered?",
+          accept: "Discard",
+          decline: "Keep editing",
+          is_destructive: true,
+        ) {
+      editing.close()
+    }
+  }
+
+  <dialog.AlertDialog class="record-form" aria-label={title} on.close={dismiss()}>
+    <form on.submit={save()}>
+      <h2>{title}</h2>
+      children()
+      if @has_tried and problem is some(message) {
+        <p class="alert danger" role="alert">{message}</p>
+      }
+      <footer>
+        if removal is some(it) {
+          <button
+            type="button"
+            class="danger ghost delete"
+            on.click={
+              store.change_and_say(it.change, it.message)
+              editing.close()
+            }
+          >
+            "Delete"
+          </button>
+        }
+        <button type="button" on.click={editing.close()}>"Cancel"</button>
+        <button class="primary">"Save"</button>
+      </footer>
+    </form>
+  </dialog.AlertDialog>
+}
+
+pub view NameField(edit name: Text, placeholder: Str, label: Str = "Name") {
+  <label>
+    {label} <input
+      value={edit @name}
+      placeholder={placeholder}
+      maxlength="100"
+      autocomplete="off"
+      autofocus
+    />
+  </label>
+}
+
+// Why a name can't be used, given the names of the other records of its kind.
+pub fn name_problem(name: Str, noun: Str, others: [Text] = []) -> Text? {
+  if unicode.trim(name).is_empty() { return "Give the {noun} a name." }
+  twin = try others.first_where(other => unicode.name_key(other) == unicode.name_key(name))
+  "There's already a {noun} called “{twin}”."
+}
+
+pub data Choice { id: Id, label: Text }
+
+// Picks any number of records, by typing or from a list.
+pub view Picker(id: HtmlName, label: Str, hint: Str, choices: List<Choice>, edit ids: List<Id>) {
+  var search = ""
+
+  <div class="picker">
+    <label for={id}>{label}</label>
+    <MultiSelect
+      id={id}
+      aria-describedby="{id}-hint"
+      chosen={@ids.filter_map(chosen => choices.first_where(it => it.id == chosen)).map(option_for)}
+      options={choices.filter(it => text_search.contains(it.label, @search)).map(option_for)}
+      on.search={@search = value}
+      on.change={@ids = value.filter_map(option => option.value.to_int())}
+    />
+    <small id="{id}-hint" class="muted">{hint}</small>
+  </div>
+}
+
+fn option_for(choice: Choice) -> Option { Option { value: "{choice.id}", label: choice.label } }
