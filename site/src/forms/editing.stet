@@ -3,7 +3,7 @@
 import ../rules/register { Id }
 
 // `at` is the section from which the form was opened, which a new record starts out attached to.
-pub type Subject = | section(id: Id, at: Id?)
+pub type Subject = section(id: Id, at: Id?) | barrier(id: Id, at: Id?) | setup(Id)
 
 pub var subject: Subject? = none
 

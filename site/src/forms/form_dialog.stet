@@ -92,7 +92,8 @@ pub fn name_problem(name: Str, noun: Str, others: [Text] = []) -> Text? {
 
 pub data Choice { id: Id, label: Text }
 
-// Picks any number of records, by typing or from a list.
+// Picks any number of records, by typing or from a list. Its `pattern` keeps the form from being
+// saved while there are words in it that were typed but never picked.
 pub view Picker(id: HtmlName, label: Str, hint: Str, choices: List<Choice>, edit ids: List<Id>) {
   var search = ""
 
@@ -100,6 +101,9 @@ pub view Picker(id: HtmlName, label: Str, hint: Str, choices: List<Choice>, edit
     <label for={id}>{label}</label>
     <MultiSelect
       id={id}
+      placeholder="Pick from the list…"
+      pattern=" *"
+      title="Pick one from the list, or clear these words."
       aria-describedby="{id}-hint"
       chosen={@ids.filter_map(chosen => choices.first_where(it => it.id == chosen)).map(option_for)}
       options={choices.filter(it => text_search.contains(it.label, @search)).map(option_for)}

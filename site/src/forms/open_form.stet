@@ -1,6 +1,8 @@
 import ../store
+import ./barrier_form { BarrierForm }
 import ./editing
 import ./section_form { SectionForm }
+import ./setup_form { SetupForm }
 
 // Draws whichever form is open. Forms always edit the register itself, and never a preview.
 pub view OpenForm() {
@@ -8,5 +10,7 @@ pub view OpenForm() {
 
   match subject {
     :section(id, at) => <SectionForm key={id} register={store.register} id={id} after={at}/>
+    :barrier(id, at) => <BarrierForm key={id} register={store.register} id={id} at={at}/>
+    :setup(id) => <SetupForm key={id} register={store.register} id={id}/>
   }
 }

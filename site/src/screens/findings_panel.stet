@@ -1,4 +1,6 @@
 // Says in words what the map shows for one setup.
+import icons { Icon }
+import ../forms/editing
 import ../parts/barrier_note { BarrierNote }
 import ../parts/marks { StandingMark, VerdictMark, verdict_tone }
 import ../rules/findings { findings_for }
@@ -11,7 +13,17 @@ pub view FindingsPanel(register: Register, traced: Traced) {
 
   <aside class="panel side-panel" aria-label="Findings">
     <header class="banner" data-tone={verdict_tone(traced.progress.verdict)} role="status">
-      <h2>{traced.setup.name}</h2>
+      <div class="spread">
+        <h2>{traced.setup.name}</h2>
+        <button
+          class="ghost icon small"
+          aria-label="Edit setup"
+          data-tip="Edit setup"
+          on.click={editing.open(:setup(traced.setup.id))}
+        >
+          <Icon name={icons.pencil}/>
+        </button>
+      </div>
       <VerdictMark verdict={traced.progress.verdict}/>
       <p>{verdict_sentence(register, traced.progress)}</p>
     </header>

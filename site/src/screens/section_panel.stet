@@ -44,10 +44,24 @@ pub view SectionPanel(register: Register, traced: Traced, section: Section) {
         for barrier in barriers {
           <BarrierNote register={register} traced={traced} barrier={barrier}>
             if not barrier.notes.is_empty() { <p class="muted notes">{barrier.notes}</p> }
-            <div class="row"><FixButtons id={barrier.id}/></div>
+            <div class="row">
+              <FixButtons id={barrier.id}/>
+              <button
+                class="small ghost"
+                aria-label="Edit {barrier.name}"
+                on.click={editing.open(:barrier(barrier.id, none))}
+              >
+                "Edit"
+              </button>
+            </div>
           </BarrierNote>
         }
       </ul>
+      <div class="row">
+        <button class="primary" on.click={editing.open(:barrier(editing.new_id(), section.id))}>
+          <Icon name={icons.plus}/>"Record a barrier here"
+        </button>
+      </div>
     </section>
     settings = register.settings.filter(setting => setting.places.has(section.id))
     if not settings.is_empty() {

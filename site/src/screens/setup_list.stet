@@ -1,4 +1,6 @@
 // Every setup with how far it gets.
+import icons { Icon }
+import ../forms/editing
 import ../parts/marks { VerdictMark, standing_tone }
 import ../rules/progress { Standing }
 import ../viewing { Traced }
@@ -6,7 +8,12 @@ import ../viewing { Traced }
 // Choosing one of these traces it on the map.
 pub view SetupList() {
   <section class="setups" aria-labelledby="setups-title">
-    <h2 id="setups-title" class="eyebrow">"Play setups"</h2>
+    <header class="spread">
+      <h2 id="setups-title" class="eyebrow">"Play setups"</h2>
+      <button class="ghost small" on.click={editing.open(:setup(editing.new_id()))}>
+        <Icon name={icons.plus}/>"Add setup"
+      </button>
+    </header>
     <ul class="bare-list">
       for traced in viewing.traces key traced.setup.id {
         <li>

@@ -1,0 +1,105 @@
+import unicode
+import ../rules/register { Barrier, Demand, Id, Link, Register, Spot }
+import ../wording { listed, section_name }
+import ./demand_choice { DemandChoice }
+import ./form_dialog { Choice, FormDialog, NameField, Picker, Removal, name_problem }
+
+// A new barrier starts out in the section `at`.
+pub view BarrierForm(register: Register, id: Id, at: Id?) {
+  var name = register.barrier(id)?.name else ""
+  var section: Id? = register.barrier(id)?.spot.section() else at
+  var exit: Id? = if register.barrier(id)?.spot is some(:along(link)) { link.to } else { none }
+  var demand: Demand? = register.barrier(id)?.demand
+  var settings = register.settings_for(id).map(setting => setting.id)
+  var notes = register.barrier(id)?.notes else ""
+
+  live saved: Barrier? = register.barrier(id)
+  live spot = @section.map(from => spot_for(from, @exit))
+
+  // A part that hasn't been chosen gets a stand-in here, and `problem` keeps that from being saved.
+  live barrier = Barrier {
+    id,
+    name: unicode.trim(@name),
+    spot: @spot else :inside(0),
+    demand: @demand else :hearing,
+    notes: unicode.trim(@notes),
+    is_fixed: @saved?.is_fixed else false,
+  }
+
+  <FormDialog
+    title={if @saved is none { "New barrier" } else { "Edit barrier" }}
+    change={:put_barrier(@barrier, @settings)}
+    problem={problem_with(register, @name, @spot, @demand)}
+    removal={@saved.map(it => Removal {
+      change: :remove_barrier(id),
+      message: "Deleted “{it.name}”.",
+    })}
+  >
+    <NameField name={edit @name} label="What happens" placeholder="The door code is only spoken"/>
+    <div class="columns">
+      <label>
+        "Section"
+        <select value={@section} on.change={(@section, @exit) = (value, none)}>
+          <option value="">"Choose…"</option>
+          for choice in register.sections { <option value={choice.id}>{choice.name}</option> }
+        </select>
+      </label>
+      <label>
+        "It blocks"
+        <select value={edit @exit}>
+          <option value="">"The whole section"</option>
+          if @section is some(from) {
+            for to in register.exits(from) {
+              <option value={to}>"Only the way to {section_name(register, to)}"</option>
+            }
+          }
+        </select>
+      </label>
+    </div>
+    <DemandChoice
+      legend="It demands"
+      chosen={Demand.all.filter(it => it == @demand)}
+      is_single={true}
+      on.pick={@demand = value}
+    >
+      if @demand is some(demand) {
+        "Such as {demand.example}. {who_is_affected(register, demand)}"
+      } else {
+        "This decides which setups it affects."
+      }
+    </DemandChoice>
+    if not register.settings.is_empty() {
+      <Picker
+        id="settings"
+        label="Settings that get around it"
+        hint="A setting counts only for those who can reach where it's switched on."
+        choices={register.settings.map(setting => Choice { id: setting.id, label: setting.name })}
+        ids={edit @settings}
+      />
+    }
+    <label>"Notes" <textarea value={edit @notes} rows="2"></textarea></label>
+  </FormDialog>
+}
+
+fn spot_for(section: Id, exit: Id?) -> Spot {
+  if exit is some(to) { :along(Link { from: section, to }) } else { :inside(section) }
+}
+
+fn problem_with(register: Register, name: Str, spot: Spot?, demand: Demand?) -> Text? {
+  if name_problem(name, "barrier") is not none { return "Say what happens." }
+  if not (spot is some(place) and register.has_spot(place)) {
+    return "Choose where the barrier is."
+  }
+
+  if demand is none { return "Choose what it demands of the player." }
+  none
+}
+
+fn who_is_affected(register: Register, demand: Demand) -> Text {
+  names = register.setups.filter(setup => setup.limits.has(demand)).map(setup => setup.name)
+  if names.is_empty() {
+    "None of your setups has this limit yet."
+  } else {
+    "It affects {listed(names)}."
+  }
+}

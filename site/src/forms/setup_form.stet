@@ -1,0 +1,46 @@
+import unicode
+import ../rules/changes { voids_tests }
+import ../rules/register { Demand, Id, Register, Setup }
+import ./demand_choice { DemandChoice }
+import ./form_dialog { FormDialog, NameField, Removal, name_problem }
+
+pub view SetupForm(register: Register, id: Id) {
+  var name = register.setup(id)?.name else ""
+  var limits: List<Demand> = register.setup(id)?.limits else []
+
+  live saved: Setup? = register.setup(id)
+  live other_names = register.setups.filter(setup => setup.id != id).map(setup => setup.name)
+
+  fn toggle(demand: Demand) {
+    if @limits.has(demand) {
+      @limits.retain(other => other != demand)
+    } else {
+      @limits.push(demand)
+    }
+  }
+
+  <FormDialog
+    title={if @saved is none { "New play setup" } else { "Edit play setup" }}
+    change={:put_setup(id, unicode.trim(@name), @limits)}
+    problem={name_problem(@name, "setup", others: @other_names)}
+    removal={@saved.map(it => Removal {
+      change: :remove_setup(id),
+      message: "Deleted “{it.name}”.",
+    })}
+  >
+    <NameField name={edit @name} placeholder="Single switch, without sound…"/>
+    <DemandChoice
+      legend="It has to do without"
+      chosen={@limits}
+      is_single={false}
+      on.pick={toggle(value)}
+    >
+      "Any barrier that demands one of these is in this setup's way."
+    </DemandChoice>
+    if @saved is some(setup) and voids_tests(setup, @limits) and not setup.tested.is_empty() {
+      <p class="alert warning" role="status">
+        "Nobody has played with the new limit, so saving marks {setup.tested.size.with_noun("section", "sections")} as untested again."
+      </p>
+    }
+  </FormDialog>
+}
