@@ -8,6 +8,7 @@ import widgets/toasts
 import widgets/tooltips
 import ./forms/open_form { OpenForm }
 import ./screens/fixes_screen { FixesScreen }
+import ./screens/register_screen { RegisterScreen }
 import ./screens/testing_screen { TestingScreen }
 import ./screens/trace_screen { TraceScreen }
 import ./store
@@ -19,6 +20,7 @@ table Screen | label: Str {
   trace      | "Trace"
   fixes      | "Fixes"
   testing    | "Testing"
+  register   | "Register"
 }
 
 live screen = Screen.from_name(router.query("screen") else "") else :trace
@@ -28,6 +30,7 @@ fn Screen.icon(self) -> Drawing {
     :trace => icons.waypoints
     :fixes => icons.wrench
     :testing => icons.list_checks
+    :register => icons.table_2
   }
 }
 
@@ -87,6 +90,7 @@ view Page() {
         :trace => <TraceScreen/>
         :fixes => <FixesScreen/>
         :testing => <TestingScreen/>
+        :register => <RegisterScreen/>
       }
     </main>
     <OpenForm/>

@@ -3,7 +3,12 @@
 import ../rules/register { Id }
 
 // `at` is the section from which the form was opened, which a new record starts out attached to.
-pub type Subject = section(id: Id, at: Id?) | barrier(id: Id, at: Id?) | setup(Id)
+pub type Subject =
+  | section(id: Id, at: Id?)
+  | barrier(id: Id, at: Id?)
+  | setting(id: Id, at: Id?)
+  | setup(Id)
+  | game
 
 pub var subject: Subject? = none
 

@@ -1,2 +1,3 @@
 .notes { white-space: pre-line }
 .row { --gap: 0.375rem; margin-top: 0.375rem }
+.setting { max-width: 100%; white-space: normal }

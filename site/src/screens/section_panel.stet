@@ -4,10 +4,10 @@ import ../forms/editing
 import ../parts/barrier_note { BarrierNote }
 import ../parts/fix_buttons { FixButtons }
 import ../parts/marks { StandingMark, standing_tone }
-import ../rules/register { Register, Section }
+import ../rules/register { Id, Register, Section }
 import ../store
 import ../viewing { Traced }
-import ../wording { listed, standing_sentence }
+import ../wording { standing_sentence }
 
 pub view SectionPanel(register: Register, traced: Traced, section: Section) {
   fn close() {
@@ -36,40 +36,8 @@ pub view SectionPanel(register: Register, traced: Traced, section: Section) {
       />
       "Tested with “{traced.setup.name}”"
     </label>
-    <section id="barriers-here">
-      <h3 class="eyebrow">"Barriers here"</h3>
-      barriers = register.barriers.filter(barrier => barrier.spot.section() == section.id)
-      if barriers.is_empty() { <p class="muted">"None has been recorded."</p> }
-      <ul class="bare-list loose">
-        for barrier in barriers {
-          <BarrierNote register={register} traced={traced} barrier={barrier}>
-            if not barrier.notes.is_empty() { <p class="muted notes">{barrier.notes}</p> }
-            <div class="row">
-              <FixButtons id={barrier.id}/>
-              <button
-                class="small ghost"
-                aria-label="Edit {barrier.name}"
-                on.click={editing.open(:barrier(barrier.id, none))}
-              >
-                "Edit"
-              </button>
-            </div>
-          </BarrierNote>
-        }
-      </ul>
-      <div class="row">
-        <button class="primary" on.click={editing.open(:barrier(editing.new_id(), section.id))}>
-          <Icon name={icons.plus}/>"Record a barrier here"
-        </button>
-      </div>
-    </section>
-    settings = register.settings.filter(setting => setting.places.has(section.id))
-    if not settings.is_empty() {
-      <section id="settings-here">
-        <h3 class="eyebrow">"Switched on here"</h3>
-        <p>{listed(settings.map(setting => setting.name))}</p>
-      </section>
-    }
+    <BarriersHere register={register} traced={traced} section={section.id}/>
+    <SettingsHere register={register} section={section}/>
     <footer class="row">
       <button on.click={editing.open(:section(section.id, none))}>
         <Icon name={icons.pencil}/>"Edit section"
@@ -79,4 +47,54 @@ pub view SectionPanel(register: Register, traced: Traced, section: Section) {
       </button>
     </footer>
   </aside>
+}
+
+view BarriersHere(register: Register, traced: Traced, section: Id) {
+  barriers = register.barriers.filter(barrier => barrier.spot.section() == section)
+
+  <section id="barriers-here">
+    <h3 class="eyebrow">"Barriers here"</h3>
+    if barriers.is_empty() { <p class="muted">"None has been recorded."</p> }
+    <ul class="bare-list loose">
+      for barrier in barriers {
+        <BarrierNote register={register} traced={traced} barrier={barrier}>
+          if not barrier.notes.is_empty() { <p class="muted notes">{barrier.notes}</p> }
+          <div class="row">
+            <FixButtons id={barrier.id}/>
+            <button
+              class="small ghost"
+              aria-label="Edit {barrier.name}"
+              on.click={editing.open(:barrier(barrier.id, none))}
+            >
+              "Edit"
+            </button>
+          </div>
+        </BarrierNote>
+      }
+    </ul>
+    <div class="row">
+      <button class="primary" on.click={editing.open(:barrier(editing.new_id(), section))}>
+        <Icon name={icons.plus}/>"Record a barrier here"
+      </button>
+    </div>
+  </section>
+}
+
+view SettingsHere(register: Register, section: Section) {
+  settings = register.settings.filter(setting => setting.places.has(section.id))
+
+  if settings.is_empty() and section.kind is not :menu { return }
+  <section id="settings-here">
+    <h3 class="eyebrow">"Settings that are switched on here"</h3>
+    <div class="row">
+      for setting in settings {
+        <button class="small setting" on.click={editing.open(:setting(setting.id, none))}>
+          {setting.name}
+        </button>
+      }
+      <button class="small ghost" on.click={editing.open(:setting(editing.new_id(), section.id))}>
+        <Icon name={icons.plus}/>"Add setting"
+      </button>
+    </div>
+  </section>
 }

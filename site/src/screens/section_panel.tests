@@ -17,8 +17,8 @@ test "recording a test confirms the section and what lies beyond it, for that se
 test "fixing the pause menu brings its setting within reach, but doesn't vouch for the duel" {
   tab = open_tab("/")
   open_section(tab, "Pause menu")
-  expect tab.texts(css("#settings-here p"))
-    == ["Sound captions, Remap controls, Toggle holds and Shape markers"]
+  expect tab.texts(css("#settings-here .setting"))
+    == ["Sound captions", "Remap controls", "Toggle holds", "Shape markers"]
   tab.click("Mark fixed: Pause wheel needs two hands")
   expect drawn_as(tab, "good").has("Clockwork hall")
   expect drawn_as(tab, "unknown") == ["Sea caves", "Keeper's duel"]

@@ -1,0 +1,14 @@
+import unicode
+import ./form_dialog { FormDialog, NameField, name_problem }
+
+pub view GameForm(current: Str) {
+  var name: Text = current
+
+  <FormDialog
+    title="Rename the game"
+    change={:rename_game(unicode.trim(@name))}
+    problem={name_problem(@name, "game")}
+  >
+    <NameField name={edit @name} placeholder="The game that you're testing"/>
+  </FormDialog>
+}

@@ -1,0 +1,69 @@
+import test_tabs { BrowserTab, css, open_tab, role }
+import ../helpers { open_section, pick, verdicts }
+
+with test_tabs
+
+fn row(tab: BrowserTab, name: Str) -> List<Text> {
+  at = tab.texts(css("tbody .row-link")).find(name) else return []
+  tab.texts(css("tbody tr"))[at..at + 1]
+}
+
+test "each table shows what was recorded" {
+  tab = open_tab("/?screen=register")
+  expect tab.texts(role(:tab))
+    == ["Barriers (13)", "Sections (13)", "Settings (7)", "Play setups (5)"]
+  expect row(tab, "Hold to keep your grip")
+    == ["Hold to keep your grip Cliff path Long holds Toggle holds Open"]
+  expect row(tab, "Tide table is tiny")
+    == ["Tide table is tiny Harbor town Seeing fine detail – Fixed"]
+  tab.click("Sections (13)")
+  expect row(tab, "Title screen")
+    == ["Title screen Part of the game (start) Options menu, The shipwreck 0"]
+  expect row(tab, "Sea caves") == ["Sea caves Part of the game Bell tower, Smugglers' vault 1"]
+  expect row(tab, "Harbor town")[0].ends_with(" 0")
+  tab.click("Settings (7)")
+  expect row(tab, "Sound captions")
+    == ["Sound captions Options menu, Pause menu Bell order is a sound-only clue"]
+  tab.click("Play setups (5)")
+  expect row(tab, "One-handed") == ["One-handed Two hands, Moving the pad 11"]
+}
+
+test "offering a setting in a menu that can be reached makes it count" {
+  tab = open_tab("/?screen=register")
+  tab.click("Settings (7)")
+  tab.click("Remap controls")
+  pick(tab, "Switched on in", "Options menu")
+  tab.click("Save")
+  tab.click("Trace")
+  expect tab.is_visible("Clockwork hall: Passable") and tab.is_visible("Pause menu: Blocked")
+}
+
+test "a setting is added from its menu, and has to be switched on somewhere" {
+  tab = open_tab("/")
+  open_section(tab, "Options menu")
+  tab.click("Add setting")
+  tab.type("Name", "Slow combat")
+  pick(tab, "Gets around", "Half a second to parry (Keeper's duel)")
+  tab.click("Remove: Options menu")
+  tab.click("Save")
+  expect tab.texts(role(:alert)) == ["Choose where it's switched on."]
+  pick(tab, "Switched on in", "Options menu")
+  tab.click("Save")
+  expect verdicts(tab)[4] == "Not confirmed"
+}
+
+test "deleting a setting takes its workarounds away" {
+  tab = open_tab("/")
+  open_section(tab, "Options menu")
+  tab.click("Sound captions")
+  tab.click("Delete")
+  expect verdicts(tab)[1] == "Can't finish"
+}
+
+test "the game can be renamed" {
+  tab = open_tab("/?screen=register")
+  tab.click("Rename the game")
+  tab.type("Name", "Lighthouse 2")
+  tab.press("enter")
+  expect tab.title() == "Register · Lighthouse 2 · Barrier Register"
+}
