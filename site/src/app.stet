@@ -6,6 +6,7 @@ import widgets/dialog
 import widgets/shortcuts { Command }
 import widgets/toasts
 import widgets/tooltips
+import ./file_menu { FileMenu }
 import ./forms/open_form { OpenForm }
 import ./screens/fixes_screen { FixesScreen }
 import ./screens/register_screen { RegisterScreen }
@@ -82,6 +83,7 @@ view Page() {
         >
           <Icon name={icons.redo_2}/>
         </button>
+        <FileMenu/>
       </div>
     </header>
     <main>

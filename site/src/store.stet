@@ -25,7 +25,8 @@ pub live can_redo = @history.can_redo()
 pub live has_save_failed = @saved.has_failed
 pub live is_unreadable = @saved.is_unreadable
 
-pub fn change(wanted: Change) {
+// Returns whether that made any difference.
+pub fn change(wanted: Change) -> ignorable Bool {
   before = @saved.change(register => {
     earlier = copy register
     changes.apply(edit register, wanted)
@@ -37,8 +38,13 @@ pub fn change(wanted: Change) {
 
 // Makes a change whose subject then leaves the screen, so it says what happened.
 pub fn change_and_say(wanted: Change, message: Str) {
-  change(wanted)
-  offer_undo(message)
+  if change(wanted) { offer_undo(message) }
+}
+
+pub fn replace_register(next: Register, message: Str) {
+  before = copy @register
+  @saved.set(next)
+  if remember(before) { offer_undo(message) }
 }
 
 pub fn undo() {
@@ -64,9 +70,11 @@ action offer_undo(message: Text) {
   if await toasts.show_with_button(message, "Undo that") { step_back() }
 }
 
-fn remember(take before: Register) {
+fn remember(take before: Register) -> Bool {
+  if before == @register { return false }
   offer_undo.stop()
-  if before != @register { @history.record(before) }
+  @history.record(before)
+  true
 }
 
 // Undoing past another tab's change would erase it.

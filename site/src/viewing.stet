@@ -39,3 +39,9 @@ pub fn set_previewed(barrier: Id, is_on: Bool) {
 }
 
 pub fn end_preview() { @preview_ids.clear() }
+
+// Another register may use the same ids for other things.
+pub fn reset() {
+  (@chosen_setup, @chosen_section) = (none, none)
+  end_preview()
+}

@@ -5,7 +5,7 @@ pub view GameForm(current: Str) {
   var name: Text = current
 
   <FormDialog
-    title="Rename the game"
+    title="Name the game"
     change={:rename_game(unicode.trim(@name))}
     problem={name_problem(@name, "game")}
   >

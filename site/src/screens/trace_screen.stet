@@ -1,33 +1,42 @@
-// The first screen: the setups, and a map of how far the chosen one gets.
+// The first screen: the setups, a map of how far the chosen one gets, and the reasons.
 import icons { Icon }
 import ../forms/editing
 import ../map/game_map { GameMap, Legend }
 import ../parts/preview_banner { PreviewBanner }
+import ../sample { sample }
 import ../viewing
 import ./findings_panel { FindingsPanel }
+import ./getting_started { FirstSteps, SampleNote }
 import ./section_panel { SectionPanel }
 import ./setup_list { SetupList }
 
 pub view TraceScreen() {
-  <PreviewBanner/>
-  <div class="trace">
-    <SetupList/>
-    if viewing.current is some(traced) {
+  register = viewing.shown
+
+  if viewing.current is some(traced) and not register.sections.is_empty() {
+    <PreviewBanner/>
+    <div class="trace">
+      <div class="choices">
+        <SetupList/>
+        if register.game == sample.game { <SampleNote/> }
+      </div>
       <section class="panel map-panel" aria-label="Map">
         <header>
-          <h1>{viewing.shown.game}</h1>
+          <h1>{register.game}</h1>
           <button on.click={editing.open(:section(editing.new_id(), none))}>
             <Icon name={icons.plus}/>"Add section"
           </button>
         </header>
         <Legend/>
-        <GameMap register={viewing.shown} traced={traced}/>
+        <GameMap register={register} traced={traced}/>
       </section>
       if viewing.section is some(section) {
-        <SectionPanel key={section.id} register={viewing.shown} traced={traced} section={section}/>
+        <SectionPanel key={section.id} register={register} traced={traced} section={section}/>
       } else {
-        <FindingsPanel register={viewing.shown} traced={traced}/>
+        <FindingsPanel register={register} traced={traced}/>
       }
-    }
-  </div>
+    </div>
+  } else {
+    <FirstSteps register={register}/>
+  }
 }

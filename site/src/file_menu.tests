@@ -1,0 +1,90 @@
+import test_tabs { BrowserTab, css, open_tab, role }
+import ./helpers { open_section, verdicts }
+
+with test_tabs
+
+fn choose(tab: BrowserTab, item: Str) {
+  tab.click("File")
+  tab.click(item)
+}
+
+fn drop(tab: BrowserTab, name: Str, bytes: [u8]) {
+  tab.add_file(name, "application/json", bytes)
+  tab.drop_files(css(".drop-zone"), [name])
+}
+
+test "a game is built up from nothing until it can be finished" {
+  tab = open_tab("/")
+  tab.click("Start your own")
+  tab.type("Name", "Pong")
+  tab.click("Save")
+  tab.click("Add a play setup")
+  tab.type("Name", "Muted")
+  tab.click("Save")
+  tab.click("Add a section")
+  tab.type("Name", "Title")
+  tab.click("Save")
+  expect tab.is_visible("No section is marked as an ending.")
+    and not tab.is_visible("Start your own")
+  open_section(tab, "Title")
+  tab.click("Tested with “Muted”")
+  tab.click("Add next section")
+  tab.type("Name", "Match point")
+  tab.type("Kind", "Ending")
+  tab.click("Save")
+  expect verdicts(tab) == ["Not confirmed"]
+  open_section(tab, "Match point")
+  tab.click("Tested with “Muted”")
+  expect verdicts(tab) == ["Can finish"]
+}
+
+test "every screen has something to say about an empty register" {
+  tab = open_tab("/")
+  choose(tab, "New register")
+  tab.click("Cancel")
+  tab.click("Fixes")
+  expect tab.is_visible("There are no open barriers to rank.")
+  tab.click("Testing")
+  expect tab.is_visible("0 of 0 tested")
+  tab.click("Register")
+  expect tab.is_visible("No barrier has been recorded yet.")
+}
+
+test "a downloaded register opens in another browser, without its preview" {
+  tab = open_tab("/?screen=fixes")
+  tab.click("Mark fixed: Half a second to parry")
+  tab.click("Preview fix: Pause wheel needs two hands")
+  choose(tab, "Download the register")
+  file = tab.downloads()[0]
+  expect file.name == "The Drowned Lighthouse.json"
+
+  other = open_tab("/?screen=fixes", browser: "colleague")
+  other.click("Preview fix: Two levers must be pulled at once")
+  choose(other, "Open a register…")
+  drop(other, file.name, file.body)
+  expect other.count(css("dialog")) == 0
+  expect verdicts(other)
+    == ["Can't finish", "Can finish", "Can't finish", "Not confirmed", "Not confirmed"]
+}
+
+test "a file that isn't a register changes nothing" {
+  tab = open_tab("/")
+  choose(tab, "Open a register…")
+  drop(tab, "scores.json", `{"game": "Chess"}`.bytes)
+  expect tab.has_text(role(:alert), "“scores.json” isn't a register")
+  tab.click("Cancel")
+  expect verdicts(tab).size == 5 and tab.is_disabled("Undo")
+}
+
+test "work isn't replaced without a question, and Undo brings it back" {
+  tab = open_tab("/?screen=testing")
+  tab.click("Mark tested: Sea caves, One-handed")
+  choose(tab, "Load the sample")
+  tab.click("Cancel")
+  expect tab.is_visible("54 of 65 tested")
+  choose(tab, "Load the sample")
+  tab.click("Replace")
+  expect tab.is_visible("53 of 65 tested")
+  tab.click("Undo")
+  expect tab.is_visible("54 of 65 tested")
+}
