@@ -5,6 +5,7 @@ import uploads
 import widgets/dialog
 import widgets/menus { Menu, MenuItem }
 import ./forms/editing
+import ./report { report }
 import ./rules/file_format
 import ./rules/register { Register }
 import ./sample { sample }
@@ -26,6 +27,9 @@ pub view FileMenu() {
       <Icon name={icons.folder_open}/>"Open a register…"
     </MenuItem>
     <MenuItem on.click={download()}><Icon name={icons.download}/>"Download the register"</MenuItem>
+    <MenuItem on.click={download_report()}>
+      <Icon name={icons.file_text}/>"Download a report"
+    </MenuItem>
     <MenuItem on.click={load_sample()}><Icon name={icons.gamepad_2}/>"Load the sample"</MenuItem>
   </Menu>
   if @is_opening { <OpenDialog on.close={@is_opening = false}/> }
@@ -67,6 +71,10 @@ fn read_register(file: File) -> Register? {
 
 fn download() {
   Files.download(File([file_format.to_text(store.register)], "{store.register.game}.json"))
+}
+
+fn download_report() {
+  Files.download(File([report(store.register)], "{store.register.game} access report.md"))
 }
 
 pub action start_blank() {

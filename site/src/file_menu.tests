@@ -88,3 +88,12 @@ test "work isn't replaced without a question, and Undo brings it back" {
   tab.click("Undo")
   expect tab.is_visible("54 of 65 tested")
 }
+
+test "a report is of the game as it is, even during a preview" {
+  tab = open_tab("/?screen=fixes")
+  tab.click("Preview fix: Pause wheel needs two hands")
+  choose(tab, "Download a report")
+  lines = tab.downloads()[0].body.utf8_lossy().lines().map(line => "{line}")
+  expect lines.has("### One-handed: Can't finish")
+  expect lines.has("### 3. Pause wheel needs two hands (+4)")
+}
