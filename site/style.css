@@ -78,6 +78,7 @@ button.link { text-align: start; white-space: normal }
 .screen-title { display: flex; flex-wrap: wrap; justify-content: space-between; align-items: center; gap: 0.75rem }
 .screen-title h1 { margin: 0; font-size: 1.5rem }
 .screen-title p { margin: 0.125rem 0 0; color: var(--muted-foreground) }
+.screen-title button { background: var(--card); box-shadow: 0 0 0 1px var(--border) }
 .screen-title select { width: auto; max-width: 100% }
 
 .with-aside {
@@ -92,3 +93,17 @@ button.link { text-align: start; white-space: normal }
 [tabindex="-1"]:focus { outline: none }
 
 .reading-width { max-width: 72rem; margin-inline: auto }
+
+@media (width >= 1100px) {
+  .with-aside > aside { position: sticky; top: calc(var(--look-bars) + 4rem) }
+}
+
+@media (width < 1100px) {
+  .with-aside { grid-template-columns: minmax(0, 1fr) }
+  .with-aside > aside { order: -1 }
+}
+
+@media (width < 800px) {
+  .shell > header, .shell > main { padding-inline: 0.75rem }
+  .panel { padding: 0.75rem }
+}

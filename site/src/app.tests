@@ -1,4 +1,4 @@
-import test_tabs { css, open_tab }
+import test_tabs { css, open_tab, role }
 
 with test_tabs
 
@@ -11,4 +11,30 @@ test "a first visit shows how far each of the sample's setups gets" {
   expect tab.texts(css(".setup small")) == [7, 12, 1, 10, 10].map(count => "{count} of 13 passable")
   expect tab.count(css(".setup[aria-pressed=true] i[data-tone=good]")) == 7
   expect tab.count(css(".setup[aria-pressed=true] i[data-tone=bad]")) == 2
+}
+
+test "every screen fits a phone" {
+  set_time_limit(120s)
+  tab = open_tab("/")
+  tab.resize(360, 740)
+  for screen in ["Trace", "Fixes", "Testing", "Register"] {
+    tab.click(role(:link, screen))
+    expect not tab.overflows_horizontally(css("html"))
+  }
+}
+
+test "another screen opens at its top, and Back returns to the last" {
+  set_time_limit(120s)
+  tab = open_tab("/?screen=fixes")
+  tab.scroll_by(css("h1"), 0.0, 600.0)
+  tab.click("Testing")
+  expect tab.bounding_box(css("h1")).y > 50.0
+  tab.back()
+  expect tab.is_visible("Which fix opens the most")
+}
+
+test "random clicks and keys never break the page" {
+  set_time_limit(120s)
+  tab = open_tab("/?screen={each("trace", "register")}")
+  tab.run_random_steps(60)
 }

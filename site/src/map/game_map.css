@@ -97,3 +97,10 @@
 }
 
 .legend li { display: flex; align-items: center; gap: 0.4em; margin: 0 }
+
+/* On a phone, a section's standing shrinks to its icon, which leaves room for a larger name. */
+@container (width < 440px) {
+  .node { padding: 0 0.3em; font-size: calc(20 * var(--unit)) }
+  .node :global(.mark) { position: absolute; top: -0.75em; left: -0.4em; width: 1.3em; overflow: hidden; border-radius: 50%; background: var(--card) }
+  .node :global(.mark svg) { flex: none; width: 1.3em; height: 1.3em }
+}

@@ -1,6 +1,6 @@
 .preview {
   position: sticky;
-  top: calc(var(--look-bars) + 0.25rem);
+  top: 3.5rem;
   z-index: 5;
   display: flex;
   flex-wrap: wrap;

@@ -1,0 +1,1 @@
+button[aria-pressed="true"] { background: var(--selected); color: var(--primary-text); box-shadow: inset 0 0 0 1.5px var(--ring) }
