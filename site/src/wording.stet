@@ -1,7 +1,7 @@
 // The sentences that explain a trace. The screens and the report share them.
 import ./rules/effects { Effect, effect_of }
 import ./rules/progress { Progress, Standing, connected }
-import ./rules/ranking { Gain }
+import ./rules/ranking { Fix, Gain }
 import ./rules/register { Barrier, Id, Register, Setting, Setup, Spot }
 
 // Joins names as in "a, b and c".
@@ -86,6 +86,12 @@ fn out_of_reach(register: Register, setting: Setting, barrier: Barrier) -> Text 
   "“{setting.name}” would get around it, but {reason}."
 }
 
+pub fn unlock_sentence(fix: Fix) -> Text {
+  if fix.unlocked() == 0 { return "Fixing only this unlocks nothing." }
+  ending = if fix.endings() > 0 { ", including an ending" } else { "" }
+  "A fix unlocks {fix.unlocked().with_noun("section", "sections")}{ending}."
+}
+
 pub fn gain_sentence(register: Register, gain: Gain) -> Text {
   var parts = List<Text>()
   if not gain.passable.is_empty() {
@@ -108,7 +114,8 @@ pub fn no_gain_sentence(register: Register, traces: [(Setup, Progress)], barrier
   if affected.is_empty() {
     "It affects no setup that's counted here."
   } else if stopped.is_empty() {
-    "There's a setting for it that no known barrier keeps out of reach."
+    names = register.settings_for(barrier.id).map(setting => "“{setting.name}”")
+    "It has a workaround in {listed(names, last_word: "or")}, which no known barrier keeps out of reach."
   } else if barrier.spot is :along(link)
       and stopped.all(((_, progress)) => progress.hoped.has(link.to)) {
     "There's another way to {section_name(register, link.to)}."

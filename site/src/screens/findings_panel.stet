@@ -2,11 +2,13 @@
 import icons { Icon }
 import ../forms/editing
 import ../parts/barrier_note { BarrierNote }
+import ../parts/fix_buttons { FixButtons }
 import ../parts/marks { StandingMark, VerdictMark, verdict_tone }
 import ../rules/findings { findings_for }
+import ../rules/ranking { rank }
 import ../rules/register { Barrier, Register }
 import ../viewing { Traced }
-import ../wording { listed, verdict_sentence }
+import ../wording { listed, unlock_sentence, verdict_sentence }
 
 pub view FindingsPanel(register: Register, traced: Traced) {
   live findings = findings_for(register, traced.setup, traced.progress)
@@ -41,13 +43,7 @@ pub view FindingsPanel(register: Register, traced: Traced) {
         }
       </ul>
     </section>
-    <Barriers
-      id="stopping"
-      title="Stopped by"
-      barriers={@findings.stopping}
-      register={register}
-      traced={traced}
-    />
+    <Stoppers barriers={@findings.stopping} register={register} traced={traced}/>
     <Barriers
       id="further-on"
       title="Waiting further on"
@@ -71,6 +67,24 @@ pub view FindingsPanel(register: Register, traced: Traced) {
       }
     </section>
   </aside>
+}
+
+// The barriers that stop this setup, with the one that's most worth fixing first.
+view Stoppers(barriers: List<Barrier>, register: Register, traced: Traced) {
+  live fixes = rank(register, [traced.setup]).filter(fix => barriers.has(fix.barrier))
+
+  if barriers.is_empty() { return }
+  <section id="stopping" tabindex="-1">
+    <h3 class="eyebrow">"Stopped by"</h3>
+    <ul class="bare-list loose">
+      for fix in @fixes key fix.barrier.id {
+        <BarrierNote register={register} traced={traced} barrier={fix.barrier}>
+          <span class="unlocks">{unlock_sentence(fix)}</span>
+          <div class="row"><FixButtons id={fix.barrier.id}/></div>
+        </BarrierNote>
+      }
+    </ul>
+  </section>
 }
 
 view Barriers(

@@ -14,6 +14,10 @@ test "a workaround in a blocked menu doesn't count, and the panel says why" {
     "No setting gets around it.",
     "“Remap controls” would get around it, but it's switched on in Pause menu, which this setup can't get through.",
   ]
+  expect tab.texts(css(".unlocks")) == [
+    "A fix unlocks 4 sections, including an ending.",
+    "A fix unlocks 3 sections, including an ending.",
+  ]
   expect tab.texts(css("#worked-around p")) == ["“Auto-row”, in Options menu, gets around it."]
   expect tab.texts(css("#untested p")) == ["Sea caves and Keeper's duel"]
 }
@@ -34,6 +38,7 @@ test "a barrier on a side path is listed, but the game can still be finished" {
   choose_setup(tab, "Without sound")
   expect tab.texts(css(".banner .mark")) == ["Can finish"]
   expect tab.has_text(css(".banner"), "though 1 optional section is closed")
+  expect tab.texts(css(".unlocks")) == ["A fix unlocks 1 section."]
   expect tab.texts(css("#stopping small")) == ["Sea caves → Smugglers' vault · Hearing"]
   expect tab.texts(css("#untested p")) == ["Nothing is left to test."]
 }

@@ -31,7 +31,7 @@ test "the sample's barriers are ranked by the sections that each would unlock" {
 test "a barrier that unlocks nothing says why" {
   tab = open_tab("/?screen=fixes")
   expect tab.texts(css("#idle h3")).size == 5
-  expect tab.has_text(css("#idle li", showing: "Rowing"), "There's a setting for it")
+  expect tab.has_text(css("#idle li", showing: "Rowing"), "It has a workaround in “Auto-row”")
   expect tab.has_text(
     css("#idle li", showing: "no audio cue"),
     "Another barrier has to be fixed as well.",

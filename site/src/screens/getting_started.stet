@@ -19,7 +19,7 @@ pub view FirstSteps(register: Register) {
   <section class="panel steps">
     <h1>{register.game}</h1>
     <p class="muted">
-      "Add one of each, and the map will appear. Barriers and settings can follow as you play."
+      "Add a setup and a section, and the map will appear. Barriers and settings can follow as you play."
     </p>
     <ol class="bare-list loose">
       <Step

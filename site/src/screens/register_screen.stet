@@ -101,6 +101,10 @@ view Records<T: fields.Fields + Owned + Copy>(
       text = @table.cell_text(row, field)
       if field == "name" {
         <button class="link row-link" on.click={editing.open(tab.subject(id(row)))}>{text}</button>
+      } else if field == "status" {
+        <span class="badge" class.success={text == "Fixed"} class.danger={text == "Open"}>
+          {text}
+        </span>
       } else {
         "{text}"
       }

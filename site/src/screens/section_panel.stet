@@ -7,7 +7,7 @@ import ../parts/marks { StandingMark, standing_tone }
 import ../rules/register { Id, Register, Section }
 import ../store
 import ../viewing { Traced }
-import ../wording { standing_sentence }
+import ../wording { section_name, standing_sentence }
 
 pub view SectionPanel(register: Register, traced: Traced, section: Section) {
   fn close() {
@@ -38,6 +38,18 @@ pub view SectionPanel(register: Register, traced: Traced, section: Section) {
     </label>
     <BarriersHere register={register} traced={traced} section={section.id}/>
     <SettingsHere register={register} section={section}/>
+    <Neighbors
+      id="entries-here"
+      title="Reached from"
+      register={register}
+      sections={register.entries(section.id)}
+    />
+    <Neighbors
+      id="exits-here"
+      title="Leads to"
+      register={register}
+      sections={register.exits(section.id)}
+    />
     <footer class="row">
       <button on.click={editing.open(:section(section.id, none))}>
         <Icon name={icons.pencil}/>"Edit section"
@@ -96,5 +108,22 @@ view SettingsHere(register: Register, section: Section) {
         <Icon name={icons.plus}/>"Add setting"
       </button>
     </div>
+  </section>
+}
+
+// The map's connections as links, so that it can be walked without seeing it.
+view Neighbors(id: HtmlName, title: Str, register: Register, sections: List<Id>) {
+  if sections.is_empty() { return }
+  <section id={id}>
+    <h3 class="eyebrow">{title}</h3>
+    <ul class="bare-list neighbors">
+      for section in sections {
+        <li>
+          <button class="link" on.click={viewing.choose_section(section)}>
+            {section_name(register, section)}
+          </button>
+        </li>
+      }
+    </ul>
   </section>
 }

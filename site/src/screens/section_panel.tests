@@ -35,3 +35,12 @@ test "the focus goes to the section's panel, and comes back on Escape" {
   tab.press("escape")
   expect tab.is_focused("Bell tower: Passable") and tab.is_visible("Stopped by")
 }
+
+test "the panel's links walk the map" {
+  tab = open_tab("/")
+  open_section(tab, "Bell tower")
+  expect tab.texts(css("#entries-here li")) == ["Cliff path", "Sea caves"]
+  tab.click(css("#exits-here button"))
+  expect tab.is_focused(css("h2", text: "Clockwork hall"))
+  expect tab.texts(css(".banner .mark")) == ["Blocked"]
+}
