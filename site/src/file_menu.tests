@@ -1,5 +1,5 @@
 import test_tabs { BrowserTab, css, open_tab, role }
-import ./helpers { open_section, verdicts }
+import ./helpers { verdicts }
 
 with test_tabs
 
@@ -24,16 +24,13 @@ test "a game is built up from nothing until it can be finished" {
   tab.click("Add a section")
   tab.type("Name", "Title")
   tab.click("Save")
-  expect tab.is_visible("No section is marked as an ending.")
-    and not tab.is_visible("Start your own")
-  open_section(tab, "Title")
+  expect verdicts(tab) == ["No route mapped"] and not tab.is_visible("Start your own")
   tab.click("Tested with “Muted”")
   tab.click("Add next section")
   tab.type("Name", "Match point")
   tab.type("Kind", "Ending")
   tab.click("Save")
   expect verdicts(tab) == ["Not confirmed"]
-  open_section(tab, "Match point")
   tab.click("Tested with “Muted”")
   expect verdicts(tab) == ["Can finish"]
 }

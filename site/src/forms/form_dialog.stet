@@ -17,6 +17,7 @@ pub view FormDialog(
   change: Change,
   problem: Text?,
   removal: Removal? = none,
+  on.saved,
   children: view(),
 ) {
   var untouched = change
@@ -26,6 +27,7 @@ pub view FormDialog(
     @has_tried = true
     if problem is not none { return }
     store.change(change)
+    on.saved()
     editing.close()
   }
 

@@ -1,5 +1,6 @@
 import unicode
 import ../rules/register { Id, Kind, Link, Register, Section }
+import ../viewing
 import ../wording { listed, section_name }
 import ./form_dialog { Choice, FormDialog, NameField, Picker, Removal, name_problem }
 
@@ -27,6 +28,7 @@ pub view SectionForm(register: Register, id: Id, after: Id?) {
     )}
     problem={name_problem(@name, "section", others: @others.map(section => section.name))}
     removal={register.section(id).map(section => removal_of(register, section))}
+    on.saved={viewing.choose_section(id)}
   >
     <NameField name={edit @name} placeholder="A level, a boss, a menu…"/>
     <label>

@@ -26,7 +26,7 @@ test "a section needs a name of its own, and the form keeps what was entered" {
   tab.type("Name", "Bad ending")
   tab.double_click("Save")
   expect tab.count(css(".node")) == 14
-  open_section(tab, "Bad ending")
+  expect tab.texts(css(".banner h2")) == ["Bad ending"]
   expect tab.has_text(css(".banner"), "No connections lead here from the start.")
   tab.click("Edit section")
   expect tab.value("Kind") == "ending"

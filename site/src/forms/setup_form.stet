@@ -1,6 +1,7 @@
 import unicode
 import ../rules/changes { voids_tests }
 import ../rules/register { Demand, Id, Register, Setup }
+import ../viewing
 import ./demand_choice { DemandChoice }
 import ./form_dialog { FormDialog, NameField, Removal, name_problem }
 
@@ -27,6 +28,7 @@ pub view SetupForm(register: Register, id: Id) {
       change: :remove_setup(id),
       message: "Deleted “{it.name}”.",
     })}
+    on.saved={viewing.choose_setup(id)}
   >
     <NameField name={edit @name} placeholder="Single switch, without sound…"/>
     <DemandChoice

@@ -10,7 +10,7 @@ test "a new setup meets the barriers that are known, and nothing is passable for
   tab.click("Hearing")
   tab.click("Rapid presses")
   tab.click("Save")
-  choose_setup(tab, "Deaf, with a tremor")
+  expect tab.texts(css(".banner h2")) == ["Deaf, with a tremor"]
   expect drawn_as(tab, "good").is_empty() and drawn_as(tab, "bad") == ["Fishing contest"]
   expect tab.texts(css(".banner .mark")) == ["Not confirmed"]
   expect tab.has_text(
