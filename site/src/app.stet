@@ -109,7 +109,7 @@ view StorageWarning() {
     </p>
   } else if store.is_unreadable {
     <p class="alert warning" role="alert">
-      "The register that this browser had saved can't be read, so this is the sample."
+      "The register that this browser had saved can't be read, so this is the sample. Your first change sets the old text aside in the browser's storage, as “register.unread”."
     </p>
   }
 }

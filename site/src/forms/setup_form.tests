@@ -24,7 +24,7 @@ test "a setup that gains a limit has to be tested again, and the form says so fi
   choose_setup(tab, "Without sound")
   tab.click("Edit setup")
   expect tab.count(css("dialog .alert")) == 0
-  tab.click("Speaking")
+  tab.click("Speech")
   expect tab.has_text(css("dialog .alert"), "marks 13 sections as untested again")
   tab.click("Save")
   expect verdicts(tab)[1] == "Not confirmed" and drawn_as(tab, "good").is_empty()

@@ -32,3 +32,18 @@ test "choosing another setup traces that one" {
   expect tab.attribute(css(".on-wire .pip[data-tone=bad]"), "data-tip")
     == "Hidden door is found by its echo"
 }
+
+test "a barred connection and its token are drawn between their own two sections" {
+  set_time_limit(120s)
+  tab = open_tab("/")
+  choose_setup(tab, "Without sound")
+  caves = tab.bounding_box("Sea caves: Passable")
+  vault = tab.bounding_box("Smugglers' vault: Cut off")
+  expect caves.width > 100.0 and caves.y + caves.height < vault.y
+
+  head = tab.bounding_box(css(".wire[data-crossing=barred] .head"))
+  expect vault.x < head.x < vault.x + vault.width and (head.y + head.height - vault.y).abs() < 2.0
+  token = tab.bounding_box(css(".on-wire"))
+  expect caves.y + caves.height < token.y + token.height / 2.0 < vault.y
+  expect caves.x < token.x < caves.x + caves.width
+}

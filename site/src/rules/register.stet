@@ -5,21 +5,21 @@ pub type Id = Int
 
 // Something that a game can ask of a player. A barrier makes one demand, and it stands in the way
 // of each setup that can't meet it.
-pub table Demand | label: Str           | example: Str {
-  hearing        | "Hearing"            | "a clue or a warning that is only a sound"
-  sight          | "Sight"              | "a menu or a route with no narration or audio cue"
-  small_detail   | "Seeing fine detail" | "tiny text, or low contrast"
-  color          | "Telling colors"     | "things that differ only in color"
-  two_hands      | "Two hands"          | "both sticks, or buttons far apart, at once"
-  mashing        | "Rapid presses"      | "a button that must be mashed"
-  holding        | "Long holds"         | "a button that must be held down"
-  aiming         | "Precise aim"        | "a small or moving target"
-  reflexes       | "Quick reactions"    | "a prompt with a short time limit"
-  motion         | "Moving the pad"     | "shaking or tilting the controller"
-  speech         | "Speaking"           | "a voice command"
-  reading        | "Reading"            | "long or timed text that is never read aloud"
-  memory         | "Remembering"        | "a code or a task that is shown only once"
-  flashing       | "Bearing flashes"    | "strobes, or a shaking camera"
+pub table Demand | label: Str        | example: Str {
+  hearing        | "Hearing"         | "a clue or a warning that is only a sound"
+  sight          | "Sight"           | "a menu or a route with no narration or audio cue"
+  small_detail   | "Sharp sight"     | "tiny text, or low contrast"
+  color          | "Color vision"    | "things that differ only in color"
+  two_hands      | "Two hands"       | "both sticks, or buttons far apart, at once"
+  mashing        | "Rapid presses"   | "a button that must be mashed"
+  holding        | "Long holds"      | "a button that must be held down"
+  aiming         | "Precise aim"     | "a small or moving target"
+  reflexes       | "Quick reactions" | "a prompt with a short time limit"
+  motion         | "Motion controls" | "shaking or tilting the controller"
+  speech         | "Speech"          | "a voice command"
+  reading        | "Reading"         | "long or timed text that is never read aloud"
+  memory         | "Memory"          | "a code or a task that is shown only once"
+  flashing       | "Flashing lights" | "strobes, or a shaking camera"
 }
 
 pub table Kind | label: Str {

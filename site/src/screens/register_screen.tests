@@ -14,8 +14,7 @@ test "each table shows what was recorded" {
     == ["Barriers (13)", "Sections (13)", "Settings (7)", "Play setups (5)"]
   expect row(tab, "Hold to keep your grip")
     == ["Hold to keep your grip Cliff path Long holds Toggle holds Open"]
-  expect row(tab, "Tide table is tiny")
-    == ["Tide table is tiny Harbor town Seeing fine detail – Fixed"]
+  expect row(tab, "Tide table is tiny") == ["Tide table is tiny Harbor town Sharp sight – Fixed"]
   tab.click("Sections (13)")
   expect row(tab, "Title screen")
     == ["Title screen Part of the game (start) Options menu, The shipwreck 0"]
@@ -25,7 +24,7 @@ test "each table shows what was recorded" {
   expect row(tab, "Sound captions")
     == ["Sound captions Options menu, Pause menu Bell order is a sound-only clue"]
   tab.click("Play setups (5)")
-  expect row(tab, "One-handed") == ["One-handed Two hands, Moving the pad 11"]
+  expect row(tab, "One-handed") == ["One-handed Two hands, Motion controls 11"]
 }
 
 test "offering a setting in a menu that can be reached makes it count" {
