@@ -1,5 +1,5 @@
 import test_tabs { css, open_tab }
-import ../helpers { choose_setup }
+import ../helpers { choose_setup, open_section }
 
 with test_tabs
 
@@ -41,4 +41,15 @@ test "a barrier on a side path is listed, but the game can still be finished" {
   expect tab.texts(css(".unlocks")) == ["A fix unlocks 1 section."]
   expect tab.texts(css("#stopping small")) == ["Sea caves → Smugglers' vault · Hearing"]
   expect tab.texts(css("#untested p")) == ["Nothing is left to test."]
+}
+
+test "a settings menu is reported before any setting is recorded in it" {
+  tab = open_tab("/")
+  open_section(tab, "Sea caves")
+  tab.click("Edit section")
+  tab.type("Kind", "Settings menu")
+  tab.click("Save")
+  tab.click("Close section")
+  expect tab.texts(css("#menus .link")) == ["Options menu", "Pause menu", "Sea caves"]
+  expect tab.texts(css("#menus .mark")) == ["Passable", "Blocked", "Untested"]
 }

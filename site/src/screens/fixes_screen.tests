@@ -26,6 +26,7 @@ test "the sample's barriers are ranked by the sections that each would unlock" {
     "Passable at once: Pause menu and Clockwork hall. Open, pending tests: Keeper's duel and First light.",
   ]
   expect tab.attribute(css("#ranked li:nth-child(1) .sure"), "style") == "width: 44.4444%;"
+  expect tab.attribute(css("#ranked li:nth-child(1) .pending"), "style") == "width: 55.5556%;"
 }
 
 test "a barrier that unlocks nothing says why" {

@@ -66,3 +66,14 @@ test "the game can be renamed" {
   tab.press("enter")
   expect tab.title() == "Register · Lighthouse 2 · Barrier Register"
 }
+
+test "saving any record as it was changes nothing" {
+  set_time_limit(120s)
+  tab = open_tab("/?screen=register")
+  tab.click(each("Barriers (13)", "Sections (13)", "Settings (7)", "Play setups (5)"))
+  for name in tab.texts(css("tbody .row-link")) {
+    tab.click(css(".row-link", text: name))
+    tab.click("Save")
+    expect tab.count(css("dialog")) == 0 and tab.is_disabled("Undo")
+  }
+}

@@ -44,3 +44,18 @@ test "the panel's links walk the map" {
   expect tab.is_focused(css("h2", text: "Clockwork hall"))
   expect tab.texts(css(".banner .mark")) == ["Blocked"]
 }
+
+test "a barrier on a way out is listed with the section that it leaves" {
+  tab = open_tab("/")
+  open_section(tab, "Sea caves")
+  expect tab.texts(css("#barriers-here strong")) == ["Hidden door is found by its echo"]
+}
+
+test "a previewed barrier that's fixed and then reopened is really open" {
+  tab = open_tab("/")
+  open_section(tab, "Pause menu")
+  tab.click("Preview fix: Pause wheel needs two hands")
+  tab.click("Mark fixed: Pause wheel needs two hands")
+  tab.click("Reopen: Pause wheel needs two hands")
+  expect tab.is_visible("Pause menu: Blocked")
+}
