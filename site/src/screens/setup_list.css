@@ -33,5 +33,5 @@
 .strip [data-tone="dim"] { background: var(--accent) }
 
 @media (width < 1100px) {
-  ul { grid-auto-flow: column; grid-auto-columns: minmax(13.5rem, 1fr); overflow-x: auto; padding: 3px; margin: -3px }
+  ul { grid-auto-flow: column; grid-auto-columns: minmax(15.5rem, 1fr); overflow-x: auto; padding: 3px; margin: -3px }
 }
