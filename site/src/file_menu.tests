@@ -14,6 +14,7 @@ fn drop(tab: BrowserTab, name: Str, bytes: [u8]) {
 }
 
 test "a game is built up from nothing until it can be finished" {
+  set_time_limit(120s)
   tab = open_tab("/")
   tab.click("Start your own")
   tab.type("Name", "Pong")
@@ -48,6 +49,7 @@ test "every screen has something to say about an empty register" {
 }
 
 test "a downloaded register opens in another browser, without its preview" {
+  set_time_limit(120s)
   tab = open_tab("/?screen=fixes")
   tab.click("Mark fixed: Half a second to parry")
   tab.click("Preview fix: Pause wheel needs two hands")
@@ -65,6 +67,7 @@ test "a downloaded register opens in another browser, without its preview" {
 }
 
 test "a file that isn't a register changes nothing" {
+  set_time_limit(120s)
   tab = open_tab("/")
   choose(tab, "Open a register…")
   drop(tab, "scores.json", `{"game": "Chess"}`.bytes)

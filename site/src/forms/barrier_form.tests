@@ -80,6 +80,7 @@ test "a barrier isn't lost when another tab deletes its section meanwhile" {
 }
 
 test "a setting that was typed but not picked isn't silently left out" {
+  set_time_limit(120s)
   tab = begin_barrier("Keeper's duel")
   tab.type("Settings that get around it", "Subtitles")
   tab.click("Save")

@@ -118,6 +118,8 @@ fn swap_in<T: Equal + Copy + Owned>(edit items: List<T>, wanted: [T], is_replace
 // Drops whatever refers to something that has gone. The order matters: a section takes its
 // connections with it, those take their barriers, and those take their workarounds.
 fn drop_loose_ends(edit register: Register) {
+  claim register.is_whole()
+
   ids = register.sections.map(section => section.id)
   if register.start is some(id) and not ids.has(id) { register.start = none }
   register.links.retain(link => link.from != link.to and ids.has(link.from) and ids.has(link.to))

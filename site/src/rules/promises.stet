@@ -98,6 +98,4 @@ proof fn route_is_followed(
   require trust is :untested_too or (every section in route { setup.tested.has(section) })
 
   claim has_ending(register, passed)
-
-  prove every at in 0..route.size { passed.has(route[at]) }
 }

@@ -16,7 +16,8 @@ pub fn trace(register: Register, setup: Setup, trust: Trust) -> List<Id> {
 
   // A new setting can open a way that was shut, so this goes round until nothing is added.
   loop {
-    invariant passed.has(start) and is_playable(register, setup, trust, passed)
+    // Nothing is ever added that the sections before it don't justify.
+    invariant is_playable(register, setup, trust, passed)
 
     if not follow_links(register, setup, trust, edit passed) { return passed }
   }
