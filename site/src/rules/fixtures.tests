@@ -1,6 +1,7 @@
 // Small registers for the tests of the rules.
+import random
 import ./changes
-import ./register { Barrier, Demand, Id, Kind, Link, Register, Section, Setting, Setup, Spot }
+import ./register { Barrier, Demand, Id, Kind, Link, Register, Section, Setting, Setup, Spot, Workaround }
 
 // A game that starts at section 1 and has these connections. Its one setup, whose id is 1, can't
 // hear and has tested every section.
@@ -97,3 +98,49 @@ fn change_for(register: Register, step: Step) -> changes.Change {
 }
 
 fn ids(places: [Place]) -> List<Id> { places.map(place => Int(place)) }
+
+// Generated steps seldom give a barrier two settings, or a second setup any tests. These games are
+// small and crowded, so that both are usual.
+pub fn random_games(seed: u64) -> List<Register> {
+  var rng = random.new(seed)
+  List.filled_by(10, _ => random_game(edit rng))
+}
+
+fn random_game(edit rng: random.Rng) -> Register {
+  places: List<Id> = [1, 2, 3, 4, 5, 6, 7]
+  demands: List<Demand> = [:hearing, :two_hands]
+  var register = Register { ..Register("Random"), start: 1 }
+  for id in places {
+    kind = if id > 1 and rng.below(4) == 0 { Kind.ending } else { Kind.play }
+    register.sections.push(Section { id, name: "S{id}", kind })
+    for from in places {
+      if from != id and rng.below(if from < id { 2 } else { 8 }) == 0 {
+        register.links.push(Link { from, to: id })
+      }
+    }
+  }
+
+  for id in 20..24 {
+    somewhere = places.filter(_ => rng.below(4) == 0)
+    register.settings.push(Setting { id, name: "W{id}", places: somewhere })
+  }
+
+  spots = places[1..].map(id => Spot.inside(id)) + register.links.map(link => Spot.along(link))
+  for id in 10..18 {
+    (spot, demand) = (spots[rng.below(spots.size)], demands[rng.below(2)])
+    register.barriers.push(Barrier { id, name: "B{id}", spot, demand, is_fixed: rng.below(8) == 0 })
+    for setting in 20..24 {
+      if rng.below(3) == 0 { register.workarounds.push(Workaround { setting, barrier: id }) }
+    }
+  }
+
+  for id in 1..=3 {
+    limits = demands.filter(_ => rng.below(3) > 0)
+    tested = places.filter(_ => rng.below(6) > 0)
+    register.setups.push(Setup { id, name: "P{id}", limits, tested })
+  }
+
+  rng.shuffle(edit register.sections)
+  rng.shuffle(edit register.links)
+  register
+}

@@ -1,4 +1,5 @@
-import ./fixtures { Step, add_barrier, add_setting, along, game, generated, untest }
+import ./fixtures { Step, add_barrier, add_setting, along, game, generated, random_games, untest }
+import ./model { walked }
 
 fn passed(register: Register, trust: Trust = :tested_only) -> List<Id> {
   trace(register, register.setups[0], trust).sorted()
@@ -53,39 +54,17 @@ test "a setting in an untested menu is only a hope" {
   expect passed(register, trust: :untested_too) == [1, 2, 3]
 }
 
-// The model is a player who walks one step at a time, switches on what they find, and may go back
-// to the start. It shares no code with `trace`.
-fn walked(register: Register, setup: Setup, trust: Trust) -> List<Id> {
-  start = register.start else return []
-  var waiting: List<(Id, List<Id>)> = [(start, [])]
-  var seen = Set<(Id, List<Id>)>(), found = Set<Id>()
-  while waiting.pop() is some((here, switched_on)) {
-    if not seen.add((here, switched_on)) { continue }
-    if trust is :tested_only and not setup.tested.has(here) { continue }
-    if is_barred(register, setup, switched_on, :inside(here)) { continue }
-    found.add(here)
-    now_on =
-      register.settings.filter(it => switched_on.has(it.id) or it.places.has(here)).map(it => it.id)
-    waiting.push((start, now_on))
-    for link in register.links {
-      if link.from == here and not is_barred(register, setup, now_on, :along(link)) {
-        waiting.push((link.to, now_on))
-      }
-    }
-  }
-
-  found.keys().sorted()
-}
-
-fn is_barred(register: Register, setup: Setup, switched_on: [Id], spot: Spot) -> Bool {
-  register.barriers
-    .filter(it => it.spot == spot and not it.is_fixed and setup.limits.has(it.demand))
-    .any(barrier => not register.settings_for(barrier.id).any(it => switched_on.has(it.id)))
-}
-
 test "a trace finds what a player who tries everything finds" (steps: List<Step>, trust: Trust) {
   register = generated(steps)
   for setup in register.setups {
     expect trace(register, setup, trust).sorted() == walked(register, setup, trust)
+  }
+}
+
+test "it does so on games that are crowded with barriers and settings" (seed: u64, trust: Trust) {
+  for register in random_games(seed) {
+    for setup in register.setups {
+      expect trace(register, setup, trust).sorted() == walked(register, setup, trust)
+    }
   }
 }
