@@ -3,6 +3,7 @@ import ./rules/effects { Effect, effect_of }
 import ./rules/progress { Progress, Standing, connected }
 import ./rules/ranking { Fix, Gain }
 import ./rules/register { Barrier, Id, Register, Setting, Setup, Spot }
+import ./rules/workarounds { shared_settings }
 
 // Joins names as in "a, b and c".
 pub fn listed(names: [Text], last_word: Str = "and") -> Text {
@@ -114,8 +115,7 @@ pub fn no_gain_sentence(register: Register, traces: [(Setup, Progress)], barrier
   if affected.is_empty() {
     "It affects no setup that's counted here."
   } else if stopped.is_empty() {
-    names = register.settings_for(barrier.id).map(setting => "“{setting.name}”")
-    "It has a workaround in {listed(names, last_word: "or")}, which no known barrier keeps out of reach."
+    workaround_sentence(register, affected, barrier)
   } else if barrier.spot is :along(link)
       and stopped.all(((_, progress)) => progress.hoped.has(link.to)) {
     "There's another way to {section_name(register, link.to)}."
@@ -124,6 +124,21 @@ pub fn no_gain_sentence(register: Register, traces: [(Setup, Progress)], barrier
   } else {
     "Another barrier has to be fixed as well."
   }
+}
+
+// Each of these setups can get around the barrier, though perhaps not all by the same setting.
+fn workaround_sentence(register: Register, traces: [(Setup, Progress)], barrier: Barrier) -> Text {
+  common = shared_settings(register, traces, barrier)
+  if not common.is_empty() {
+    return "It has a workaround in {any_of(common)}, which no known barrier keeps out of reach."
+  }
+
+  parts = traces.map(it => "{any_of(shared_settings(register, [it], barrier))} for {it.0.name}")
+  "Each setup has a workaround that no known barrier keeps out of its reach: {parts.join("; ")}."
+}
+
+fn any_of(settings: [Setting]) -> Text {
+  listed(settings.map(setting => "“{setting.name}”"), last_word: "or")
 }
 
 expect listed([]) == "" and listed(["a"]) == "a" and listed(["a", "b", "c"]) == "a, b and c"

@@ -1,7 +1,9 @@
 // Small registers for the tests of the rules.
 import random
 import ./changes
-import ./register { Barrier, Demand, Id, Kind, Link, Register, Section, Setting, Setup, Spot, Workaround }
+import ./register {
+  Barrier, Demand, Id, Kind, Link, Register, Section, Setting, Setup, Spot, Workaround,
+}
 
 // A game that starts at section 1 and has these connections. Its one setup, whose id is 1, can't
 // hear and has tested every section.
@@ -130,7 +132,9 @@ fn random_game(edit rng: random.Rng) -> Register {
     (spot, demand) = (spots[rng.below(spots.size)], demands[rng.below(2)])
     register.barriers.push(Barrier { id, name: "B{id}", spot, demand, is_fixed: rng.below(8) == 0 })
     for setting in 20..24 {
-      if rng.below(3) == 0 { register.workarounds.push(Workaround { setting, barrier: id }) }
+      if rng.below(3) == 0 {
+        register.workarounds.push(Workaround { setting, barrier: id })
+      }
     }
   }
 
