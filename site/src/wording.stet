@@ -3,7 +3,7 @@ import ./rules/effects { Effect, effect_of }
 import ./rules/progress { Progress, Standing, connected }
 import ./rules/ranking { Fix, Gain }
 import ./rules/register { Barrier, Id, Register, Setting, Setup, Spot }
-import ./rules/workarounds { shared_settings }
+import ./rules/workarounds { shared_settings, way_around }
 
 // Joins names as in "a, b and c".
 pub fn listed(names: [Text], last_word: Str = "and") -> Text {
@@ -61,8 +61,8 @@ pub fn effect_sentence(
   match effect_of(register, setup, progress, barrier) {
     :fixed => "Fixed."
     :harmless => "It doesn't affect this setup."
-    :worked_around(id) => "{switched_on(register, id, progress.sure)}, gets around it."
-    :maybe_worked_around(id) => "{switched_on(register, id, progress.hoped)}, may get around it. Getting there still needs testing."
+    :worked_around => "{switched_on(register, setup, progress, barrier)}, gets around it."
+    :maybe_worked_around => "{switched_on(register, setup, progress, barrier)}, may get around it. Getting there still needs testing."
     :in_the_way => {
       settings = register.settings_for(barrier.id)
       if settings.is_empty() { return "No setting gets around it." }
@@ -71,10 +71,10 @@ pub fn effect_sentence(
   }
 }
 
-fn switched_on(register: Register, id: Id, passed: [Id]) -> Text {
-  setting = register.setting(id) else panic("an effect names only settings of the register")
-  places = section_names(register, setting.places.filter(place => passed.has(place)))
-  "“{setting.name}”, in {listed(places, last_word: "or")}"
+fn switched_on(register: Register, setup: Setup, progress: Progress, barrier: Barrier) -> Text {
+  setting = way_around(register, setup, progress, barrier)
+    else panic("a barrier that's worked around has a setting")
+  "“{setting.name}”, in {listed(section_names(register, setting.places), last_word: "or")}"
 }
 
 fn out_of_reach(register: Register, setting: Setting, barrier: Barrier) -> Text {

@@ -1,5 +1,7 @@
 import ./rules/changes
-import ./rules/fixtures { add_barrier, add_setting, along, game }
+import ./rules/fixtures { add_barrier, add_setting, along, game, random_games, untest }
+import ./rules/meaning { Trust }
+import ./rules/model { walked }
 import ./rules/progress { assess }
 
 fn verdict_of(register: Register) -> Text {
@@ -9,6 +11,11 @@ fn verdict_of(register: Register) -> Text {
 fn no_gain_of(register: Register, barrier: Barrier) -> Text {
   traces = register.setups.map(setup => (setup, assess(register, setup)))
   no_gain_sentence(register, traces, barrier)
+}
+
+fn effect_of_first(register: Register) -> Text {
+  setup = register.setups[0]
+  effect_sentence(register, setup, assess(register, setup), register.barriers[0])
 }
 
 test "a game that has no route says what's missing" {
@@ -57,4 +64,83 @@ test "a setting that only some setups can reach isn't named for them all" {
   add_barrier(edit register, 12, :inside(2), demand: :speech)
   expect no_gain_of(register, register.barriers[0])
     == "Each setup has a workaround that no known barrier keeps out of its reach: “W20” for Ann; “W21” for Bo."
+}
+
+test "a setting isn't said to open the way to itself, even once another has opened it" {
+  var register = game([(1, 2), (2, 3)], 3)
+  add_barrier(edit register, 10, each(Spot.inside(2), along(1, 2)))
+  add_setting(edit register, 20, [2], [10])
+  add_setting(edit register, 21, [1, 3], [10])
+  expect effect_of_first(register) == "“W21”, in S1, gets around it."
+  expect no_gain_of(register, register.barriers[0])
+    == "It has a workaround in “W21”, which no known barrier keeps out of reach."
+  untest(edit register, 1)
+  expect effect_of_first(register)
+    == "“W21”, in S1, may get around it. Getting there still needs testing."
+}
+
+test "a place beyond a barrier is named if there's another way to it" {
+  var register = game([(1, 2), (2, 3), (1, 4), (4, 3)], 3)
+  add_barrier(edit register, 10, :inside(2))
+  add_setting(edit register, 20, [1, 3], [10])
+  expect effect_of_first(register) == "“W20”, in S1 or S3, gets around it."
+}
+
+// Where the model's player gets to if nothing at all gets around this barrier.
+fn unaided(register: Register, setup: Setup, trust: Trust, barrier: Barrier) -> List<Id> {
+  workarounds = register.workarounds.filter(it => it.barrier != barrier.id)
+  walked(Register { ..register, workarounds }, setup, trust)
+}
+
+fn settings_in(register: Register, text: Str) -> List<Setting> {
+  register.settings.filter(setting => text.contains("“{setting.name}”"))
+}
+
+fn within(settings: [Setting], sections: [Id]) -> List<Setting> {
+  settings.filter(setting => setting.places.any(place => sections.has(place)))
+}
+
+test "a barrier's note says what the model finds of the settings that it names" (seed: u64) {
+  for register in random_games(seed) {
+    for setup in register.setups {
+      progress = assess(register, setup)
+      for barrier in register.barriers.filter(it => it.affects(setup)) {
+        text = effect_sentence(register, setup, progress, barrier)
+        settings = register.settings_for(barrier.id)
+        is_sure = not within(settings, walked(register, setup, :tested_only)).is_empty()
+        reached =
+          unaided(register, setup, if is_sure { :tested_only } else { :untested_too }, barrier)
+        if within(settings, reached).first() is some(setting) {
+          places = register.sections.filter(it => setting.places.has(it.id) and reached.has(it.id))
+          expect settings_in(register, text) == [setting]
+          expect register.sections.filter(it => text.contains(it.name)) == places
+          expect text.ends_with(if is_sure { ", gets around it." } else { "still needs testing." })
+        } else {
+          expect settings_in(register, text) == settings
+          expect text == "No setting gets around it." or text.contains("would get around it, but")
+        }
+      }
+    }
+  }
+}
+
+test "Fixes names a setting only for setups that the model gets to it" (seed: u64) {
+  for register in random_games(seed) {
+    for barrier in register.barriers {
+      text = no_gain_of(register, barrier)
+      affected = register.setups.filter(setup => barrier.affects(setup))
+      usable = affected.map(setup => {
+        within(register.settings_for(barrier.id), unaided(register, setup, :untested_too, barrier))
+      })
+
+      common = register.settings.filter(setting => usable.all(it => it.has(setting)))
+      if affected.is_empty() or usable.any(it => it.is_empty()) {
+        expect not text.contains("workaround")
+      } else if common.is_empty() {
+        expect text.split(';').list().map(part => settings_in(register, part)) == usable
+      } else {
+        expect settings_in(register, text) == common
+      }
+    }
+  }
 }

@@ -24,8 +24,8 @@ pub table verdict_tone(verdict: Verdict) -> Tone {
 pub fn effect_tone(effect: Effect) -> Tone {
   match effect {
     :fixed | :harmless => :dim
-    :worked_around(_) => :good
-    :maybe_worked_around(_) => :maybe
+    :worked_around => :good
+    :maybe_worked_around => :maybe
     :in_the_way => :bad
   }
 }

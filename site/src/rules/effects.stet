@@ -1,40 +1,31 @@
 // What each barrier and each connection comes to for one setup, once its progress is known.
-import ./meaning { can_switch_on, is_in_the_way }
+import ./meaning { is_in_the_way }
 import ./progress { Progress }
-import ./register { Barrier, Id, Link, Register, Setup, Workaround }
-import ./trace { arrives_at, is_available, is_open }
+import ./register { Barrier, Link, Register, Setup }
+import ./trace { arrives_at, is_open, stops }
 
 pub type Effect =
   | fixed
   | harmless
-  | worked_around(setting: Id)
+  | worked_around
   // A setting gets around it, but the way to that setting hasn't been tested.
-  | maybe_worked_around(setting: Id)
+  | maybe_worked_around
   | in_the_way
 
 pub fn effect_of(register: Register, setup: Setup, progress: Progress, barrier: Barrier) -> Effect {
-  claim if result is :worked_around(setting) {
-    register.workarounds.has(Workaround { setting, barrier: barrier.id })
-      and can_switch_on(register, progress.sure, setting)
-  }
-
-  claim (result is :in_the_way | :maybe_worked_around(_))
+  claim (result is :fixed) == barrier.is_fixed
+  claim (result is :harmless) == (not barrier.is_fixed and not setup.limits.has(barrier.demand))
+  claim (result is :in_the_way | :maybe_worked_around)
     == is_in_the_way(register, setup, progress.sure, barrier)
+  claim (result is :in_the_way)
+    == (is_in_the_way(register, setup, progress.sure, barrier)
+      and is_in_the_way(register, setup, progress.hoped, barrier))
 
   if barrier.is_fixed { return :fixed }
   if not barrier.affects(setup) { return :harmless }
-  if setting_within(register, progress.sure, barrier.id) is some(id) { return :worked_around(id) }
-  if setting_within(register, progress.hoped, barrier.id) is some(id) {
-    return :maybe_worked_around(id)
-  }
-
+  if not stops(register, setup, progress.sure, barrier) { return :worked_around }
+  if not stops(register, setup, progress.hoped, barrier) { return :maybe_worked_around }
   :in_the_way
-}
-
-fn setting_within(register: Register, passed: [Id], barrier: Id) -> Id? {
-  register.workarounds.first_where(
-    it => it.barrier == barrier and is_available(register, passed, it.setting)
-  )?.setting
 }
 
 // Whether the player gets as far as this barrier, if the untested sections turn out well.

@@ -1,5 +1,6 @@
 import ./fixtures { add_barrier, add_setting, along, game, untest }
 import ./progress { assess }
+import ./workarounds { way_around }
 
 test "a barrier's effect and a connection's crossing follow where the setting is" {
   var register = game([(1, 2), (1, 3), (1, 4), (1, 5), (5, 6)], 6)
@@ -15,7 +16,9 @@ test "a barrier's effect and a connection's crossing follow where the setting is
   setup = register.setups[0]
   progress = assess(register, setup)
   expect register.barriers.map(it => effect_of(register, setup, progress, it))
-    == [:worked_around(21), :maybe_worked_around(20), :in_the_way, :harmless]
+    == [:worked_around, :maybe_worked_around, :in_the_way, :harmless]
+  expect register.barriers.map(it => way_around(register, setup, progress, it)?.id)
+    == [some(21), some(20), none, none]
   expect register.barriers.map(it => is_met(register, setup, progress, it))
     == [true, true, true, false]
   expect register.links.map(it => crossing_of(register, setup, progress, it))

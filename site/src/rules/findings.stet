@@ -27,7 +27,7 @@ pub fn findings_for(register: Register, setup: Setup, progress: Progress) -> Fin
     ) {
       (:in_the_way, true) => findings.stopping.push(barrier)
       (:in_the_way, false) => findings.further_on.push(barrier)
-      (:worked_around(_) | :maybe_worked_around(_), true) => findings.worked_around.push(barrier)
+      (:worked_around | :maybe_worked_around, true) => findings.worked_around.push(barrier)
       else => {}
     }
   }

@@ -110,7 +110,7 @@ pub fn random_games(seed: u64) -> List<Register> {
 
 fn random_game(edit rng: random.Rng) -> Register {
   places: List<Id> = [1, 2, 3, 4, 5, 6, 7]
-  demands: List<Demand> = [:hearing, :two_hands]
+  demands: List<Demand> = [:hearing, :two_hands, :sight]
   var register = Register { ..Register("Random"), start: 1 }
   for id in places {
     kind = if id > 1 and rng.below(4) == 0 { Kind.ending } else { Kind.play }
@@ -123,13 +123,19 @@ fn random_game(edit rng: random.Rng) -> Register {
   }
 
   for id in 20..24 {
-    somewhere = places.filter(_ => rng.below(4) == 0)
+    somewhere = rng.sample(places, [0, 1, 1, 1, 1, 2, 2, 3][rng.below(8)])
     register.settings.push(Setting { id, name: "W{id}", places: somewhere })
   }
 
-  spots = places[1..].map(id => Spot.inside(id)) + register.links.map(link => Spot.along(link))
-  for id in 10..18 {
-    (spot, demand) = (spots[rng.below(spots.size)], demands[rng.below(2)])
+  spots = places.map(id => Spot.inside(id)) + register.links.map(link => Spot.along(link))
+  for id in 10..20 {
+    spot = if rng.below(2) == 0 {
+      Spot.inside(places[1 + rng.below(6)])
+    } else {
+      spots[rng.below(spots.size)]
+    }
+
+    demand = demands[rng.below(3)]
     register.barriers.push(Barrier { id, name: "B{id}", spot, demand, is_fixed: rng.below(8) == 0 })
     for setting in 20..24 {
       if rng.below(3) == 0 {
@@ -139,7 +145,7 @@ fn random_game(edit rng: random.Rng) -> Register {
   }
 
   for id in 1..=3 {
-    limits = demands.filter(_ => rng.below(3) > 0)
+    limits = demands.filter(it => it != demands[id - 1])
     tested = places.filter(_ => rng.below(6) > 0)
     register.setups.push(Setup { id, name: "P{id}", limits, tested })
   }

@@ -76,6 +76,50 @@ pub spec fn is_full_trace(register: Register, setup: Setup, trust: Trust, passed
   is_playable(register, setup, trust, passed) and is_exhausted(register, setup, trust, passed)
 }
 
+// The player can get through the section, and never meets what's at `avoided` in doing so.
+pub spec fn can_pass_avoiding(
+  register: Register,
+  setup: Setup,
+  trust: Trust,
+  avoided: Spot,
+  passed: [Id],
+  section: Id,
+) -> Bool {
+  can_pass(register, setup, trust, passed, section)
+    and avoided != :inside(section)
+    and (register.start == section or any link in register.links {
+      link.to == section
+        and avoided != :along(link)
+        and passed.has(link.from)
+        and is_clear(register, setup, passed, :along(link))
+    })
+}
+
+pub spec fn is_detour(
+  register: Register,
+  setup: Setup,
+  trust: Trust,
+  avoided: Spot,
+  order: [Id],
+) -> Bool {
+  every at in 0..order.size {
+    can_pass_avoiding(register, setup, trust, avoided, order[..at], order[at])
+  }
+}
+
+// The player can get through `place` without first getting past what's at `spot`.
+pub spec fn is_reached_before(
+  register: Register,
+  setup: Setup,
+  trust: Trust,
+  spot: Spot,
+  place: Id,
+) -> Bool {
+  any order: List<Id> {
+    is_detour(register, setup, trust, spot, order) and order.has(place)
+  }
+}
+
 pub spec fn has_ending(register: Register, sections: [Id]) -> Bool {
   any section in register.sections { section.kind is :ending and sections.has(section.id) }
 }

@@ -1,24 +1,244 @@
-// Which settings the page may name as getting around a barrier.
-import ./meaning { can_switch_on }
+// Which settings the page may name as getting around a barrier. Being in reach isn't enough: once
+// one setting has opened the way, others behind the barrier come within reach, and are no help.
+import ./effects { effect_of }
+import ./lemmas { detours_are_within, first_setting_comes_before, trace_has_every_play }
+import ./meaning {
+  Trust, can_pass, can_pass_avoiding, is_detour, is_exhausted, is_full_trace, is_playable,
+  is_reached_before, is_worked_around,
+}
 import ./progress { Progress }
-import ./register { Barrier, Register, Setting, Setup, Workaround }
-import ./trace { is_available }
+import ./register { Barrier, Id, Register, Setting, Setup, Spot, Workaround }
+import ./trace { trace }
 
-// The settings for this barrier that every one of these setups can get to, if the untested sections
-// turn out well.
+spec fn is_setting_for(register: Register, barrier: Barrier, setting: Setting) -> Bool {
+  register.settings.has(setting)
+    and register.workarounds.has(Workaround { setting: setting.id, barrier: barrier.id })
+}
+
+// The first setting that gets this setup around the barrier, with just the places where it can be
+// switched on in time. It goes by tested sections alone, if those are enough.
+pub fn way_around(
+  register: Register,
+  setup: Setup,
+  progress: Progress,
+  barrier: Barrier,
+) -> Setting? {
+  spec is_traced = is_full_trace(register, setup, :tested_only, progress.sure)
+    and is_full_trace(register, setup, :untested_too, progress.hoped)
+  spec is_sure = is_worked_around(register, progress.sure, barrier.id)
+  spec trust = if is_sure { Trust.tested_only } else { Trust.untested_too }
+
+  claim if is_traced and register.barriers.has(barrier) {
+    (result is not none)
+      == (barrier.affects(setup)
+        and (is_sure or is_worked_around(register, progress.hoped, barrier.id)))
+  }
+
+  claim if is_traced and result is some(way) {
+    way.places.size > 0 and any setting in register.settings {
+      is_setting_for(register, barrier, setting)
+        and (way.id, way.name) == (setting.id, setting.name)
+        and every place: Id {
+          way.places.has(place)
+            == (setting.places.has(place)
+              and is_reached_before(register, setup, trust, barrier.spot, place))
+        }
+    }
+  }
+
+  places = match effect_of(register, setup, progress, barrier) {
+    :worked_around => places_before(register, setup, :tested_only, progress.sure, barrier)
+    :maybe_worked_around => places_before(register, setup, :untested_too, progress.hoped, barrier)
+    else => return none
+  }
+
+  spec passed = if is_sure { progress.sure } else { progress.hoped }
+  proof if is_traced and register.barriers.has(barrier) {
+    first_setting_comes_before(register, setup, trust, barrier, passed)
+  }
+
+  settings = register.settings_for(barrier.id)
+  setting = try settings.first_where(it => it.places.any(place => places.has(place)))
+  prove is_setting_for(register, barrier, setting)
+  in_time = setting.places.filter(place => places.has(place))
+  prove if is_traced {
+    every place: Id {
+      in_time.has(place)
+        == (setting.places.has(place)
+          and is_reached_before(register, setup, trust, barrier.spot, place))
+    }
+  }
+
+  Setting { ..setting, places: in_time }
+}
+
+spec fn are_traced(register: Register, traces: [(Setup, Progress)]) -> Bool {
+  every (setup, progress) in traces {
+    is_full_trace(register, setup, :untested_too, progress.hoped)
+  }
+}
+
+spec fn serves_all(
+  register: Register,
+  traces: [(Setup, Progress)],
+  barrier: Barrier,
+  setting: Setting,
+) -> Bool {
+  is_setting_for(register, barrier, setting) and every (setup, _) in traces {
+    any place in setting.places {
+      is_reached_before(register, setup, :untested_too, barrier.spot, place)
+    }
+  }
+}
+
+// The settings that get every one of these setups around the barrier, if the untested sections turn
+// out well.
 pub fn shared_settings(
   register: Register,
   traces: [(Setup, Progress)],
   barrier: Barrier,
 ) -> List<Setting> {
-  claim every setting: Setting {
-    result.has(setting)
-      == (register.settings.has(setting)
-        and register.workarounds.has(Workaround { setting: setting.id, barrier: barrier.id })
-        and (every (_, progress) in traces { can_switch_on(register, progress.hoped, setting.id) }))
+  claim if are_traced(register, traces) {
+    every setting: Setting {
+      result.has(setting) == serves_all(register, traces, barrier, setting)
+    }
   }
 
-  register.settings_for(barrier.id).filter(setting => {
-    traces.all(((_, progress)) => is_available(register, progress.hoped, setting.id))
-  })
+  var settings = register.settings_for(barrier.id)
+  for at, (setup, progress) in traces {
+    invariant if are_traced(register, traces) {
+      every setting: Setting {
+        settings.has(setting) == serves_all(register, traces[..at], barrier, setting)
+      }
+    }
+
+    // One early place is enough for each setting, whatever the others are.
+    early = up_to(progress.hoped, barrier.spot)
+    proof early_part_is_a_detour(
+      register, setup, :untested_too, barrier.spot, progress.hoped, early,
+    )
+    if settings.all(it => it.places.any(place => early.has(place))) { continue }
+
+    places = places_before(register, setup, :untested_too, progress.hoped, barrier)
+    settings.retain(it => it.places.any(place => places.has(place)))
+  }
+
+  settings
+}
+
+// Where one of the barrier's settings can be switched on before getting past it. `passed` is the
+// setup's trace.
+fn places_before(
+  register: Register,
+  setup: Setup,
+  trust: Trust,
+  passed: [Id],
+  barrier: Barrier,
+) -> List<Id> {
+  claim if is_full_trace(register, setup, trust, passed) {
+    every setting in register.settings {
+      if is_setting_for(register, barrier, setting) {
+        every place in setting.places {
+          result.has(place) == is_reached_before(register, setup, trust, barrier.spot, place)
+        }
+      }
+    }
+  }
+
+  proof detours_are_within(register, setup, trust, barrier.spot, passed)
+  places = register.settings_for(barrier.id)
+    .flat_map(setting => setting.places.filter(place => passed.has(place)))
+  prove every setting in register.settings {
+    if is_setting_for(register, barrier, setting) {
+      every place in setting.places { places.has(place) == passed.has(place) }
+    }
+  }
+
+  // Menus usually come first, and there's then no need to trace the game again.
+  early = up_to(passed, barrier.spot)
+  proof early_part_is_a_detour(register, setup, trust, barrier.spot, passed, early)
+  if places.all(place => early.has(place)) { return places }
+
+  closed = closed_at(register, barrier.spot)
+  detour = trace(closed, setup, trust)
+  proof closed_trace_has_the_detours(register, setup, trust, barrier.spot, closed, detour)
+  places.filter(place => detour.has(place))
+}
+
+// The part of a trace that comes before it gets past this spot.
+fn up_to(passed: [Id], spot: Spot) -> [Id] { passed[..passed.find(beyond(spot)) else passed.size] }
+
+proof fn early_part_is_a_detour(
+  register: Register,
+  setup: Setup,
+  trust: Trust,
+  spot: Spot,
+  passed: [Id],
+  early: [Id],
+) {
+  require early == up_to(passed, spot)
+
+  claim if is_playable(register, setup, trust, passed) {
+    every place in early { is_reached_before(register, setup, trust, spot, place) }
+  }
+
+  prove if is_playable(register, setup, trust, passed) {
+    is_detour(register, setup, trust, spot, early)
+  }
+}
+
+// The section that a player gets through by getting past this spot.
+fn beyond(spot: Spot) -> Id {
+  match spot {
+    :inside(id) => id
+    :along(link) => link.to
+  }
+}
+
+// The game with no way into this spot.
+fn closed_at(register: Register, spot: Spot) -> Register {
+  claim is_closed_at(register, spot, result)
+
+  Register {
+    ..register,
+    start: if spot is :inside(id) and register.start == id { none } else { register.start },
+    links: register.links.filter(link => spot != :along(link) and spot != :inside(link.to)),
+  }
+}
+
+spec fn is_closed_at(register: Register, spot: Spot, closed: Register) -> Bool {
+  every setup: Setup {
+    every trust: Trust {
+      every passed: List<Id> {
+        every section: Id {
+          can_pass(closed, setup, trust, passed, section)
+            == can_pass_avoiding(register, setup, trust, spot, passed, section)
+        }
+      }
+    }
+  }
+}
+
+proof fn closed_trace_has_the_detours(
+  register: Register,
+  setup: Setup,
+  trust: Trust,
+  spot: Spot,
+  closed: Register,
+  passed: [Id],
+) {
+  require is_closed_at(register, spot, closed) and is_full_trace(closed, setup, trust, passed)
+
+  claim every place: Id {
+    passed.has(place) == is_reached_before(register, setup, trust, spot, place)
+  }
+
+  prove is_detour(register, setup, trust, spot, passed)
+  prove every order: List<Id> {
+    if is_detour(register, setup, trust, spot, order) {
+      every id in order { passed.has(id) }
+    }
+  } by {
+    trace_has_every_play(closed, setup, trust, order, trust, passed)
+  }
 }
