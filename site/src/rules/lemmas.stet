@@ -1,8 +1,9 @@
 // Facts about meaning.stet's definitions, which the other proofs share. None of this runs.
 import ./meaning {
-  Trust, is_detour, is_exhausted, is_playable, is_reached_before, is_worked_around,
+  Trust, is_connected, is_detour, is_exhausted, is_path, is_playable, is_reached_before,
+  is_worked_around,
 }
-import ./register { Barrier, Id, Register, Setup, Spot }
+import ./register { Barrier, Id, Link, Register, Setup, Spot }
 
 // A full trace has every section that can be played, and hoping for the best loses none.
 pub proof fn trace_has_every_play(
@@ -72,5 +73,53 @@ pub proof fn first_setting_comes_before(
     prove every at in 0..order.size { not is_worked_around(register, order[..at], barrier.id) }
     prove is_detour(register, setup, trust, barrier.spot, order)
     prove is_worked_around(register, [order[order.size - 1]], barrier.id)
+  }
+}
+
+// Each section of a play is entered from an earlier one, so a path leads back to the start.
+proof fn has_path_back(register: Register, setup: Setup, trust: Trust, order: [Id], at: Int) {
+  require is_playable(register, setup, trust, order) and 0 <= at < order.size
+  decreases at
+
+  claim any path: List<Id> {
+    is_path(register, path) and path[path.size - 1] == order[at] and path.size <= at + 1
+  }
+
+  if register.start == order[at] {
+    prove is_path(register, order[at..at + 1])
+  } else if order[..at].find_where(from => register.links.has(Link { from, to: order[at] }))
+      is some(earlier) {
+    has_path_back(register, setup, trust, order, earlier)
+    prove every path: List<Id> {
+      if is_path(register, path) and path[path.size - 1] == order[earlier] {
+        is_path(register, path + [order[at]])
+      }
+    }
+  }
+}
+
+pub proof fn played_is_connected(register: Register, setup: Setup, trust: Trust, order: [Id]) {
+  require is_playable(register, setup, trust, order)
+
+  claim every at in 0..order.size { is_connected(register, order[at]) } by {
+    has_path_back(register, setup, trust, order, at)
+  }
+}
+
+// Nothing stops a player who has no limits.
+pub proof fn connected_is_played(register: Register, setup: Setup, passed: [Id]) {
+  require setup.limits.is_empty() and is_exhausted(register, setup, :untested_too, passed)
+
+  claim every id: Id {
+    if is_connected(register, id) { passed.has(id) }
+  }
+
+  prove every path: List<Id> {
+    if is_path(register, path) {
+      every id in path { passed.has(id) }
+    }
+  } by {
+    prove is_playable(register, setup, :untested_too, path)
+    trace_has_every_play(register, setup, :untested_too, path, :untested_too, passed)
   }
 }

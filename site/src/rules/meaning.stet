@@ -3,7 +3,7 @@
 //
 // `passed` is always the sections that the player has got through so far. Settings stay on, and a
 // player can always begin again, so nothing that has been passed is ever lost.
-import ./register { Barrier, Id, Register, Setup, Spot }
+import ./register { Barrier, Id, Link, Register, Setup, Spot }
 
 // Whether a trace goes only through sections that were tested, or hopes for the best of the rest.
 pub type Trust = tested_only | untested_too
@@ -122,4 +122,23 @@ pub spec fn is_reached_before(
 
 pub spec fn has_ending(register: Register, sections: [Id]) -> Bool {
   any section in register.sections { section.kind is :ending and sections.has(section.id) }
+}
+
+// Connections lead along these sections from the start, whatever barriers are on the way.
+pub spec fn is_path(register: Register, path: [Id]) -> Bool {
+  path.size > 0
+    and register.start == path[0]
+    and (every at in 1..path.size {
+      register.links.has(Link { from: path[at - 1], to: path[at] })
+    })
+}
+
+pub spec fn is_connected(register: Register, section: Id) -> Bool {
+  any path: List<Id> { is_path(register, path) and path[path.size - 1] == section }
+}
+
+pub spec fn has_route(register: Register) -> Bool {
+  any section in register.sections {
+    section.kind is :ending and is_connected(register, section.id)
+  }
 }

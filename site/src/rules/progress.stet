@@ -1,6 +1,7 @@
 // What the page reports about one setup: how each section stands, and whether the game can be
 // finished.
-import ./meaning { can_enter, has_ending, is_full_trace }
+import ./lemmas { connected_is_played, played_is_connected, trace_has_every_play }
+import ./meaning { can_enter, has_ending, has_route, is_connected, is_full_trace }
 import ./register { Id, Register, Setup }
 import ./trace { arrives_at, trace }
 
@@ -52,9 +53,13 @@ pub fn assess(register: Register, setup: Setup) -> Progress {
   claim (result.verdict is :finishable) == has_ending(register, result.sure)
   claim (result.verdict is :finishable | :unconfirmed)
     == (has_ending(register, result.sure) or has_ending(register, result.hoped))
+  claim (result.verdict is :unmapped) == not has_route(register)
+  claim every id in result.sure { result.hoped.has(id) }
 
   sure = trace(register, setup, :tested_only)
   hoped = trace(register, setup, :untested_too)
+  proof trace_has_every_play(register, setup, :tested_only, sure, :untested_too, hoped)
+  proof played_is_connected(register, setup, :untested_too, hoped)
   standings =
     register.sections.map(section => standing_of(register, setup, sure, hoped, section.id))
   verdict = verdict_on(register, sure, hoped)
@@ -90,7 +95,14 @@ pub fn includes_ending(register: Register, sections: [Id]) -> Bool {
 }
 
 // The sections that connections lead to from the start, whatever barriers are on the way.
-pub fn connected(register: Register) -> List<Id> { trace(register, anyone, :untested_too) }
+pub fn connected(register: Register) -> List<Id> {
+  claim every id: Id { result.has(id) == is_connected(register, id) }
+
+  passed = trace(register, anyone, :untested_too)
+  proof played_is_connected(register, anyone, :untested_too, passed)
+  proof connected_is_played(register, anyone, passed)
+  passed
+}
 
 pub fn Progress.standing(self, register: Register, section: Id) -> Standing? {
   @standings[try register.sections.find_where(it => it.id == section)]
