@@ -1,5 +1,6 @@
 // The barriers and menus that explain one setup's progress, sorted into the lists that are shown.
 import ./effects { effect_of, is_met }
+import ./meaning { is_worked_around }
 import ./progress { Progress, Standing }
 import ./register { Barrier, Register, Section, Setup }
 
@@ -15,6 +16,36 @@ pub data Findings {
 }
 
 pub fn findings_for(register: Register, setup: Setup, progress: Progress) -> Findings {
+  // Every place where a setting is switched on is listed, with its own standing.
+  claim every at, section in register.sections {
+    if section.kind is :menu
+        or any setting in register.settings { setting.places.has(section.id) } {
+      at < progress.standings.size and result.menus.has((section, progress.standings[at]))
+    }
+  }
+
+  claim every (menu, standing) in result.menus {
+    any at, section in register.sections {
+      section == menu and progress.standings.get(at) == standing
+    }
+  }
+
+  claim every section: Section {
+    result.untested.has(section)
+      == (register.sections.has(section) and not setup.tested.has(section.id))
+  }
+
+  // A barrier is listed as being in the way unless one of its settings is in reach.
+  claim every barrier: Barrier {
+    is_listed = register.barriers.has(barrier) and barrier.affects(setup)
+    has_setting = is_worked_around(register, progress.sure, barrier.id)
+      or is_worked_around(register, progress.hoped, barrier.id)
+    is_reached = is_met(register, setup, progress, barrier)
+    result.stopping.has(barrier) == (is_listed and not has_setting and is_reached)
+      and result.further_on.has(barrier) == (is_listed and not has_setting and not is_reached)
+      and result.worked_around.has(barrier) == (is_listed and has_setting and is_reached)
+  }
+
   var findings = Findings { untested: register.sections.filter(it => not setup.tested.has(it.id)) }
   for at, section in register.sections {
     if is_menu(register, section) { findings.menus.push((section, progress.standings[at])) }

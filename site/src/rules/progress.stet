@@ -32,22 +32,32 @@ pub data Progress { sure: List<Id>, hoped: List<Id>, standings: List<Standing>, 
 // A player whom no barrier affects, and who shows what the connections alone allow.
 pub const anyone = Setup { id: 0, name: "", limits: [], tested: [] }
 
+// Exactly one standing fits each section.
+pub spec fn stands_as(
+  register: Register,
+  setup: Setup,
+  progress: Progress,
+  section: Id,
+  standing: Standing,
+) -> Bool {
+  is_tested = setup.tested.has(section)
+  (is_sure, is_hoped) = (progress.sure.has(section), progress.hoped.has(section))
+  match standing {
+    :passable => is_sure
+    :unconfirmed => not is_sure and is_hoped and is_tested
+    :untested => not is_sure and is_hoped and not is_tested
+    :blocked => not is_sure and not is_hoped and can_enter(register, setup, progress.hoped, section)
+    :cut_off =>
+      not is_sure and not is_hoped and not can_enter(register, setup, progress.hoped, section)
+  }
+}
+
 pub fn assess(register: Register, setup: Setup) -> Progress {
   claim is_full_trace(register, setup, :tested_only, result.sure)
   claim is_full_trace(register, setup, :untested_too, result.hoped)
   claim result.standings.size == register.sections.size
   claim every at, section in register.sections {
-    is_tested = setup.tested.has(section.id)
-    (is_sure, is_hoped) = (result.sure.has(section.id), result.hoped.has(section.id))
-    match result.standings[at] {
-      :passable => is_sure
-      :unconfirmed => not is_sure and is_hoped and is_tested
-      :untested => not is_sure and is_hoped and not is_tested
-      :blocked =>
-        not is_sure and not is_hoped and can_enter(register, setup, result.hoped, section.id)
-      :cut_off =>
-        not is_sure and not is_hoped and not can_enter(register, setup, result.hoped, section.id)
-    }
+    stands_as(register, setup, result, section.id, result.standings[at])
   }
 
   claim (result.verdict is :finishable) == has_ending(register, result.sure)
