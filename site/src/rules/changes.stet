@@ -21,6 +21,7 @@ spec fn is_tested(setups: [Setup], setup: Id, section: Id) -> Bool {
 
 pub fn apply(edit register: Register, change: Change) {
   claim register.is_whole()
+  claim if (old register).lists_each_once() { register.lists_each_once() }
 
   // A section only becomes tested when someone says that it was.
   claim every setup in register.setups {
@@ -61,22 +62,31 @@ fn put_section(
   exits: [Id],
   is_start: Bool,
 ) {
+  claim if (old register).lists_each_once() { register.lists_each_once() }
+  claim identical(register.setups, old register.setups)
+
   id = section.id
-  put(edit register.sections, section, it => it.id == id)
+  put(edit register.sections, section, it => it.id)
   links = entries.map(from => Link { from, to: id }) + exits.map(to => Link { from: id, to })
   swap_in(edit register.links, links, link => link.from == id or link.to == id)
   if is_start { register.start = id } else if register.start == id { register.start = none }
 }
 
 fn put_barrier(edit register: Register, barrier: Barrier, settings: [Id]) {
-  put(edit register.barriers, barrier, it => it.id == barrier.id)
+  claim if (old register).lists_each_once() { register.lists_each_once() }
+  claim identical(register.setups, old register.setups)
+
+  put(edit register.barriers, barrier, it => it.id)
   workarounds = settings.map(setting => Workaround { setting, barrier: barrier.id })
   swap_in(edit register.workarounds, workarounds, it => it.barrier == barrier.id)
 }
 
 fn put_setting(edit register: Register, setting: Setting, barriers: [Id]) {
+  claim if (old register).lists_each_once() { register.lists_each_once() }
+  claim identical(register.setups, old register.setups)
+
   places = Set.of(setting.places).keys()
-  put(edit register.settings, Setting { ..setting, places }, it => it.id == setting.id)
+  put(edit register.settings, Setting { ..setting, places }, it => it.id)
   workarounds = barriers.map(barrier => Workaround { setting: setting.id, barrier })
   swap_in(edit register.workarounds, workarounds, it => it.setting == setting.id)
 }
@@ -102,13 +112,19 @@ fn set_tested(edit setups: List<Setup>, id: Id, section: Id, is_tested: Bool) {
   if is_tested { setup.tested.push(section) }
 }
 
-fn put<T: Copy + Owned>(edit items: List<T>, item: T, is_same: fn(T) -> Bool) {
-  if items.find_where(is_same) is some(at) { items[at] = item } else { items.push(item) }
+fn put<T: Copy + Owned>(edit items: List<T>, item: T, id_of: fn(T) -> Id) {
+  if items.find_where(it => id_of(it) == id_of(item)) is some(at) {
+    items[at] = item
+  } else {
+    items.push(item)
+  }
 }
 
 // Replaces the items that `is_replaced` picks with `wanted`. Those that are in both keep their
 // places, so that saving a section unchanged doesn't rearrange the map.
 fn swap_in<T: Equal + Copy + Owned>(edit items: List<T>, wanted: [T], is_replaced: fn(T) -> Bool) {
+  claim if (old items).all_distinct(it => it) { items.all_distinct(it => it) }
+
   items.retain(item => not is_replaced(item) or wanted.has(item))
   for item in wanted {
     if not items.has(item) { items.push(item) }
@@ -119,6 +135,10 @@ fn swap_in<T: Equal + Copy + Owned>(edit items: List<T>, wanted: [T], is_replace
 // connections with it, those take their barriers, and those take their workarounds.
 fn drop_loose_ends(edit register: Register) {
   claim register.is_whole()
+  claim if (old register).lists_each_once() { register.lists_each_once() }
+  claim every setup in register.setups {
+    every section in setup.tested { is_tested(old register.setups, setup.id, section) }
+  }
 
   ids = register.sections.map(section => section.id)
   if register.start is some(id) and not ids.has(id) { register.start = none }

@@ -138,7 +138,25 @@ pub fn Register.is_whole(self) -> Bool {
     and @setups.all(setup => setup.tested.all(id => @has_section(id)))
 }
 
+pub spec fn Register.lists_each_once(self) -> Bool {
+  @sections.all_distinct(it => it.id)
+    and @barriers.all_distinct(it => it.id)
+    and @settings.all_distinct(it => it.id)
+    and @setups.all_distinct(it => it.id)
+    and @links.all_distinct(it => it)
+    and @workarounds.all_distinct(it => it)
+    and (every setting in @settings { setting.places.all_distinct(it => it) })
+    and (every setup in @setups {
+      setup.limits.all_distinct(it => it) and setup.tested.all_distinct(it => it)
+    })
+}
+
+// The page only holds registers like this: a file has to be one, and each change keeps it so.
+pub spec fn Register.is_sound(self) -> Bool { @is_whole() and @lists_each_once() }
+
 pub fn Register.has_no_repeats(self) -> Bool {
+  claim result == @lists_each_once()
+
   are_distinct(@sections.map(it => it.id))
     and are_distinct(@barriers.map(it => it.id))
     and are_distinct(@settings.map(it => it.id))
