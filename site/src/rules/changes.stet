@@ -1,4 +1,5 @@
 // Every way in which a register can be changed.
+import ./facts { Fact, is_grounded, is_meant, says }
 import ./register { Barrier, Demand, Id, Link, Register, Section, Setting, Setup, Workaround }
 
 // A `put` adds a record, or replaces the one that has its id.
@@ -19,9 +20,49 @@ spec fn is_tested(setups: [Setup], setup: Id, section: Id) -> Bool {
   any it in setups { it.id == setup and it.tested.has(section) }
 }
 
+// The change names the barrier, or takes away the section or the connection that it's on.
+spec fn is_about(change: Change, barrier: Barrier) -> Bool {
+  match (change, barrier.spot) {
+    (:put_barrier(saved, _), _) => saved.id == barrier.id
+    (:remove_barrier(id) | :set_fixed(id, _), _) => id == barrier.id
+    (:remove_section(id), :inside(section)) => id == section
+    (:remove_section(id), :along(link)) => id == link.from or id == link.to
+    (:put_section(section, entries, exits, _), :along(link)) => (section.id == link.to
+        and not entries.has(link.from))
+      or (section.id == link.from and not exits.has(link.to))
+    else => false
+  }
+}
+
 pub fn apply(edit register: Register, change: Change) {
   claim register.is_whole()
   claim if (old register).lists_each_once() { register.lists_each_once() }
+
+  // A change does what was meant, and drops nothing else but what has lost something it refers to.
+  claim if (old register).lists_each_once() {
+    every fact: Fact {
+      says(register, fact) == (is_meant(old register, change, fact) and is_grounded(register, fact))
+    }
+  }
+
+  // Losing a barrier would make its section look passable, so no edit of anything else does that.
+  claim if (old register).is_sound() {
+    every barrier in old register.barriers {
+      register.barriers.has(barrier) or is_about(change, barrier)
+    }
+  }
+
+  // A setup that gains a limit has no tests left.
+  claim if (old register).lists_each_once() {
+    every setup in register.setups {
+      every earlier in old register.setups {
+        if earlier.id == setup.id
+            and any demand in setup.limits { not earlier.limits.has(demand) } {
+          setup.tested.is_empty()
+        }
+      }
+    }
+  }
 
   // A section only becomes tested when someone says that it was.
   claim every setup in register.setups {
@@ -31,6 +72,40 @@ pub fn apply(edit register: Register, change: Change) {
     }
   }
 
+  make(edit register, change)
+  drop_loose_ends(edit register)
+  prove if (old register).is_sound() {
+    every section in old register.sections {
+      change == :remove_section(section.id) or register.has_section(section.id)
+    }
+  } by {
+    prove every section in old register.sections { says(old register, :section(section)) }
+  }
+
+  prove if (old register).is_sound() {
+    every barrier in old register.barriers {
+      says(register, :barrier(barrier)) or is_about(change, barrier)
+    }
+  }
+}
+
+// The change has been made, but may have left loose ends.
+spec fn is_made(before: Register, change: Change, after: Register) -> Bool {
+  (if before.lists_each_once() {
+    after.lists_each_once()
+      and every fact: Fact { says(after, fact) == is_meant(before, change, fact) }
+  })
+    and every setup in after.setups {
+      every section in setup.tested {
+        is_tested(before.setups, setup.id, section)
+          or change == :set_tested(setup.id, section, true)
+      }
+    }
+}
+
+fn make(edit register: Register, change: Change) {
+  claim is_made(old register, change, register)
+
   match change {
     :rename_game(name) => register.game = name
     :put_section(section, entries, exits, is_start) => {
@@ -38,21 +113,14 @@ pub fn apply(edit register: Register, change: Change) {
     }
     :put_barrier(barrier, settings) => put_barrier(edit register, barrier, settings)
     :put_setting(setting, barriers) => put_setting(edit register, setting, barriers)
-    :put_setup(id, name, limits) => put_setup(edit register.setups, id, name, limits)
+    :put_setup(id, name, limits) => put_setup(edit register, id, name, limits)
     :remove_section(id) => register.sections.retain(it => it.id != id)
     :remove_barrier(id) => register.barriers.retain(it => it.id != id)
     :remove_setting(id) => register.settings.retain(it => it.id != id)
     :remove_setup(id) => register.setups.retain(it => it.id != id)
-    :set_fixed(id, is_fixed) => {
-      if edit register.barriers.first_where(it => it.id == id) is some(barrier) {
-        barrier.is_fixed = is_fixed
-      }
-    }
-    :set_tested(setup, section, is_tested) =>
-      set_tested(edit register.setups, setup, section, is_tested)
+    :set_fixed(id, is_fixed) => set_fixed(edit register, id, is_fixed)
+    :set_tested(setup, section, is_tested) => set_tested(edit register, setup, section, is_tested)
   }
-
-  drop_loose_ends(edit register)
 }
 
 fn put_section(
@@ -62,8 +130,7 @@ fn put_section(
   exits: [Id],
   is_start: Bool,
 ) {
-  claim if (old register).lists_each_once() { register.lists_each_once() }
-  claim identical(register.setups, old register.setups)
+  claim is_made(old register, :put_section(section, entries, exits, is_start), register)
 
   id = section.id
   put(edit register.sections, section, it => it.id)
@@ -73,8 +140,7 @@ fn put_section(
 }
 
 fn put_barrier(edit register: Register, barrier: Barrier, settings: [Id]) {
-  claim if (old register).lists_each_once() { register.lists_each_once() }
-  claim identical(register.setups, old register.setups)
+  claim is_made(old register, :put_barrier(barrier, settings), register)
 
   put(edit register.barriers, barrier, it => it.id)
   workarounds = settings.map(setting => Workaround { setting, barrier: barrier.id })
@@ -82,8 +148,7 @@ fn put_barrier(edit register: Register, barrier: Barrier, settings: [Id]) {
 }
 
 fn put_setting(edit register: Register, setting: Setting, barriers: [Id]) {
-  claim if (old register).lists_each_once() { register.lists_each_once() }
-  claim identical(register.setups, old register.setups)
+  claim is_made(old register, :put_setting(setting, barriers), register)
 
   places = Set.of(setting.places).keys()
   put(edit register.settings, Setting { ..setting, places }, it => it.id)
@@ -96,18 +161,30 @@ pub fn voids_tests(setup: Setup, new_limits: [Demand]) -> Bool {
   new_limits.any(demand => not setup.limits.has(demand))
 }
 
-fn put_setup(edit setups: List<Setup>, id: Id, name: Str, chosen: [Demand]) {
+fn put_setup(edit register: Register, id: Id, name: Str, chosen: [Demand]) {
+  claim is_made(old register, :put_setup(id, name, chosen), register)
+
   limits = Demand.all.filter(demand => chosen.has(demand))
-  if edit setups.first_where(it => it.id == id) is some(setup) {
+  prove every demand: Demand { limits.has(demand) == chosen.has(demand) }
+  if edit register.setups.first_where(it => it.id == id) is some(setup) {
     if voids_tests(setup, limits) { setup.tested.clear() }
     (setup.name, setup.limits) = (name, limits)
   } else {
-    setups.push(Setup { id, name, limits, tested: [] })
+    register.setups.push(Setup { id, name, limits, tested: [] })
   }
 }
 
-fn set_tested(edit setups: List<Setup>, id: Id, section: Id, is_tested: Bool) {
-  edit setup = setups.first_where(it => it.id == id) else return
+fn set_fixed(edit register: Register, id: Id, is_fixed: Bool) {
+  claim is_made(old register, :set_fixed(id, is_fixed), register)
+
+  edit barrier = register.barriers.first_where(it => it.id == id) else return
+  barrier.is_fixed = is_fixed
+}
+
+fn set_tested(edit register: Register, id: Id, section: Id, is_tested: Bool) {
+  claim is_made(old register, :set_tested(id, section, is_tested), register)
+
+  edit setup = register.setups.first_where(it => it.id == id) else return
   setup.tested.retain(other => other != section)
   if is_tested { setup.tested.push(section) }
 }
@@ -124,6 +201,9 @@ fn put<T: Copy + Owned>(edit items: List<T>, item: T, id_of: fn(T) -> Id) {
 // places, so that saving a section unchanged doesn't rearrange the map.
 fn swap_in<T: Equal + Copy + Owned>(edit items: List<T>, wanted: [T], is_replaced: fn(T) -> Bool) {
   claim if (old items).all_distinct(it => it) { items.all_distinct(it => it) }
+  claim every item: T {
+    items.has(item) == (wanted.has(item) or (old items).has(item) and not is_replaced(item))
+  }
 
   items.retain(item => not is_replaced(item) or wanted.has(item))
   for item in wanted {
@@ -140,11 +220,17 @@ fn drop_loose_ends(edit register: Register) {
     every section in setup.tested { is_tested(old register.setups, setup.id, section) }
   }
 
+  claim every fact: Fact {
+    says(register, fact) == (says(old register, fact) and is_grounded(register, fact))
+  }
+
   ids = register.sections.map(section => section.id)
   if register.start is some(id) and not ids.has(id) { register.start = none }
   register.links.retain(link => link.from != link.to and ids.has(link.from) and ids.has(link.to))
-  for edit setting in register.settings { setting.places.retain(id => ids.has(id)) }
-  for edit setup in register.setups { setup.tested.retain(id => ids.has(id)) }
+  register.settings =
+    register.settings.map(it => Setting { ..it, places: it.places.filter(id => ids.has(id)) })
+  register.setups =
+    register.setups.map(it => Setup { ..it, tested: it.tested.filter(id => ids.has(id)) })
   register.barriers = register.barriers.filter(barrier => register.has_spot(barrier.spot))
   register.workarounds = register.workarounds.filter(workaround => register.has_both(workaround))
 }

@@ -1,0 +1,102 @@
+// What each change does to a register, one fact at a time. These definitions never run. They're
+// what the code in changes.stet is proved to follow, so they have to stay apart from it.
+import ./changes { Change }
+import ./register { Barrier, Demand, Id, Link, Register, Section, Workaround }
+
+// Everything that a register can say, apart from the order of its lists.
+pub type Fact =
+  | game(Text)
+  | start(Id)
+  | section(Section)
+  | link(Link)
+  | barrier(Barrier)
+  | setting(id: Id, name: Text)
+  | place(setting: Id, section: Id)
+  | workaround(Workaround)
+  | setup(id: Id, name: Text)
+  | limit(setup: Id, demand: Demand)
+  | test(setup: Id, section: Id)
+
+pub spec fn says(register: Register, fact: Fact) -> Bool {
+  match fact {
+    :game(name) => register.game == name
+    :start(id) => register.start == id
+    :section(section) => register.sections.has(section)
+    :link(link) => register.links.has(link)
+    :barrier(barrier) => register.barriers.has(barrier)
+    :setting(id, name) => any it in register.settings { it.id == id and it.name == name }
+    :place(id, section) => any it in register.settings { it.id == id and it.places.has(section) }
+    :workaround(workaround) => register.workarounds.has(workaround)
+    :setup(id, name) => any it in register.setups { it.id == id and it.name == name }
+    :limit(id, demand) => any it in register.setups { it.id == id and it.limits.has(demand) }
+    :test(id, section) => any it in register.setups { it.id == id and it.tested.has(section) }
+  }
+}
+
+// Whether the person who makes this change means the fact to hold afterward.
+pub spec fn is_meant(before: Register, change: Change, fact: Fact) -> Bool {
+  match (change, fact) {
+    (:rename_game(name), :game(it)) => it == name
+
+    (:put_section(section, _, _, _), :section(it)) if it.id == section.id => it == section
+    (:put_section(section, _, _, is_start), :start(it)) if is_start or it == section.id =>
+      is_start and it == section.id
+    (:put_section(section, entries, _, _), :link(it))
+      if it.to == section.id and entries.has(it.from) => true
+    (:put_section(section, _, exits, _), :link(it)) if it.from == section.id and exits.has(it.to) =>
+      true
+    (:put_section(section, _, _, _), :link(it)) if it.from == section.id or it.to == section.id =>
+      false
+
+    (:put_barrier(barrier, _), :barrier(it)) if it.id == barrier.id => it == barrier
+    (:put_barrier(barrier, settings), :workaround(it)) if it.barrier == barrier.id =>
+      settings.has(it.setting)
+
+    (:put_setting(setting, _), :setting(it, name)) if it == setting.id => name == setting.name
+    (:put_setting(setting, _), :place(it, section)) if it == setting.id =>
+      setting.places.has(section)
+    (:put_setting(setting, barriers), :workaround(it)) if it.setting == setting.id =>
+      barriers.has(it.barrier)
+
+    (:put_setup(id, name, _), :setup(it, its_name)) if it == id => its_name == name
+    (:put_setup(id, _, limits), :limit(it, demand)) if it == id => limits.has(demand)
+    (:put_setup(id, _, limits), :test(it, _)) if it == id => says(before, fact)
+      and every demand in limits { says(before, :limit(id, demand)) }
+
+    (:remove_section(id), :section(it)) if it.id == id => false
+    (:remove_barrier(id), :barrier(it)) if it.id == id => false
+    (:remove_setting(id), :setting(it, _) | :place(it, _)) if it == id => false
+    (:remove_setup(id), :setup(it, _) | :limit(it, _) | :test(it, _)) if it == id => false
+
+    (:set_fixed(id, is_fixed), :barrier(it)) if it.id == id => any earlier in before.barriers {
+      it == Barrier { ..earlier, is_fixed }
+    }
+    (:set_tested(setup, section, is_tested), :test(it, its_section))
+      if it == setup and its_section == section => is_tested
+        and any earlier in before.setups { earlier.id == setup }
+
+    // A change leaves alone whatever it doesn't name.
+    else => says(before, fact)
+  }
+}
+
+// Whether the register has everything that the fact refers to.
+pub spec fn is_grounded(register: Register, fact: Fact) -> Bool {
+  match fact {
+    :start(id) | :place(_, id) | :test(_, id) => lists_section(register, id)
+    :link(link) => link.from != link.to
+      and lists_section(register, link.from)
+      and lists_section(register, link.to)
+    :barrier(barrier) => match barrier.spot {
+      :inside(id) => lists_section(register, id)
+      :along(link) => register.links.has(link)
+    }
+    :workaround(workaround) => (any it in register.settings { it.id == workaround.setting })
+      and (any it in register.barriers { it.id == workaround.barrier })
+    else => true
+  }
+}
+
+spec fn lists_section(register: Register, id: Id) -> Bool {
+  any it in register.sections { it.id == id }
+}
