@@ -1,7 +1,7 @@
 // Facts about meaning.stet's definitions, which the other proofs share. None of this runs.
 import ./meaning {
-  Trust, is_connected, is_detour, is_exhausted, is_path, is_playable, is_reached_before,
-  is_worked_around,
+  Trust, can_be_played, is_full_trace, is_connected, is_detour, is_exhausted, is_path, is_playable,
+  is_reached_before, is_worked_around,
 }
 import ./register { Barrier, Id, Link, Register, Setup, Spot }
 
@@ -22,6 +22,25 @@ pub proof fn trace_has_every_play(
 
   if order.size > 0 {
     trace_has_every_play(register, setup, trust, order[..order.size - 1], wider, passed)
+  }
+}
+
+pub proof fn trace_is_what_can_be_played(
+  register: Register,
+  setup: Setup,
+  trust: Trust,
+  passed: [Id],
+) {
+  require is_full_trace(register, setup, trust, passed)
+
+  claim every id: Id { passed.has(id) == can_be_played(register, setup, trust, id) }
+
+  prove every order: List<Id> {
+    if is_playable(register, setup, trust, order) {
+      every id in order { passed.has(id) }
+    }
+  } by {
+    trace_has_every_play(register, setup, trust, order, trust, passed)
   }
 }
 

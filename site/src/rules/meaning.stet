@@ -76,6 +76,13 @@ pub spec fn is_full_trace(register: Register, setup: Setup, trust: Trust, passed
   is_playable(register, setup, trust, passed) and is_exhausted(register, setup, trust, passed)
 }
 
+// Some way of playing gets through the section.
+pub spec fn can_be_played(register: Register, setup: Setup, trust: Trust, section: Id) -> Bool {
+  any order: List<Id> {
+    is_playable(register, setup, trust, order) and order.has(section)
+  }
+}
+
 // The player can get through the section, and never meets what's at `avoided` in doing so.
 pub spec fn can_pass_avoiding(
   register: Register,

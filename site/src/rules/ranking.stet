@@ -1,8 +1,11 @@
 // Which fix opens the most. Each open barrier is fixed by itself in a copy of the register, and the
 // game is traced again.
-import ./meaning { Trust, is_exhausted, is_playable }
+import ./lemmas { trace_has_every_play, trace_is_what_can_be_played }
+import ./meaning {
+  Trust, can_be_played, is_clear, is_exhausted, is_full_trace, is_in_the_way, is_playable,
+}
 import ./progress { includes_ending }
-import ./register { Barrier, Id, Register, Setup }
+import ./register { Barrier, Id, Register, Setup, Spot }
 import ./trace { stops, trace }
 
 // What one setup gets from a fix. `passable` has the sections that become passable, and
@@ -19,10 +22,63 @@ pub fn Fix.unlocked(self) -> Int { @gains.sum(gain => gain.unlocked()) }
 
 pub fn Fix.endings(self) -> Int { @gains.count(gain => gain.opens_ending) }
 
+// `fixed` differs from `register` only in that these barriers are fixed.
+spec fn is_with_fixed(register: Register, ids: [Id], fixed: Register) -> Bool {
+  identical(fixed, Register { ..register, barriers: fixed.barriers })
+    and fixed.barriers.size == register.barriers.size
+    and every at, barrier in register.barriers {
+      fixed.barriers[at]
+        == if ids.has(barrier.id) { Barrier { ..barrier, is_fixed: true } } else { barrier }
+    }
+}
+
 // The register as it would be if these barriers were fixed.
 pub fn with_fixed(register: Register, ids: [Id]) -> Register {
+  claim is_with_fixed(register, ids, result)
+
   barriers = register.barriers.map(it => Barrier { ..it, is_fixed: it.is_fixed or ids.has(it.id) })
   Register { ..register, barriers }
+}
+
+spec fn becomes_passable(register: Register, fixed: Register, setup: Setup, section: Id) -> Bool {
+  can_be_played(fixed, setup, :tested_only, section)
+    and not can_be_played(register, setup, :tested_only, section)
+}
+
+// The section stops being blocked or cut off.
+spec fn becomes_open(register: Register, fixed: Register, setup: Setup, section: Id) -> Bool {
+  can_be_played(fixed, setup, :untested_too, section)
+    and not can_be_played(register, setup, :untested_too, section)
+}
+
+spec fn is_unlocked(register: Register, fixed: Register, setup: Setup, section: Id) -> Bool {
+  becomes_passable(register, fixed, setup, section) or becomes_open(register, fixed, setup, section)
+}
+
+spec fn has_open_ending(register: Register, setup: Setup) -> Bool {
+  any section in register.sections {
+    section.kind is :ending and can_be_played(register, setup, :untested_too, section.id)
+  }
+}
+
+// `gain` is just what the setup gets when `register` turns into `fixed`.
+spec fn is_gain(register: Register, fixed: Register, setup: Setup, gain: Gain) -> Bool {
+  gain.setup == setup.id
+    and (every id: Id {
+      gain.passable.has(id) == becomes_passable(register, fixed, setup, id)
+    })
+    and (every id: Id {
+      gain.to_confirm.has(id)
+        == (becomes_open(register, fixed, setup, id)
+          and not becomes_passable(register, fixed, setup, id))
+    })
+    and gain.opens_ending
+      == (has_open_ending(fixed, setup) and not has_open_ending(register, setup))
+}
+
+spec fn is_baseline(register: Register, today: Baseline) -> Bool {
+  is_full_trace(register, today.setup, :tested_only, today.sure)
+    and is_full_trace(register, today.setup, :untested_too, today.hoped)
 }
 
 // How far a setup gets today.
@@ -36,6 +92,16 @@ pub fn rank(register: Register, setups: [Setup]) -> List<Fix> {
     register.barriers.filter(it => not it.is_fixed),
   )
   claim every at in 1..result.size { result[at - 1].unlocked() >= result[at].unlocked() }
+
+  claim if register.is_sound() {
+    every fix in result {
+      if with_fixed(register, [fix.barrier.id]) returns fixed {
+        every gain in fix.gains {
+          any setup in setups { is_gain(register, fixed, setup, gain) }
+        }
+      }
+    }
+  }
 
   baselines = setups.map(setup => Baseline {
     setup,
@@ -53,12 +119,38 @@ pub fn rank(register: Register, setups: [Setup]) -> List<Fix> {
 }
 
 fn gain_from(register: Register, today: Baseline, barrier: Barrier) -> Gain? {
+  proved require is_baseline(register, today) and register.barriers.has(barrier)
+  claim if register.is_sound() and with_fixed(register, [barrier.id]) returns after {
+    match result {
+      some(gain) => is_gain(register, after, today.setup, gain)
+      none => every id: Id { not is_unlocked(register, after, today.setup, id) }
+    }
+  }
+
+  proof trace_is_what_can_be_played(register, today.setup, :tested_only, today.sure)
+  proof trace_is_what_can_be_played(register, today.setup, :untested_too, today.hoped)
+
   // Most barriers don't stop most setups, and there's then no need to trace anything.
-  if not stops(register, today.setup, today.sure, barrier) { return none }
+  if not stops(register, today.setup, today.sure, barrier) {
+    proof if register.is_sound() and with_fixed(register, [barrier.id]) returns after {
+      trace_has_every_play(
+        register, today.setup, :tested_only, today.sure, :untested_too, today.hoped,
+      )
+      needless_fix_opens_nothing(register, barrier, after, today.setup, :tested_only, today.sure)
+      needless_fix_opens_nothing(register, barrier, after, today.setup, :untested_too, today.hoped)
+    }
+
+    return none
+  }
 
   fixed = with_fixed(register, [barrier.id])
   sure = trace(fixed, today.setup, :tested_only)
   hoped = trace(fixed, today.setup, :untested_too)
+  proof trace_is_what_can_be_played(fixed, today.setup, :tested_only, sure)
+  proof trace_is_what_can_be_played(fixed, today.setup, :untested_too, hoped)
+  proof trace_has_every_play(
+    register, today.setup, :tested_only, today.sure, :untested_too, today.hoped,
+  )
   gain = Gain {
     setup: today.setup.id,
     passable: sure.filter(id => not today.sure.has(id)),
@@ -66,7 +158,40 @@ fn gain_from(register: Register, today: Baseline, barrier: Barrier) -> Gain? {
     opens_ending: includes_ending(register, hoped) and not includes_ending(register, today.hoped),
   }
 
+  prove is_gain(register, fixed, today.setup, gain)
   if gain.unlocked() > 0 { gain } else { none }
+}
+
+// Fixing a barrier that isn't in the way at the end of a trace lets the player get no further.
+proof fn needless_fix_opens_nothing(
+  register: Register,
+  barrier: Barrier,
+  fixed: Register,
+  setup: Setup,
+  trust: Trust,
+  passed: [Id],
+) {
+  require register.barriers.has(barrier) and register.barriers.all_distinct(it => it.id)
+  require is_with_fixed(register, [barrier.id], fixed)
+    and is_exhausted(register, setup, trust, passed)
+  require not is_in_the_way(register, setup, passed, barrier)
+
+  claim every id: Id {
+    if can_be_played(fixed, setup, trust, id) { passed.has(id) }
+  }
+
+  prove every spot: Spot {
+    if is_clear(fixed, setup, passed, spot) { is_clear(register, setup, passed, spot) }
+  }
+
+  prove is_exhausted(fixed, setup, trust, passed)
+  prove every order: List<Id> {
+    if is_playable(fixed, setup, trust, order) {
+      every id in order { passed.has(id) }
+    }
+  } by {
+    trace_has_every_play(fixed, setup, trust, order, trust, passed)
+  }
 }
 
 // A fix never takes a section away from anyone, so the ranking need only count what's gained.

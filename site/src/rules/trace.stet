@@ -8,6 +8,7 @@ import ./register { Barrier, Id, Link, Register, Setup, Spot }
 pub fn trace(register: Register, setup: Setup, trust: Trust) -> List<Id> {
   claim is_playable(register, setup, trust, result)
   claim is_exhausted(register, setup, trust, result)
+  claim result.all_distinct(id => id)
 
   var passed = List<Id>()
   start = register.start else return passed
@@ -18,6 +19,7 @@ pub fn trace(register: Register, setup: Setup, trust: Trust) -> List<Id> {
   loop {
     // Nothing is ever added that the sections before it don't justify.
     invariant is_playable(register, setup, trust, passed)
+    invariant passed.all_distinct(id => id)
 
     if not follow_links(register, setup, trust, edit passed) { return passed }
   }
@@ -27,6 +29,7 @@ pub fn trace(register: Register, setup: Setup, trust: Trust) -> List<Id> {
 fn follow_links(register: Register, setup: Setup, trust: Trust, edit passed: List<Id>) -> Bool {
   proved require is_playable(register, setup, trust, passed)
   claim is_playable(register, setup, trust, passed)
+  claim if (old passed).all_distinct(id => id) { passed.all_distinct(id => id) }
   claim every id in old passed { passed.has(id) }
   claim result
     or every link in register.links { not leads_on(register, setup, trust, passed, link) }
