@@ -18,7 +18,11 @@ pub data Fix { barrier: Barrier, gains: List<Gain> }
 pub fn Gain.unlocked(self) -> Int { @passable.size + @to_confirm.size }
 
 // A section counts once for each setup that gains it.
-pub fn Fix.unlocked(self) -> Int { @gains.sum(gain => gain.unlocked()) }
+pub fn Fix.unlocked(self) -> Int {
+  claim result == @gains.sum(gain => gain.passable.size + gain.to_confirm.size)
+
+  @gains.sum(gain => gain.unlocked())
+}
 
 pub fn Fix.endings(self) -> Int { @gains.count(gain => gain.opens_ending) }
 
@@ -61,6 +65,10 @@ spec fn has_open_ending(register: Register, setup: Setup) -> Bool {
   }
 }
 
+spec fn opens_ending(register: Register, fixed: Register, setup: Setup) -> Bool {
+  has_open_ending(fixed, setup) and not has_open_ending(register, setup)
+}
+
 // `gain` is just what the setup gets when `register` turns into `fixed`.
 spec fn is_gain(register: Register, fixed: Register, setup: Setup, gain: Gain) -> Bool {
   gain.setup == setup.id
@@ -72,8 +80,23 @@ spec fn is_gain(register: Register, fixed: Register, setup: Setup, gain: Gain) -
         == (becomes_open(register, fixed, setup, id)
           and not becomes_passable(register, fixed, setup, id))
     })
-    and gain.opens_ending
-      == (has_open_ending(fixed, setup) and not has_open_ending(register, setup))
+    and gain.opens_ending == opens_ending(register, fixed, setup)
+}
+
+spec fn unlocked_count(register: Register, fixed: Register, setup: Setup) -> Int {
+  register.sections.count(section => is_unlocked(register, fixed, setup, section.id))
+}
+
+// The fix's score and its gains are just what these setups get from it.
+spec fn is_scored(register: Register, fixed: Register, setups: [Setup], fix: Fix) -> Bool {
+  fix.gains.sum(gain => gain.passable.size + gain.to_confirm.size)
+      == setups.sum(setup => unlocked_count(register, fixed, setup))
+    and fix.endings() == setups.count(setup => opens_ending(register, fixed, setup))
+    and fix.gains.map(gain => gain.setup)
+      == setups.filter(setup => unlocked_count(register, fixed, setup) > 0).map(setup => setup.id)
+    and every gain in fix.gains {
+      any setup in setups { is_gain(register, fixed, setup, gain) }
+    }
 }
 
 spec fn is_baseline(register: Register, today: Baseline) -> Bool {
@@ -92,13 +115,15 @@ pub fn rank(register: Register, setups: [Setup]) -> List<Fix> {
     register.barriers.filter(it => not it.is_fixed),
   )
   claim every at in 1..result.size { result[at - 1].unlocked() >= result[at].unlocked() }
+  claim every at in 1..result.size {
+    result[at - 1].unlocked() > result[at].unlocked()
+      or result[at - 1].endings() >= result[at].endings()
+  }
 
   claim if register.is_sound() {
     every fix in result {
       if with_fixed(register, [fix.barrier.id]) returns fixed {
-        every gain in fix.gains {
-          any setup in setups { is_gain(register, fixed, setup, gain) }
-        }
+        is_scored(register, fixed, setups, fix)
       }
     }
   }
@@ -109,13 +134,32 @@ pub fn rank(register: Register, setups: [Setup]) -> List<Fix> {
     hoped: trace(register, setup, :untested_too),
   })
 
-  var fixes = register.barriers.filter(it => not it.is_fixed).map(barrier => Fix {
-    barrier,
-    gains: baselines.filter_map(baseline => gain_from(register, baseline, barrier)),
-  })
-
+  prove baselines.map(it => it.setup) == setups
+  var fixes =
+    register.barriers.filter(it => not it.is_fixed).map(it => fix_for(register, baselines, it))
   fixes.sort_by(fix => (-fix.unlocked(), -fix.endings()))
   fixes
+}
+
+fn fix_for(register: Register, baselines: [Baseline], barrier: Barrier) -> Fix {
+  proved require register.barriers.has(barrier)
+    and every today in baselines { is_baseline(register, today) }
+  claim result.barrier == barrier
+  claim if register.is_sound() and with_fixed(register, [barrier.id]) returns fixed {
+    is_scored(register, fixed, baselines.map(it => it.setup), result)
+  }
+
+  var fix = Fix { barrier, gains: [] }
+  for at, today in baselines {
+    invariant fix.barrier == barrier
+    invariant if register.is_sound() and with_fixed(register, [barrier.id]) returns fixed {
+      is_scored(register, fixed, baselines[..at].map(it => it.setup), fix)
+    }
+
+    if gain_from(register, today, barrier) is some(gain) { fix.gains.push(gain) }
+  }
+
+  fix
 }
 
 fn gain_from(register: Register, today: Baseline, barrier: Barrier) -> Gain? {
@@ -123,7 +167,11 @@ fn gain_from(register: Register, today: Baseline, barrier: Barrier) -> Gain? {
   claim if register.is_sound() and with_fixed(register, [barrier.id]) returns after {
     match result {
       some(gain) => is_gain(register, after, today.setup, gain)
-      none => every id: Id { not is_unlocked(register, after, today.setup, id) }
+        and unlocked_count(register, after, today.setup) > 0
+        and gain.passable.size + gain.to_confirm.size
+          == unlocked_count(register, after, today.setup)
+      none => unlocked_count(register, after, today.setup) == 0
+        and not opens_ending(register, after, today.setup)
     }
   }
 
@@ -159,7 +207,34 @@ fn gain_from(register: Register, today: Baseline, barrier: Barrier) -> Gain? {
   }
 
   prove is_gain(register, fixed, today.setup, gain)
+  proof if register.is_sound() { gain_is_counted(register, barrier, fixed, today.setup, gain) }
   if gain.unlocked() > 0 { gain } else { none }
+}
+
+// A gain lists each unlocked section once, and lists nothing else.
+proof fn gain_is_counted(
+  register: Register,
+  barrier: Barrier,
+  fixed: Register,
+  setup: Setup,
+  gain: Gain,
+) {
+  require register.is_sound()
+    and is_with_fixed(register, [barrier.id], fixed)
+    and is_gain(register, fixed, setup, gain)
+  require gain.passable.all_distinct(id => id) and gain.to_confirm.all_distinct(id => id)
+
+  claim gain.passable.size + gain.to_confirm.size == unlocked_count(register, fixed, setup)
+
+  listed = gain.passable + gain.to_confirm
+  counted = register.sections.filter(it => is_unlocked(register, fixed, setup, it.id))
+  prove every id in listed { register.has_section(id) }
+  prove every id in listed {
+    any section in counted { section.id == id }
+  }
+
+  pigeonhole(listed, id => id, counted.map(it => it.id))
+  pigeonhole(counted, it => it.id, listed)
 }
 
 // Fixing a barrier that isn't in the way at the end of a trace lets the player get no further.
