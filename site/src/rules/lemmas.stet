@@ -44,6 +44,25 @@ pub proof fn trace_is_what_can_be_played(
   }
 }
 
+// A trace has only the register's own sections, so its size is a count of those.
+pub proof fn trace_is_counted(register: Register, setup: Setup, trust: Trust, passed: [Id]) {
+  require register.is_sound()
+    and is_full_trace(register, setup, trust, passed)
+    and passed.all_distinct(id => id)
+
+  claim passed.size == register.sections.count(it => can_be_played(register, setup, trust, it.id))
+
+  trace_is_what_can_be_played(register, setup, trust, passed)
+  counted = register.sections.filter(it => can_be_played(register, setup, trust, it.id))
+  prove every id in passed { register.has_section(id) }
+  prove every id in passed {
+    any section in counted { section.id == id }
+  }
+
+  pigeonhole(passed, id => id, counted.map(it => it.id))
+  pigeonhole(counted, it => it.id, passed)
+}
+
 pub proof fn detours_are_within(
   register: Register,
   setup: Setup,

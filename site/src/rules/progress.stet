@@ -64,6 +64,7 @@ pub fn assess(register: Register, setup: Setup) -> Progress {
   claim (result.verdict is :finishable | :unconfirmed)
     == (has_ending(register, result.sure) or has_ending(register, result.hoped))
   claim (result.verdict is :unmapped) == not has_route(register)
+  claim result.sure.all_distinct(id => id)
   claim every id in result.sure { result.hoped.has(id) }
 
   sure = trace(register, setup, :tested_only)
