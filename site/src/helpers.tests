@@ -1,5 +1,15 @@
 // Steps that the page tests share.
-import test_tabs { BrowserTab, css, role }
+import test_tabs { BrowserTab, css, open_blank_tab, role }
+import ./rules/file_format
+import ./rules/register { Register }
+
+// Opens the page in a browser that has saved this register.
+pub fn open_with(register: Register, address: Str) -> BrowserTab {
+  tab = open_blank_tab()
+  tab.store(:local, "register", file_format.to_text(register))
+  tab.visit(address)
+  tab
+}
 
 pub fn choose_setup(tab: BrowserTab, name: Str) { tab.click(css(".setup", showing: name)) }
 

@@ -1,6 +1,6 @@
 // A slow, plain account of the rules, for tests to compare with.
 import ./meaning { Trust }
-import ./register { Id, Register, Setup, Spot }
+import ./register { Id, Link, Register, Setup, Spot }
 
 // The model is a player who walks one step at a time, switches on what they find, and may go back
 // to the start. It shares no code with `trace`.
@@ -30,4 +30,40 @@ fn is_barred(register: Register, setup: Setup, switched_on: [Id], spot: Spot) ->
   register.barriers
     .filter(it => it.spot == spot and not it.is_fixed and setup.limits.has(it.demand))
     .any(barrier => not register.settings_for(barrier.id).any(it => switched_on.has(it.id)))
+}
+
+// Whether a player who has been to these sections, and switched on all that's there, is stopped.
+fn is_barred_after(register: Register, setup: Setup, visited: [Id], spot: Spot) -> Bool {
+  found = register.settings.filter(it => it.places.any(place => visited.has(place)))
+  is_barred(register, setup, found.map(it => it.id), spot)
+}
+
+// The words that README.md gives for how each section stands, in the register's order.
+pub fn standings(register: Register, setup: Setup) -> List<Text> {
+  (sure, hoped) = (walked(register, setup, :tested_only), walked(register, setup, :untested_too))
+  register.sections.map(section => {
+    id = section.id
+    ways_in = register.links.filter(link => link.to == id and hoped.has(link.from))
+    if sure.has(id) { return "Passable" }
+    if hoped.has(id) { return if setup.tested.has(id) { "Unconfirmed" } else { "Untested" } }
+    if register.start == id { return "Blocked" }
+    if ways_in.all(link => is_barred_after(register, setup, hoped, :along(link))) { "Cut off" } else { "Blocked" }
+  })
+}
+
+pub fn can_cross(register: Register, setup: Setup, trust: Trust, link: Link) -> Bool {
+  visited = walked(register, setup, trust)
+  visited.has(link.from) and not is_barred_after(register, setup, visited, :along(link))
+}
+
+pub fn can_finish(register: Register, setup: Setup, trust: Trust) -> Bool {
+  visited = walked(register, setup, trust)
+  register.sections.any(it => it.kind is :ending and visited.has(it.id))
+}
+
+pub fn verdict(register: Register, setup: Setup) -> Text {
+  if can_finish(register, setup, :tested_only) { return "Can finish" }
+  if can_finish(register, setup, :untested_too) { return "Not confirmed" }
+  if can_finish(Register { ..register, barriers: [] }, setup, :untested_too) { return "Can't finish" }
+  "No route mapped"
 }

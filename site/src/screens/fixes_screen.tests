@@ -1,5 +1,6 @@
 import test_tabs { BrowserTab, css, open_tab }
-import ../helpers { drawn_as, open_section, verdicts }
+import ../helpers { drawn_as, open_section, open_with, verdicts }
+import ../rules/fixtures { add_barrier, add_setting, game }
 
 with test_tabs
 
@@ -37,6 +38,22 @@ test "a barrier that unlocks nothing says why" {
     css("#idle li", showing: "no audio cue"),
     "Another barrier has to be fixed as well.",
   )
+}
+
+test "a workaround in a blocked menu is named only while that menu's fix is previewed" {
+  var register = game([(1, 2), (1, 3), (1, 4), (4, 5)], 5)
+  add_barrier(edit register, 10, :inside(4))
+  add_barrier(edit register, 11, :inside(3))
+  add_setting(edit register, 20, [2], [10])
+  add_setting(edit register, 21, [3], [10])
+  (register.settings[0].name, register.settings[1].name) = ("Captions", "Radar")
+
+  tab = open_with(register, "/?screen=fixes")
+  expect tab.texts(css(".reason"))
+    == ["It has a workaround in “Captions”, which no known barrier keeps out of reach."]
+  tab.click("Preview fix: B11")
+  expect tab.texts(css(".reason"))
+    == ["It has a workaround in “Captions” or “Radar”, which no known barrier keeps out of reach."]
 }
 
 test "the ranking can be for one setup" {

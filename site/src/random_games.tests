@@ -1,0 +1,106 @@
+// No claim says what a view draws. So these read each screen back, and compare it with the model.
+import test_tabs { css }
+import ./helpers { choose_setup, drawn_as, open_with, verdicts }
+import ./rules/fixtures { random_games }
+import ./rules/model { can_cross, can_finish, standings, verdict, walked }
+import ./rules/register { Id, Register, Setup }
+import ./wording { listed }
+
+with test_tabs
+
+fn some_game(number: Int) -> Register { random_games(1)[number] }
+
+fn names(register: Register, ids: [Id]) -> List<Text> {
+  register.sections.filter(it => ids.has(it.id)).map(it => it.name)
+}
+
+test "Trace shows what the model finds" {
+  set_time_limit(120s)
+  register = some_game(each(0..10))
+  tab = open_with(register, "/")
+  expect verdicts(tab) == register.setups.map(setup => verdict(register, setup))
+  expect tab.texts(css(".setup small"))
+    == register.setups.map(setup => "{walked(register, setup, :tested_only).size} of 7 passable")
+
+  for setup in register.setups {
+    choose_setup(tab, setup.name)
+    expect drawn_as(tab, "good").sorted()
+      == names(register, walked(register, setup, :tested_only)).sorted()
+
+    var menus = List<Text>()
+    for at, standing in standings(register, setup) {
+      section = register.sections[at]
+      expect tab.texts(css("#section-{section.id} .mark")) == [standing]
+      if register.settings.any(it => it.places.has(section.id)) { menus.push(standing) }
+    }
+
+    expect tab.texts(css("#menus .mark")) == menus
+    open = register.links.count(link => can_cross(register, setup, :tested_only, link))
+    hoped = register.links.count(link => can_cross(register, setup, :untested_too, link))
+    expect tab.count(css(".wire[data-crossing=open]")) == open
+    expect tab.count(css(".wire[data-crossing=unconfirmed]")) == hoped - open
+  }
+}
+
+// What Fixes should say that a setup gains.
+data Gained { size: Int, heading: Text, detail: Text }
+
+fn gained(before: Register, after: Register, setup: Setup) -> Gained {
+  (was_sure, was_hoped) =
+    (walked(before, setup, :tested_only), walked(before, setup, :untested_too))
+  passable = walked(after, setup, :tested_only).filter(id => not was_sure.has(id))
+  pending =
+    walked(after, setup, :untested_too).filter(id => not was_hoped.has(id) and not passable.has(id))
+  is_ending =
+    can_finish(after, setup, :untested_too) and not can_finish(before, setup, :untested_too)
+
+  var parts = List<Text>()
+  if not passable.is_empty() {
+    parts.push("Passable at once: {listed(names(before, passable))}.")
+  }
+
+  if not pending.is_empty() {
+    parts.push("Open, pending tests: {listed(names(before, pending))}.")
+  }
+
+  size = passable.size + pending.size
+  badge = if is_ending { " Opens an ending" } else { "" }
+  Gained { size, heading: "{setup.name} +{size}{badge}", detail: parts.join(" ") }
+}
+
+test "Fixes shows what the model gains when each barrier is taken out" {
+  set_time_limit(120s)
+  register = some_game(each(0..10))
+  var fixes = List<(Text, List<Gained>)>()
+  for barrier in register.barriers.filter(it => not it.is_fixed) {
+    after = Register { ..register, barriers: register.barriers.filter(it => it != barrier) }
+    gains = register.setups.map(setup => gained(register, after, setup)).filter(it => it.size > 0)
+    fixes.push((barrier.name, gains))
+  }
+
+  fixes.sort_by(
+    ((_, gains)) => (-gains.sum(it => it.size), -gains.count(it => it.heading.ends_with("ending")))
+  )
+  useful = fixes.filter(((_, gains)) => not gains.is_empty())
+
+  tab = open_with(register, "/?screen=fixes")
+  expect tab.texts(css("h3")) == fixes.map(((name, _)) => name)
+  expect tab.texts(css(".score strong"))
+    == useful.map(((_, gains)) => "+{gains.sum(it => it.size)}")
+  expect tab.texts(css("#ranked dt"))
+    == useful.flat_map(((_, gains)) => gains.map(it => it.heading))
+  expect tab.texts(css("#ranked dd")) == useful.flat_map(((_, gains)) => gains.map(it => it.detail))
+}
+
+test "Testing shows what the model finds, even while a fix is previewed" {
+  set_time_limit(120s)
+  register = some_game(each(0..10))
+  tab = open_with(register, "/?screen=fixes")
+  tab.click("Preview fix: {tab.texts(css("h3"))[0]}")
+  tab.click("Testing")
+  expect tab.count(css("tbody button")) == register.setups.sum(setup => 7 - setup.tested.size)
+
+  tab.click("Every section and setup")
+  columns = register.setups.map(setup => standings(register, setup))
+  expect tab.texts(css(".result .mark")) == List.filled_by(21, at => columns[at % 3][at / 3])
+}
