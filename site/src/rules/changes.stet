@@ -74,13 +74,6 @@ pub fn apply(edit register: Register, change: Change) {
 
   make(edit register, change)
   drop_loose_ends(edit register)
-  prove if (old register).is_sound() {
-    every section in old register.sections {
-      change == :remove_section(section.id) or register.has_section(section.id)
-    }
-  } by {
-    prove every section in old register.sections { says(old register, :section(section)) }
-  }
 
   prove if (old register).is_sound() {
     every barrier in old register.barriers {

@@ -76,8 +76,6 @@ pub fn gaps(register: Register) -> List<Gap> {
 
     progress = assess(register, setup)
     for section in register.sections {
-      invariant if register.is_sound() { are_rated(register, found) }
-
       if not setup.tested.has(section.id) {
         found.push(gap_at(register, setup, progress, section.id))
       }

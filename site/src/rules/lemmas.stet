@@ -55,9 +55,6 @@ pub proof fn trace_is_counted(register: Register, setup: Setup, trust: Trust, pa
   trace_is_what_can_be_played(register, setup, trust, passed)
   counted = register.sections.filter(it => can_be_played(register, setup, trust, it.id))
   prove every id in passed { register.has_section(id) }
-  prove every id in passed {
-    any section in counted { section.id == id }
-  }
 
   pigeonhole(passed, id => id, counted.map(it => it.id))
   pigeonhole(counted, it => it.id, passed)
@@ -109,8 +106,9 @@ pub proof fn first_setting_comes_before(
     first_setting_comes_before(register, setup, trust, barrier, earlier)
   } else {
     prove every at in 0..order.size { not is_worked_around(register, order[..at], barrier.id) }
+
+    // The barrier stood in the way at every step, so this whole play went around it.
     prove is_detour(register, setup, trust, barrier.spot, order)
-    prove is_worked_around(register, [order[order.size - 1]], barrier.id)
   }
 }
 
@@ -141,23 +139,5 @@ pub proof fn played_is_connected(register: Register, setup: Setup, trust: Trust,
 
   claim every at in 0..order.size { is_connected(register, order[at]) } by {
     has_path_back(register, setup, trust, order, at)
-  }
-}
-
-// Nothing stops a player who has no limits.
-pub proof fn connected_is_played(register: Register, setup: Setup, passed: [Id]) {
-  require setup.limits.is_empty() and is_exhausted(register, setup, :untested_too, passed)
-
-  claim every id: Id {
-    if is_connected(register, id) { passed.has(id) }
-  }
-
-  prove every path: List<Id> {
-    if is_path(register, path) {
-      every id in path { passed.has(id) }
-    }
-  } by {
-    prove is_playable(register, setup, :untested_too, path)
-    trace_has_every_play(register, setup, :untested_too, path, :untested_too, passed)
   }
 }

@@ -45,9 +45,16 @@ pub fn standings(register: Register, setup: Setup) -> List<Text> {
     id = section.id
     ways_in = register.links.filter(link => link.to == id and hoped.has(link.from))
     if sure.has(id) { return "Passable" }
-    if hoped.has(id) { return if setup.tested.has(id) { "Unconfirmed" } else { "Untested" } }
+    if hoped.has(id) {
+      return if setup.tested.has(id) { "Unconfirmed" } else { "Untested" }
+    }
+
     if register.start == id { return "Blocked" }
-    if ways_in.all(link => is_barred_after(register, setup, hoped, :along(link))) { "Cut off" } else { "Blocked" }
+    if ways_in.all(link => is_barred_after(register, setup, hoped, :along(link))) {
+      "Cut off"
+    } else {
+      "Blocked"
+    }
   })
 }
 
@@ -64,6 +71,9 @@ pub fn can_finish(register: Register, setup: Setup, trust: Trust) -> Bool {
 pub fn verdict(register: Register, setup: Setup) -> Text {
   if can_finish(register, setup, :tested_only) { return "Can finish" }
   if can_finish(register, setup, :untested_too) { return "Not confirmed" }
-  if can_finish(Register { ..register, barriers: [] }, setup, :untested_too) { return "Can't finish" }
+  if can_finish(Register { ..register, barriers: [] }, setup, :untested_too) {
+    return "Can't finish"
+  }
+
   "No route mapped"
 }

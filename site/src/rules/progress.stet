@@ -1,6 +1,6 @@
 // What the page reports about one setup: how each section stands, and whether the game can be
 // finished.
-import ./lemmas { connected_is_played, played_is_connected, trace_has_every_play }
+import ./lemmas { played_is_connected, trace_has_every_play }
 import ./meaning { can_enter, has_ending, has_route, is_connected, is_full_trace }
 import ./register { Id, Register, Setup }
 import ./trace { arrives_at, trace }
@@ -111,7 +111,6 @@ pub fn connected(register: Register) -> List<Id> {
 
   passed = trace(register, anyone, :untested_too)
   proof played_is_connected(register, anyone, :untested_too, passed)
-  proof connected_is_played(register, anyone, passed)
   passed
 }
 

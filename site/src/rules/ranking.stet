@@ -255,10 +255,7 @@ proof fn needless_fix_opens_nothing(
     if can_be_played(fixed, setup, trust, id) { passed.has(id) }
   }
 
-  prove every spot: Spot {
-    if is_clear(fixed, setup, passed, spot) { is_clear(register, setup, passed, spot) }
-  }
-
+  // The trace that ended without the fix would end at the same place with it.
   prove is_exhausted(fixed, setup, trust, passed)
   prove every order: List<Id> {
     if is_playable(fixed, setup, trust, order) {

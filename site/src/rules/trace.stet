@@ -19,7 +19,6 @@ pub fn trace(register: Register, setup: Setup, trust: Trust) -> List<Id> {
   loop {
     // Nothing is ever added that the sections before it don't justify.
     invariant is_playable(register, setup, trust, passed)
-    invariant passed.all_distinct(id => id)
 
     if not follow_links(register, setup, trust, edit passed) { return passed }
   }

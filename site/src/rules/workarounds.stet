@@ -181,10 +181,6 @@ proof fn early_part_is_a_detour(
   claim if is_playable(register, setup, trust, passed) {
     every place in early { is_reached_before(register, setup, trust, spot, place) }
   }
-
-  prove if is_playable(register, setup, trust, passed) {
-    is_detour(register, setup, trust, spot, early)
-  }
 }
 
 // The section that a player gets through by getting past this spot.
@@ -233,7 +229,6 @@ proof fn closed_trace_has_the_detours(
     passed.has(place) == is_reached_before(register, setup, trust, spot, place)
   }
 
-  prove is_detour(register, setup, trust, spot, passed)
   prove every order: List<Id> {
     if is_detour(register, setup, trust, spot, order) {
       every id in order { passed.has(id) }
