@@ -114,7 +114,7 @@ pub proof fn first_setting_comes_before(
 
 // Each section of a play is entered from an earlier one, so a path leads back to the start.
 proof fn has_path_back(register: Register, setup: Setup, trust: Trust, order: [Id], at: Int) {
-  require is_playable(register, setup, trust, order) and 0 <= at < order.size
+  require is_playable(register, setup, trust, order) and 0 <= at < order.size <= Size.max_items()
   decreases at
 
   claim any path: List<Id> {
@@ -135,7 +135,7 @@ proof fn has_path_back(register: Register, setup: Setup, trust: Trust, order: [I
 }
 
 pub proof fn played_is_connected(register: Register, setup: Setup, trust: Trust, order: [Id]) {
-  require is_playable(register, setup, trust, order)
+  require is_playable(register, setup, trust, order) and order.size <= Size.max_items()
 
   claim every at in 0..order.size { is_connected(register, order[at]) } by {
     has_path_back(register, setup, trust, order, at)

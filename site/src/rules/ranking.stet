@@ -1,12 +1,13 @@
 // Which fix opens the most. Each open barrier is fixed by itself in a copy of the register, and the
 // game is traced again.
 import ./lemmas { trace_has_every_play, trace_is_what_can_be_played }
-import ./meaning {
-  Trust, can_be_played, is_clear, is_exhausted, is_full_trace, is_in_the_way, is_playable,
-}
+import ./meaning { Trust, can_be_played, is_exhausted, is_full_trace, is_in_the_way, is_playable }
 import ./progress { includes_ending }
-import ./register { Barrier, Id, Register, Setup, Spot }
+import ./register { Barrier, Id, Register, Setup }
 import ./trace { stops, trace }
+import ./unlocking { is_gain, is_scored, is_unlocked, is_with_fixed, opens_ending, unlocked_count }
+
+part proofs/ranking
 
 // What one setup gets from a fix. `passable` has the sections that become passable, and
 // `to_confirm` has those that stop being blocked or cut off, but still wait on a test.
@@ -26,16 +27,6 @@ pub fn Fix.unlocked(self) -> Int {
 
 pub fn Fix.endings(self) -> Int { @gains.count(gain => gain.opens_ending) }
 
-// `fixed` differs from `register` only in that these barriers are fixed.
-spec fn is_with_fixed(register: Register, ids: [Id], fixed: Register) -> Bool {
-  identical(fixed, Register { ..register, barriers: fixed.barriers })
-    and fixed.barriers.size == register.barriers.size
-    and every at, barrier in register.barriers {
-      fixed.barriers[at]
-        == if ids.has(barrier.id) { Barrier { ..barrier, is_fixed: true } } else { barrier }
-    }
-}
-
 // The register as it would be if these barriers were fixed.
 pub fn with_fixed(register: Register, ids: [Id]) -> Register {
   claim is_with_fixed(register, ids, result)
@@ -44,68 +35,13 @@ pub fn with_fixed(register: Register, ids: [Id]) -> Register {
   Register { ..register, barriers }
 }
 
-spec fn becomes_passable(register: Register, fixed: Register, setup: Setup, section: Id) -> Bool {
-  can_be_played(fixed, setup, :tested_only, section)
-    and not can_be_played(register, setup, :tested_only, section)
-}
-
-// The section stops being blocked or cut off.
-spec fn becomes_open(register: Register, fixed: Register, setup: Setup, section: Id) -> Bool {
-  can_be_played(fixed, setup, :untested_too, section)
-    and not can_be_played(register, setup, :untested_too, section)
-}
-
-spec fn is_unlocked(register: Register, fixed: Register, setup: Setup, section: Id) -> Bool {
-  becomes_passable(register, fixed, setup, section) or becomes_open(register, fixed, setup, section)
-}
-
-spec fn has_open_ending(register: Register, setup: Setup) -> Bool {
-  any section in register.sections {
-    section.kind is :ending and can_be_played(register, setup, :untested_too, section.id)
-  }
-}
-
-spec fn opens_ending(register: Register, fixed: Register, setup: Setup) -> Bool {
-  has_open_ending(fixed, setup) and not has_open_ending(register, setup)
-}
-
-// `gain` is just what the setup gets when `register` turns into `fixed`.
-spec fn is_gain(register: Register, fixed: Register, setup: Setup, gain: Gain) -> Bool {
-  gain.setup == setup.id
-    and (every id: Id {
-      gain.passable.has(id) == becomes_passable(register, fixed, setup, id)
-    })
-    and (every id: Id {
-      gain.to_confirm.has(id)
-        == (becomes_open(register, fixed, setup, id)
-          and not becomes_passable(register, fixed, setup, id))
-    })
-    and gain.opens_ending == opens_ending(register, fixed, setup)
-}
-
-spec fn unlocked_count(register: Register, fixed: Register, setup: Setup) -> Int {
-  register.sections.count(section => is_unlocked(register, fixed, setup, section.id))
-}
-
-// The fix's score and its gains are just what these setups get from it.
-spec fn is_scored(register: Register, fixed: Register, setups: [Setup], fix: Fix) -> Bool {
-  fix.gains.sum(gain => gain.passable.size + gain.to_confirm.size)
-      == setups.sum(setup => unlocked_count(register, fixed, setup))
-    and fix.endings() == setups.count(setup => opens_ending(register, fixed, setup))
-    and fix.gains.map(gain => gain.setup)
-      == setups.filter(setup => unlocked_count(register, fixed, setup) > 0).map(setup => setup.id)
-    and every gain in fix.gains {
-      any setup in setups { is_gain(register, fixed, setup, gain) }
-    }
-}
+// How far a setup gets today.
+data Baseline { setup: Setup, sure: List<Id>, hoped: List<Id> }
 
 spec fn is_baseline(register: Register, today: Baseline) -> Bool {
   is_full_trace(register, today.setup, :tested_only, today.sure)
     and is_full_trace(register, today.setup, :untested_too, today.hoped)
 }
-
-// How far a setup gets today.
-data Baseline { setup: Setup, sure: List<Id>, hoped: List<Id> }
 
 // Ranks the open barriers by what they'd unlock for these setups. Of two that tie, the one that
 // opens an ending for more of them comes first, and then the one that was recorded first.
@@ -209,61 +145,6 @@ fn gain_from(register: Register, today: Baseline, barrier: Barrier) -> Gain? {
   prove is_gain(register, fixed, today.setup, gain)
   proof if register.is_sound() { gain_is_counted(register, barrier, fixed, today.setup, gain) }
   if gain.unlocked() > 0 { gain } else { none }
-}
-
-// A gain lists each unlocked section once, and lists nothing else.
-proof fn gain_is_counted(
-  register: Register,
-  barrier: Barrier,
-  fixed: Register,
-  setup: Setup,
-  gain: Gain,
-) {
-  require register.is_sound()
-    and is_with_fixed(register, [barrier.id], fixed)
-    and is_gain(register, fixed, setup, gain)
-  require gain.passable.all_distinct(id => id) and gain.to_confirm.all_distinct(id => id)
-
-  claim gain.passable.size + gain.to_confirm.size == unlocked_count(register, fixed, setup)
-
-  listed = gain.passable + gain.to_confirm
-  counted = register.sections.filter(it => is_unlocked(register, fixed, setup, it.id))
-  prove every id in listed { register.has_section(id) }
-  prove every id in listed {
-    any section in counted { section.id == id }
-  }
-
-  pigeonhole(listed, id => id, counted.map(it => it.id))
-  pigeonhole(counted, it => it.id, listed)
-}
-
-// Fixing a barrier that isn't in the way at the end of a trace lets the player get no further.
-proof fn needless_fix_opens_nothing(
-  register: Register,
-  barrier: Barrier,
-  fixed: Register,
-  setup: Setup,
-  trust: Trust,
-  passed: [Id],
-) {
-  require register.barriers.has(barrier) and register.barriers.all_distinct(it => it.id)
-  require is_with_fixed(register, [barrier.id], fixed)
-    and is_exhausted(register, setup, trust, passed)
-  require not is_in_the_way(register, setup, passed, barrier)
-
-  claim every id: Id {
-    if can_be_played(fixed, setup, trust, id) { passed.has(id) }
-  }
-
-  // The trace that ended without the fix would end at the same place with it.
-  prove is_exhausted(fixed, setup, trust, passed)
-  prove every order: List<Id> {
-    if is_playable(fixed, setup, trust, order) {
-      every id in order { passed.has(id) }
-    }
-  } by {
-    trace_has_every_play(fixed, setup, trust, order, trust, passed)
-  }
 }
 
 // A fix never takes a section away from anyone, so the ranking need only count what's gained.

@@ -10,6 +10,8 @@ import ./progress { Progress }
 import ./register { Barrier, Id, Register, Setting, Setup, Spot, Workaround }
 import ./trace { trace }
 
+part proofs/workarounds
+
 spec fn is_setting_for(register: Register, barrier: Barrier, setting: Setting) -> Bool {
   register.settings.has(setting)
     and register.workarounds.has(Workaround { setting: setting.id, barrier: barrier.id })
@@ -168,21 +170,6 @@ fn places_before(
 // The part of a trace that comes before it gets past this spot.
 fn up_to(passed: [Id], spot: Spot) -> [Id] { passed[..passed.find(beyond(spot)) else passed.size] }
 
-proof fn early_part_is_a_detour(
-  register: Register,
-  setup: Setup,
-  trust: Trust,
-  spot: Spot,
-  passed: [Id],
-  early: [Id],
-) {
-  require early == up_to(passed, spot)
-
-  claim if is_playable(register, setup, trust, passed) {
-    every place in early { is_reached_before(register, setup, trust, spot, place) }
-  }
-}
-
 // The section that a player gets through by getting past this spot.
 fn beyond(spot: Spot) -> Id {
   match spot {
@@ -199,41 +186,5 @@ fn closed_at(register: Register, spot: Spot) -> Register {
     ..register,
     start: if spot is :inside(id) and register.start == id { none } else { register.start },
     links: register.links.filter(link => spot != :along(link) and spot != :inside(link.to)),
-  }
-}
-
-spec fn is_closed_at(register: Register, spot: Spot, closed: Register) -> Bool {
-  every setup: Setup {
-    every trust: Trust {
-      every passed: List<Id> {
-        every section: Id {
-          can_pass(closed, setup, trust, passed, section)
-            == can_pass_avoiding(register, setup, trust, spot, passed, section)
-        }
-      }
-    }
-  }
-}
-
-proof fn closed_trace_has_the_detours(
-  register: Register,
-  setup: Setup,
-  trust: Trust,
-  spot: Spot,
-  closed: Register,
-  passed: [Id],
-) {
-  require is_closed_at(register, spot, closed) and is_full_trace(closed, setup, trust, passed)
-
-  claim every place: Id {
-    passed.has(place) == is_reached_before(register, setup, trust, spot, place)
-  }
-
-  prove every order: List<Id> {
-    if is_detour(register, setup, trust, spot, order) {
-      every id in order { passed.has(id) }
-    }
-  } by {
-    trace_has_every_play(closed, setup, trust, order, trust, passed)
   }
 }
