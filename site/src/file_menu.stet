@@ -92,6 +92,8 @@ action load_sample() {
 // The browser keeps one register, and Undo doesn't outlast a reload. So this asks first if there's
 // work to lose, and returns whether it went ahead.
 fn replace_with(register: Register, message: Str) -> Bool {
+  proved require register.is_sound()
+
   if store.register != sample and store.register != blank {
     is_agreed = await dialog.confirm(
       "Replace “{store.register.game}”?",

@@ -42,6 +42,9 @@ pub fn change_and_say(wanted: Change, message: Str) {
 }
 
 pub fn replace_register(next: Register, message: Str) {
+  // Whatever is saved has to be accepted at the next reload.
+  proved require next.is_sound()
+
   before = copy @register
   @saved.set(next)
   if remember(before) { offer_undo(message) }

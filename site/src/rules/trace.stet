@@ -9,6 +9,7 @@ pub fn trace(register: Register, setup: Setup, trust: Trust) -> List<Id> {
   claim is_playable(register, setup, trust, result)
   claim is_exhausted(register, setup, trust, result)
   claim result.all_distinct(id => id)
+  claim terminates
 
   var passed = List<Id>()
   start = register.start else return passed
@@ -19,9 +20,14 @@ pub fn trace(register: Register, setup: Setup, trust: Trust) -> List<Id> {
   loop {
     // Nothing is ever added that the sections before it don't justify.
     invariant is_playable(register, setup, trust, passed)
+    decreases links_left(register, passed)
 
     if not follow_links(register, setup, trust, edit passed) { return passed }
   }
+}
+
+spec fn links_left(register: Register, passed: [Id]) -> Int {
+  register.links.count(link => not passed.has(link.to))
 }
 
 // Tries each connection once, and returns whether any led somewhere new.
@@ -30,11 +36,19 @@ fn follow_links(register: Register, setup: Setup, trust: Trust, edit passed: Lis
   claim is_playable(register, setup, trust, passed)
   claim if (old passed).all_distinct(id => id) { passed.all_distinct(id => id) }
   claim every id in old passed { passed.has(id) }
+  claim if result {
+    links_left(register, passed) < links_left(register, old passed)
+  }
+
   claim result
     or every link in register.links { not leads_on(register, setup, trust, passed, link) }
 
   var has_grown = false
   for link in register.links {
+    invariant if has_grown {
+      any it in register.links { passed.has(it.to) and not (old passed).has(it.to) }
+    }
+
     if leads_on(register, setup, trust, passed, link) {
       passed.push(link.to)
       has_grown = true
