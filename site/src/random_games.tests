@@ -2,9 +2,10 @@
 import test_tabs { css }
 import ./helpers { choose_setup, drawn_as, open_with, verdicts }
 import ./rules/fixtures { random_games }
-import ./rules/model { can_cross, can_finish, standings, verdict, walked }
-import ./rules/register { Id, Register, Setup }
-import ./wording { listed }
+import ./rules/model { can_cross, can_finish, finds_setting, standings, verdict, walked }
+import ./rules/progress { assess }
+import ./rules/register { Barrier, Id, Register, Setup }
+import ./wording { listed, no_gain_sentence }
 
 with test_tabs
 
@@ -21,6 +22,9 @@ test "Trace shows what the model finds" {
   expect verdicts(tab) == register.setups.map(setup => verdict(register, setup))
   expect tab.texts(css(".setup small"))
     == register.setups.map(setup => "{walked(register, setup, :tested_only).size} of 7 passable")
+
+  expect tab.count(css(".setup .mark[data-tone=good]"))
+    == register.setups.count(setup => can_finish(register, setup, :tested_only))
 
   for setup in register.setups {
     choose_setup(tab, setup.name)
@@ -40,6 +44,30 @@ test "Trace shows what the model finds" {
     expect tab.count(css(".wire[data-crossing=open]")) == open
     expect tab.count(css(".wire[data-crossing=unconfirmed]")) == hoped - open
   }
+}
+
+test "a barrier's token is drawn as worked around only if the model surely gets to a setting" {
+  set_time_limit(120s)
+  register = some_game(each(0..10))
+  tab = open_with(register, "/")
+  for setup in register.setups {
+    choose_setup(tab, setup.name)
+    for barrier in register.barriers.filter(it => it.affects(setup)) {
+      tone = if finds_setting(register, setup, :tested_only, barrier.id) {
+        "good"
+      } else if finds_setting(register, setup, :untested_too, barrier.id) {
+        "maybe"
+      } else {
+        "bad"
+      }
+
+      expect tab.attribute(css(".map .pip[data-tip={barrier.name}]"), "data-tone") == tone
+    }
+  }
+}
+
+fn without(register: Register, barrier: Barrier) -> Register {
+  Register { ..register, barriers: register.barriers.filter(it => it != barrier) }
 }
 
 // What Fixes should say that a setup gains.
@@ -73,7 +101,7 @@ test "Fixes shows what the model gains when each barrier is taken out" {
   register = some_game(each(0..10))
   var fixes = List<(Text, List<Gained>)>()
   for barrier in register.barriers.filter(it => not it.is_fixed) {
-    after = Register { ..register, barriers: register.barriers.filter(it => it != barrier) }
+    after = without(register, barrier)
     gains = register.setups.map(setup => gained(register, after, setup)).filter(it => it.size > 0)
     fixes.push((barrier.name, gains))
   }
@@ -90,6 +118,32 @@ test "Fixes shows what the model gains when each barrier is taken out" {
   expect tab.texts(css("#ranked dt"))
     == useful.flat_map(((_, gains)) => gains.map(it => it.heading))
   expect tab.texts(css("#ranked dd")) == useful.flat_map(((_, gains)) => gains.map(it => it.detail))
+
+  // wording.tests checks these sentences, so this only asks that they're given the right traces.
+  traces = register.setups.map(setup => (setup, assess(register, setup)))
+  idle = register.barriers.filter(it => fixes.has((it.name, [])))
+  expect tab.texts(css(".reason")) == idle.map(it => no_gain_sentence(register, traces, it))
+}
+
+test "beside the map, a fix is said to unlock what the model gains for that setup alone" {
+  set_time_limit(120s)
+  register = some_game(each(0..10))
+  tab = open_with(register, "/")
+  for setup in register.setups {
+    choose_setup(tab, setup.name)
+    sentences = tab.texts(css("#stopping .unlocks"))
+    for at, name in tab.texts(css("#stopping strong")) {
+      barrier = register.barriers.first_where(it => it.name == name) else panic("no such barrier")
+      gain = gained(register, without(register, barrier), setup)
+      ending = if gain.heading.ends_with("ending") { ", including an ending" } else { "" }
+      expect sentences[at]
+        == if gain.size == 0 {
+          "Fixing only this unlocks nothing."
+        } else {
+          "A fix unlocks {gain.size.with_noun("section", "sections")}{ending}."
+        }
+    }
+  }
 }
 
 test "Testing shows what the model finds, even while a fix is previewed" {

@@ -1,4 +1,5 @@
-import ./rules/fixtures { add_barrier, add_setting, game, untest }
+import ./rules/fixtures { add_barrier, add_setting, game, random_games, untest }
+import ./rules/model { verdict, walked }
 
 test "the report has each setup's verdict, what's untested and the ranking" {
   var register = game([(1, 2), (2, 3), (3, 4)], 4)
@@ -32,4 +33,15 @@ test "the report has each setup's verdict, what's untested and the ranking" {
     - No sound +3. Passable at once: S2. Open, pending tests: S3 and S4.
 
     """
+}
+
+test "the report has the model's verdict and count for each setup" (seed: u64) {
+  for register in random_games(seed) {
+    lines = report(register).lines().map(line => "{line}")
+    expect lines.filter(line => line.starts_with("### P"))
+      == register.setups.map(setup => "### {setup.name}: {verdict(register, setup)}")
+    expect lines.filter(line => line.starts_with("- Passable sections")) == register.setups.map(
+      setup => "- Passable sections: {walked(register, setup, :tested_only).size} of 7"
+    )
+  }
 }

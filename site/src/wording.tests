@@ -35,6 +35,34 @@ test "a barrier on a shortcut, or off the map, says why fixing it gains nothing"
     == ["There's another way to S3.", "No connections lead to it from the start."]
 }
 
+test "there's said to be another way only if every setup that's stopped has one" {
+  var register = game([(1, 2), (2, 3), (1, 3)], 3)
+  changes.apply(edit register, :put_setup(2, "Bo", [:hearing, :speech]))
+  add_barrier(edit register, 10, along(1, 3))
+  expect no_gain_of(register, register.barriers[0]) == "There's another way to S3."
+  add_barrier(edit register, 11, :inside(3), demand: :speech)
+  expect no_gain_of(register, register.barriers[0]) == "Another barrier has to be fixed as well."
+}
+
+test "the optional sections that are closed are those blocked and those cut off" {
+  var register = game([(1, 2), (1, 3), (3, 4), (1, 5)], 2)
+  untest(edit register, 5)
+  expect verdict_of(register) == "A tested route reaches an ending."
+  add_barrier(edit register, 10, :inside(3))
+  expect verdict_of(register)
+    == "A tested route reaches an ending, though 2 optional sections are closed."
+}
+
+test "a setting that's out of reach says why" {
+  var register = game([(1, 2), (2, 3)], 3)
+  add_barrier(edit register, 10, along(2, 3))
+  add_barrier(edit register, 11, :inside(2))
+  add_setting(edit register, 20, [2], [10])
+  add_setting(edit register, 21, [], [10])
+  expect effect_of_first(register)
+    == "“W20” would get around it, but it's switched on in S2, which this setup can't get through. “W21” would get around it, but there's nowhere to switch it on."
+}
+
 // The title leads to two menus, 2 and 3, and to a cave, 4, which leads to the ending. Each menu has
 // a setting that gets around the barrier in the cave.
 fn cave_game() -> Register {

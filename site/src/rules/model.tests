@@ -77,3 +77,9 @@ pub fn verdict(register: Register, setup: Setup) -> Text {
 
   "No route mapped"
 }
+
+// Whether the player gets to a setting for this barrier.
+pub fn finds_setting(register: Register, setup: Setup, trust: Trust, barrier: Id) -> Bool {
+  visited = walked(register, setup, trust)
+  register.settings_for(barrier).any(it => it.places.any(place => visited.has(place)))
+}

@@ -59,3 +59,25 @@ test "a previewed barrier that's fixed and then reopened is really open" {
   tab.click("Reopen: Pause wheel needs two hands")
   expect tab.is_visible("Pause menu: Blocked")
 }
+
+test "a section's panel gives its standing, and says what that means" {
+  (name, standing, sentence) = each(
+    ("Bell tower", "Passable", "It has been tested, and so has a way to it."),
+    (
+      "Smugglers' vault",
+      "Unconfirmed",
+      "It has been tested, but the way to it, or to a setting that it needs, hasn't.",
+    ),
+    (
+      "Sea caves",
+      "Untested",
+      "No known barrier is in the way, but it hasn't been tested with this setup.",
+    ),
+    ("Pause menu", "Blocked", "No known barrier keeps this setup out, but one inside stops it."),
+    ("First light", "Cut off", "Every way to it is closed by a barrier."),
+  )
+
+  tab = open_tab("/")
+  open_section(tab, name)
+  expect tab.texts(css(".banner .mark")) == [standing] and tab.texts(css(".banner p")) == [sentence]
+}
