@@ -30,6 +30,7 @@ pub fn Fix.endings(self) -> Int { @gains.count(gain => gain.opens_ending) }
 // The register as it would be if these barriers were fixed.
 pub fn with_fixed(register: Register, ids: [Id]) -> Register {
   claim is_with_fixed(register, ids, result)
+  claim if register.is_sound() { result.is_sound() }
 
   barriers = register.barriers.map(it => Barrier { ..it, is_fixed: it.is_fixed or ids.has(it.id) })
   Register { ..register, barriers }
