@@ -46,18 +46,56 @@ what it is to get through a section.
    nothing in the way, the verdict is "Can finish" or "Not confirmed", whatever is on other paths.
    If that route was tested, and its settings are in passable sections, it's "Can finish".
 
-It's also proved that:
+### What else is proved
 
-- No edit makes a section tested, except marking it so.
-- No edit and no opened file leaves a record that refers to something that isn't there.
-- The ranking has each open barrier once, in order of its score, and no fix takes a section away.
-- The list of what's untested has every untested section for every setup, and no tested one.
+**Of a trace:**
 
-**These are only tested:** the scores in the ranking (against really making each fix, on generated
-games), what a test would confirm, telling "Can't finish" from "No route mapped", that an edit keeps
-what it should, the map's layout, every sentence and figure that's drawn, the forms, previews,
-saving, undo, files and the report. The proofs don't say that a call ends or never panics. The
-largest game that's tested has 150 sections, 298 barriers and 10 setups.
+- The standing that the map, the grid and the list of menus look up for a section is the one in the
+  table above, and each count is of the sections that stand like that.
+- A connection is open only if it leaves a passable section, and each barrier on it that affects the
+  setup has a setting in a passable section.
+- The verdict is "No route mapped" just when no connections lead from the start to an ending. So
+  "Can't finish" always means that barriers are the cause.
+- A barrier that affects a setup is listed as in its way just when none of its settings is in reach.
+- The settings and places that are picked as getting around a barrier can be reached without first
+  getting past it. A barrier's note goes by tested sections alone, unless it's only a "may".
+- A trace always ends.
+
+**Of the ranking** ([unlocking.stet](site/src/rules/unlocking.stet)) **and of what's untested:**
+
+- The ranking has each open barrier once, in order of its score and then of the endings that it
+  opens. No fix takes a section away.
+- A fix's score, the setups that gain, "Passable at once", "Open, pending tests" and "Opens an
+  ending" are just what fixing that barrier alone would change.
+- The register that a preview shows has the chosen barriers fixed, and no other difference.
+- The list of what's untested has every untested section for every setup, and no tested one. Each
+  has the right access, and the right count of what it would make passable, and is in that order.
+
+**Of edits** ([facts.stet](site/src/rules/facts.stet)) **and files:**
+
+- An edit makes the change that was asked for. It adds nothing else, and drops nothing else but what
+  referred to something that has gone.
+- No edit makes a section tested, except marking it so. A setup that gains a limit loses its tests.
+- No edit and no opened file leaves a repeat, or a record that refers to something that isn't there.
+  The sample and a new register have neither, and any such register reads back as it was written.
+
+### Where the proofs stop
+
+- They're about the functions in rules/, and say nothing of what a view draws, or of whether it
+  passes a function the register, the setup and the trace that belong together.
+- Those about scores, gains, a test's access and count, and what an edit does are for a register
+  with no repeats or loose ends. Edits, files and previews are proved to keep it so, but undo isn't.
+- They don't say that a call never panics, or that any call but a trace ends.
+
+**These are only tested:** the words of every sentence, and every figure and color that's drawn.
+Trace, Fixes, the testing grid and the report's verdicts and counts are compared on random games
+with a [slow model](site/src/rules/model.tests) of a player, as are the settings that the sentences
+name. Also only tested are the order of fixes that still tie, that an edit keeps the lists in order,
+the map's layout, the forms, choosing a preview, saving, undo, and downloading and opening files.
+The largest game that's tested has 150 sections, 298 barriers and 10 setups.
+
+**These are checked at run time:** that a file or the saved text has no repeats or loose ends, or
+else it's refused, and that a form is filled in, with a name that isn't taken.
 
 ## Where the brief was silent
 
@@ -66,6 +104,9 @@ largest game that's tested has 150 sections, 298 barriers and 10 setups.
   just one of its ways out.
 - To "reach" a setting, the player has to get through its section. Arriving at a menu that they
   can't operate isn't enough.
+- A setting is named as a barrier's workaround only if it can be reached without getting past that
+  barrier. Fixes names those that all the affected setups can reach, or each one's own if they share
+  none.
 - Settings stay on, and a player can always start again. So a setting that's found on one branch
   helps on another. An item that's lost on a restart shouldn't be recorded as a setting.
 - Connections go one way. Any one of them is enough to enter a section, and any one ending finishes
@@ -74,16 +115,19 @@ largest game that's tested has 150 sections, 298 barriers and 10 setups.
   Marking a barrier as fixed keeps the tests, so do it once you've checked the fix. A setup that
   gains a limit loses its tests.
 - A fix's score counts each section that becomes passable, or stops being blocked or cut off, once
-  for each setup. The page shows the two kinds apart.
+  for each setup. The page shows the two kinds apart. "Opens an ending" means that the verdict stops
+  being "Can't finish", though the way there may still need testing.
 - If no connections lead from a start to an ending, the verdict is "No route mapped".
 - A browser keeps one register, which its tabs share. If two of them edit the same record, the later
   save wins. Undo goes back 200 steps, and is cleared by a reload or by another tab's change.
 
 ## The code
 
-In site/src, rules/ has the register and all that's worked out from it, with no vars or views.
-store.stet saves and undoes, and viewing.stet has what's chosen and previewed. The views are in
-screens/, map/, forms/ and parts/, and wording.stet has the sentences that explain a trace.
+In site/src, rules/ has the register and all that's worked out from it, with no vars or views. Its
+meaning.stet, unlocking.stet and facts.stet define what's proved, and lemmas.stet and proofs/ have
+the steps. None of those runs. store.stet saves and undoes, and viewing.stet has what's chosen and
+previewed. The views are in screens/, map/, forms/ and parts/, and wording.stet has the sentences
+that explain a trace.
 
 It uses Stet's look, data tables, zoomable frame, undo, uploads, icons, dialogs, toasts, tabs, menus,
 tooltips, shortcuts and MultiSelect. It leaves out extra/panes, since the map scales to its column
