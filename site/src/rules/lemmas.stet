@@ -105,8 +105,6 @@ pub proof fn first_setting_comes_before(
   if is_worked_around(register, earlier, barrier.id) {
     first_setting_comes_before(register, setup, trust, barrier, earlier)
   } else {
-    prove every at in 0..order.size { not is_worked_around(register, order[..at], barrier.id) }
-
     // The barrier stood in the way at every step, so this whole play went around it.
     prove is_detour(register, setup, trust, barrier.spot, order)
   }

@@ -1,9 +1,11 @@
 // Which fix opens the most. Each open barrier is fixed by itself in a copy of the register, and the
 // game is traced again.
 import ./lemmas { trace_has_every_play, trace_is_what_can_be_played }
-import ./meaning { Trust, can_be_played, is_exhausted, is_full_trace, is_in_the_way, is_playable }
+import ./meaning {
+  Trust, can_be_played, is_clear, is_exhausted, is_full_trace, is_in_the_way, is_playable,
+}
 import ./progress { includes_ending }
-import ./register { Barrier, Id, Register, Setup }
+import ./register { Barrier, Id, Register, Setup, Spot }
 import ./trace { stops, trace }
 import ./unlocking { is_gain, is_scored, is_unlocked, is_with_fixed, opens_ending, unlocked_count }
 
@@ -162,5 +164,17 @@ pub proof fn a_fix_loses_nothing(
   claim if with_fixed(register, ids) returns fixed {
     not is_exhausted(fixed, setup, trust, after)
       or (every at in 0..before.size { after.has(before[at]) })
+  } by {
+    if with_fixed(register, ids) returns fixed and is_exhausted(fixed, setup, trust, after) {
+      // Whatever was clear is still clear, so the same play is still possible.
+      prove every passed: List<Id> {
+        every spot: Spot {
+          if is_clear(register, setup, passed, spot) { is_clear(fixed, setup, passed, spot) }
+        }
+      }
+
+      prove is_playable(fixed, setup, trust, before)
+      trace_has_every_play(fixed, setup, trust, before, trust, after)
+    }
   }
 }
