@@ -167,8 +167,23 @@ fn places_before(
   places.filter(place => detour.has(place))
 }
 
-// The part of a trace that comes before it gets past this spot.
-fn up_to(passed: [Id], spot: Spot) -> [Id] { passed[..passed.find(beyond(spot)) else passed.size] }
+// The part of a trace that comes before it gets past this spot. It's built by pushing, since a
+// slice or a truncated copy made the page's JavaScript search every list of ids more slowly.
+fn up_to(passed: [Id], spot: Spot) -> List<Id> {
+  claim result.size <= passed.size
+    and result == passed[..result.size]
+    and not result.has(beyond(spot))
+
+  var early = List<Id>()
+  for at, id in passed {
+    invariant early == passed[..at] and not early.has(beyond(spot))
+
+    if id == beyond(spot) { break }
+    early.push(id)
+  }
+
+  early
+}
 
 // The section that a player gets through by getting past this spot.
 fn beyond(spot: Spot) -> Id {

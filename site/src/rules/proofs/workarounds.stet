@@ -8,7 +8,9 @@ proof fn early_part_is_a_detour(
   passed: [Id],
   early: [Id],
 ) {
-  require early == up_to(passed, spot)
+  require early.size <= passed.size
+    and early == passed[..early.size]
+    and not early.has(beyond(spot))
 
   claim if is_playable(register, setup, trust, passed) {
     every place in early { is_reached_before(register, setup, trust, spot, place) }
