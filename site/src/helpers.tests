@@ -6,9 +6,19 @@ import ./rules/register { Register }
 // Opens the page in a browser that has saved this register.
 pub fn open_with(register: Register, address: Str) -> BrowserTab {
   tab = open_blank_tab()
-  tab.store(:local, "register", file_format.to_text(register))
+  save_elsewhere(tab, register)
   tab.visit(address)
   tab
+}
+
+// An open page takes this for another tab's save.
+pub fn save_elsewhere(tab: BrowserTab, register: Register) {
+  tab.store(:local, "register", file_format.to_text(register))
+}
+
+pub fn saved(tab: BrowserTab) -> Register {
+  text = tab.stored(:local, "register") else panic("nothing has been saved")
+  file_format.from_text(text) else panic("what was saved can't be read")
 }
 
 pub fn choose_setup(tab: BrowserTab, name: Str) { tab.click(css(".setup", showing: name)) }
