@@ -118,8 +118,9 @@ else it's refused, and that a form is filled in, with a name that isn't taken.
   for each setup. The page shows the two kinds apart. "Opens an ending" means that the verdict stops
   being "Can't finish", though the way there may still need testing.
 - If no connections lead from a start to an ending, the verdict is "No route mapped".
-- A browser keeps one register, which its tabs share. If two of them edit the same record, the later
-  save wins. Undo goes back 200 steps, and is cleared by a reload or by another tab's change.
+- A browser keeps one register, which its tabs share. An open form follows their changes, and if two
+  of them change the same field, the later save wins. Undo goes back 200 steps, and is cleared by a
+  reload or by another tab's change.
 
 ## The code
 

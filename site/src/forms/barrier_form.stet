@@ -2,19 +2,20 @@ import unicode
 import ../rules/register { Barrier, Demand, Id, Link, Register, Spot }
 import ../wording { listed, section_name }
 import ./demand_choice { DemandChoice }
+import ./follow { Follow, FollowPicks }
 import ./form_dialog { Choice, FormDialog, NameField, Picker, Removal, name_problem }
 
 // A new barrier starts out in the section `at`.
 pub view BarrierForm(register: Register, id: Id, at: Id?) {
   var name = register.barrier(id)?.name else ""
-  var section: Id? = register.barrier(id)?.spot.section() else at
-  var exit: Id? = if register.barrier(id)?.spot is some(:along(link)) { link.to } else { none }
+  var spot: Spot? = register.barrier(id)?.spot else at.map(section => Spot.inside(section))
   var demand: Demand? = register.barrier(id)?.demand
   var settings = register.settings_for(id).map(setting => setting.id)
   var notes = register.barrier(id)?.notes else ""
 
   live saved: Barrier? = register.barrier(id)
-  live spot = @section.map(from => spot_for(from, @exit))
+  live section: Id? = @spot?.section()
+  live exit: Id? = if @spot is some(:along(link)) { link.to } else { none }
 
   // A part that hasn't been chosen gets a stand-in here, and `problem` keeps that from being saved.
   live barrier = Barrier {
@@ -26,6 +27,16 @@ pub view BarrierForm(register: Register, id: Id, at: Id?) {
     is_fixed: @saved?.is_fixed else false,
   }
 
+  if @saved is some(it) {
+    <Follow field={edit @name} saved={it.name}/>
+    <Follow field={edit @spot} saved={some(it.spot)}/>
+    <Follow field={edit @demand} saved={some(it.demand)}/>
+    <FollowPicks
+      picks={edit @settings}
+      saved={register.settings_for(id).map(setting => setting.id)}
+    />
+    <Follow field={edit @notes} saved={it.notes}/>
+  }
   <FormDialog
     title={if @saved is none { "New barrier" } else { "Edit barrier" }}
     change={:put_barrier(@barrier, @settings)}
@@ -39,14 +50,14 @@ pub view BarrierForm(register: Register, id: Id, at: Id?) {
     <div class="columns">
       <label>
         "Section"
-        <select value={@section} on.change={(@section, @exit) = (value, none)}>
+        <select value={@section} on.change={@spot = value.map(section => Spot.inside(section))}>
           <option value="">"Choose…"</option>
           for choice in register.sections { <option value={choice.id}>{choice.name}</option> }
         </select>
       </label>
       <label>
         "It blocks"
-        <select value={edit @exit}>
+        <select value={@exit} on.change={@spot = @section.map(from => spot_for(from, value))}>
           <option value="">"The whole section"</option>
           if @section is some(from) {
             for to in register.exits(from) {

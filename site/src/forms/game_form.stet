@@ -1,9 +1,11 @@
 import unicode
+import ./follow { Follow }
 import ./form_dialog { FormDialog, NameField, name_problem }
 
-pub view GameForm(current: Str) {
-  var name: Text = current
+pub view GameForm(current: Text) {
+  var name = current
 
+  <Follow field={edit @name} saved={current}/>
   <FormDialog
     title="Name the game"
     change={:rename_game(unicode.trim(@name))}

@@ -2,6 +2,7 @@ import unicode
 import ../rules/register { Id, Kind, Link, Register, Section }
 import ../viewing
 import ../wording { listed, section_name }
+import ./follow { Follow, FollowPicks }
 import ./form_dialog { Choice, FormDialog, NameField, Picker, Removal, name_problem }
 
 // A new section starts out as following `after`.
@@ -18,6 +19,13 @@ pub view SectionForm(register: Register, id: Id, after: Id?) {
     barrier.spot is :along(link) and is_disconnected(link, id, @entries, @exits)
   })
 
+  if register.section(id) is some(section) {
+    <Follow field={edit @name} saved={section.name}/>
+    <Follow field={edit @kind} saved={section.kind}/>
+    <Follow field={edit @is_start} saved={register.start == id}/>
+    <FollowPicks picks={edit @entries} saved={register.entries(id)}/>
+    <FollowPicks picks={edit @exits} saved={register.exits(id)}/>
+  }
   <FormDialog
     title={if register.has_section(id) { "Edit section" } else { "New section" }}
     change={:put_section(

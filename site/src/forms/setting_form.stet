@@ -1,6 +1,7 @@
 import unicode
 import ../rules/register { Id, Register, Setting }
 import ../wording { spot_name }
+import ./follow { Follow, FollowPicks }
 import ./form_dialog { Choice, FormDialog, NameField, Picker, Removal, name_problem }
 
 // A new setting starts out as switched on in the section `at`.
@@ -23,6 +24,11 @@ pub view SettingForm(register: Register, id: Id, at: Id?) {
     none
   }
 
+  if @saved is some(setting) {
+    <Follow field={edit @name} saved={setting.name}/>
+    <FollowPicks picks={edit @places} saved={setting.places}/>
+    <FollowPicks picks={edit @barriers} saved={register.barriers_for(id).map(it => it.id)}/>
+  }
   <FormDialog
     title={if @saved is none { "New setting" } else { "Edit setting" }}
     change={:put_setting(Setting { id, name: unicode.trim(@name), places: @places }, @barriers)}

@@ -3,6 +3,7 @@ import ../rules/changes { voids_tests }
 import ../rules/register { Demand, Id, Register, Setup }
 import ../viewing
 import ./demand_choice { DemandChoice }
+import ./follow { Follow, FollowPicks }
 import ./form_dialog { FormDialog, NameField, Removal, name_problem }
 
 pub view SetupForm(register: Register, id: Id) {
@@ -20,6 +21,10 @@ pub view SetupForm(register: Register, id: Id) {
     }
   }
 
+  if @saved is some(setup) {
+    <Follow field={edit @name} saved={setup.name}/>
+    <FollowPicks picks={edit @limits} saved={setup.limits}/>
+  }
   <FormDialog
     title={if @saved is none { "New play setup" } else { "Edit play setup" }}
     change={:put_setup(id, unicode.trim(@name), @limits)}
