@@ -54,3 +54,11 @@ test "saved text that can't be read is reported, and isn't erased" {
   record_test(tab, "Sea caves")
   expect tab.stored(:local, "register.unread") == "\{broken"
 }
+
+test "the browser asks before a reload loses changes that couldn't be saved" {
+  tab = open_tab("/")
+  tab.set_storage_full(true)
+  record_test(tab, "Sea caves")
+  tab.reload()
+  expect tab.browser_messages() == ["Leave site?"]
+}
