@@ -1,0 +1,52 @@
+import test_tabs { BrowserTab, css, open_tab, role }
+
+with test_tabs
+
+// Reloads the page, and returns whether the browser asked first.
+fn asks_at_reload(tab: BrowserTab) -> Bool {
+  earlier = tab.browser_messages().size
+  tab.reload()
+  tab.browser_messages().size > earlier
+}
+
+test "the browser asks before a reload just when a form has work that isn't saved" {
+  set_time_limit(120s)
+  (list, button) = each(
+    ("Barriers", "Mash to reel in"),
+    ("Sections", "Sea caves"),
+    ("Settings", "Add setting"),
+    ("Play setups", "Add setup"),
+    ("Barriers", "Rename the game"),
+  )
+  (is_typed, last_press) = each((false, ""), (true, ""), (true, "Cancel"))
+
+  tab = open_tab("/?screen=register")
+  tab.click(css("[role=tab]", showing: list))
+  tab.click(button)
+  if is_typed { tab.type(css("dialog input[maxlength]"), "Typed") }
+  if not last_press.is_empty() { tab.click(last_press) }
+  expect asks_at_reload(tab) == (is_typed and last_press.is_empty())
+}
+
+test "the browser asks before a reload just when the latest change wasn't saved" {
+  (is_full_at_first, is_full_later) = (each(false, true), each(false, true))
+  tab = open_tab("/?screen=testing")
+  tab.set_storage_full(is_full_at_first)
+  tab.click("Mark tested: Sea caves, One-handed")
+  tab.set_storage_full(is_full_later)
+  tab.click("Mark tested: First light, Low dexterity")
+  expect asks_at_reload(tab) == is_full_later
+  expect tab.is_visible("55 of 65 tested") == not is_full_later
+}
+
+test "moving between screens loses nothing, so it never asks" {
+  tab = open_tab("/?screen=testing")
+  tab.set_storage_full(true)
+  tab.click("Mark tested: Sea caves, One-handed")
+  tab.click(role(:link, "Trace"))
+  tab.click("Add section")
+  tab.type("Name", "Rope")
+  tab.back()
+  expect tab.value("Name") == "Rope" and tab.is_visible("54 of 65 tested")
+  expect tab.browser_messages().is_empty()
+}
