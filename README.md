@@ -121,6 +121,8 @@ else it's refused, and that a form is filled in, with a name that isn't taken.
 - A browser keeps one register, which its tabs share. An open form follows their changes, and if two
   of them change the same field, the later save wins. Undo goes back 200 steps, and is cleared by a
   reload or by another tab's change.
+- The browser asks before a reload or a closed tab loses a half-filled form, or changes that it had
+  no room to save.
 
 ## The code
 

@@ -8,6 +8,7 @@ import widgets/toasts
 import widgets/tooltips
 import ./file_menu { FileMenu }
 import ./forms/open_form { OpenForm }
+import ./parts/leave_guard { LeaveGuard }
 import ./screens/fixes_screen { FixesScreen }
 import ./screens/register_screen { RegisterScreen }
 import ./screens/testing_screen { TestingScreen }
@@ -95,6 +96,7 @@ view Page() {
         :register => <RegisterScreen/>
       }
     </main>
+    <LeaveGuard is_on={store.has_save_failed}/>
     <OpenForm/>
     <dialog.ConfirmDialog/>
     <toasts.ToastList/>

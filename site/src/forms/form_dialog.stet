@@ -3,6 +3,7 @@ import text_search
 import unicode
 import widgets/combobox { MultiSelect, Option }
 import widgets/dialog
+import ../parts/leave_guard { LeaveGuard }
 import ../rules/changes { Change }
 import ../rules/register { Id }
 import ../store
@@ -46,6 +47,7 @@ pub view FormDialog(
     }
   }
 
+  <LeaveGuard is_on={change != @untouched}/>
   <dialog.AlertDialog class="record-form" aria-label={title} on.close={dismiss()}>
     <form on.submit={save()}>
       <h2>{title}</h2>
