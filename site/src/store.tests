@@ -62,3 +62,10 @@ test "the browser asks before a reload loses changes that couldn't be saved" {
   tab.reload()
   expect tab.browser_messages() == ["Leave site?"]
 }
+
+// A test can't kill its browser, so this asks for the one area that Stet puts back after a crash.
+test "a change is saved where it outlasts a crash" {
+  tab = open_tab("/")
+  record_test(tab, "Sea caves")
+  expect tab.stored(:unsent, "register") is not none
+}
