@@ -1,23 +1,23 @@
 // Steps that the page tests share.
-import test_tabs { BrowserTab, css, open_blank_tab, role }
+import test_tabs { BrowserTab, css, open_tab, role }
 import ./rules/file_format
 import ./rules/register { Register }
 
 // Opens the page in a browser that has saved this register.
 pub fn open_with(register: Register, address: Str) -> BrowserTab {
-  tab = open_blank_tab()
+  tab = open_tab(address)
   save_elsewhere(tab, register)
-  tab.visit(address)
+  tab.reload()
   tab
 }
 
 // An open page takes this for another tab's save.
 pub fn save_elsewhere(tab: BrowserTab, register: Register) {
-  tab.store(:local, "register", file_format.to_text(register))
+  tab.store(:unsent, "register", file_format.to_text(register))
 }
 
 pub fn saved(tab: BrowserTab) -> Register {
-  text = tab.stored(:local, "register") else panic("nothing has been saved")
+  text = tab.stored(:unsent, "register") else panic("nothing has been saved")
   file_format.from_text(text) else panic("what was saved can't be read")
 }
 

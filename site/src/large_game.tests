@@ -1,6 +1,5 @@
-import test_tabs { css, open_blank_tab }
-import ./helpers { open_section, verdicts }
-import ./rules/file_format
+import test_tabs { css }
+import ./helpers { open_section, open_with, verdicts }
 import ./rules/register { Barrier, Demand, Id, Link, Register, Section, Setting, Setup, Workaround }
 
 with test_tabs
@@ -48,9 +47,7 @@ fn large_game() -> Register {
 
 test "a game of 150 sections, 298 barriers and 10 setups is traced and ranked" {
   set_time_limit(120s)
-  tab = open_blank_tab()
-  tab.store(:local, "register", file_format.to_text(large_game()))
-  tab.visit("/")
+  tab = open_with(large_game(), "/")
   expect tab.texts(css(".setup small"))[0] == "99 of 150 passable"
   open_section(tab, "Chapter 50.")
   expect verdicts(tab).count(verdict => verdict == "Can finish") == 4

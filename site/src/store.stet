@@ -1,4 +1,5 @@
 // The register that's open. It's saved in the browser at each change, and any change can be undone.
+import page
 import storage
 import extra/undo { History }
 import widgets/toasts
@@ -10,11 +11,13 @@ import ./sample { sample }
 const most_undo_steps = 200
 
 var history = History<Register>.new(max_steps: most_undo_steps)
+var area = choose_area()
 
 live saved = storage.slot(
   "register",
   sample,
   from_text: file_format.from_text,
+  area: @area,
   shows_notice: false,
   on.outside_change: forget_history(),
 )
@@ -24,6 +27,14 @@ pub live can_undo = @history.can_undo()
 pub live can_redo = @history.can_redo()
 pub live has_save_failed = @saved.has_failed
 pub live is_unreadable = @saved.is_unreadable
+
+// Only :unsent outlasts a crash. An earlier version of the page saved in :local, so a register
+// that's only there is copied over, or used where it is if there's no room for a copy.
+fn choose_area() -> page.StorageArea {
+  if Storage.get(:unsent, "register") is not none { return :unsent }
+  text = Storage.get(:local, "register") else return :unsent
+  if Storage.set(:unsent, "register", text) { :unsent } else { :local }
+}
 
 // Returns whether that made any difference.
 pub fn change(wanted: Change) -> ignorable Bool {

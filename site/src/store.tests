@@ -1,5 +1,6 @@
 import test_tabs { BrowserTab, css, open_blank_tab, open_tab, role }
 import ./helpers { drawn_as, open_section }
+import ./rules/fixtures { game }
 
 with test_tabs
 
@@ -47,12 +48,12 @@ test "a full storage is reported, and the work stays on the screen" {
 }
 
 test "saved text that can't be read is reported, and isn't erased" {
-  tab = open_blank_tab()
-  tab.store(:local, "register", "\{broken")
-  tab.visit("/")
+  tab = open_tab("/")
+  tab.store(:unsent, "register", "\{broken")
+  tab.reload()
   expect tab.has_text(role(:alert), "can't be read")
   record_test(tab, "Sea caves")
-  expect tab.stored(:local, "register.unread") == "\{broken"
+  expect tab.stored(:unsent, "register.unread") == "\{broken"
 }
 
 test "the browser asks before a reload loses changes that couldn't be saved" {
@@ -68,4 +69,26 @@ test "a change is saved where it outlasts a crash" {
   tab = open_tab("/")
   record_test(tab, "Sea caves")
   expect tab.stored(:unsent, "register") is not none
+}
+
+test "a register that an earlier version saved is carried over once, with or without room" {
+  text = file_format.to_text(game([(1, 2)], 2))
+  is_full = each(false, true)
+  tab = open_blank_tab()
+  tab.store(:local, "register", text)
+  tab.set_storage_full(is_full)
+  tab.visit("/")
+  tab.set_storage_full(false)
+  open_section(tab, "S2")
+  tab.click("Tested with “No sound”")
+  tab.reload()
+  expect tab.is_visible("S2: Untested") and tab.count(role(:alert)) == 0
+  expect is_full or tab.stored(:local, "register") == text
+}
+
+test "an earlier version's text that can't be read is reported too" {
+  tab = open_blank_tab()
+  tab.store(:local, "register", "\{broken")
+  tab.visit("/")
+  expect tab.has_text(role(:alert), "can't be read")
 }
