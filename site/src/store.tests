@@ -92,3 +92,14 @@ test "an earlier version's text that can't be read is reported too" {
   tab.visit("/")
   expect tab.has_text(role(:alert), "can't be read")
 }
+
+test "Undo in a tab whose save failed doesn't erase what another tab has saved since" {
+  (first, second) = (open_tab("/?screen=testing"), open_tab("/?screen=testing"))
+  first.set_storage_full(true)
+  first.click("Mark tested: Sea caves, One-handed")
+  first.set_storage_full(false)
+  second.click("Mark tested: Cliff path, Without sight")
+  second.click("Mark tested: Bell tower, Without sight")
+  first.click("Undo")
+  expect second.texts(css(".coverage")) == ["55 of 65 tested"]
+}
