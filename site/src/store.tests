@@ -1,5 +1,5 @@
 import test_tabs { BrowserTab, css, open_blank_tab, open_tab, role }
-import ./helpers { drawn_as, open_section }
+import ./helpers { drawn_as, open_section, saved }
 import ./rules/fixtures { game }
 
 with test_tabs
@@ -93,13 +93,27 @@ test "an earlier version's text that can't be read is reported too" {
   expect tab.has_text(role(:alert), "can't be read")
 }
 
-test "Undo in a tab whose save failed doesn't erase what another tab has saved since" {
+test "nothing in a tab whose save failed erases what another tab has saved since" {
+  set_time_limit(120s)
+  presses: List<Text> = each(
+    ["Undo"],
+    ["Redo"],
+    ["Mark tested: Keeper's duel, Color-blind"],
+    ["File", "Load the sample", "Replace"],
+    ["File", "New register", "Replace", "Cancel"],
+  )
+
   (first, second) = (open_tab("/?screen=testing"), open_tab("/?screen=testing"))
   first.set_storage_full(true)
   first.click("Mark tested: Sea caves, One-handed")
+  first.click("Mark tested: First light, Low dexterity")
+  first.click("Undo")
   first.set_storage_full(false)
   second.click("Mark tested: Cliff path, Without sight")
   second.click("Mark tested: Bell tower, Without sight")
-  first.click("Undo")
-  expect second.texts(css(".coverage")) == ["55 of 65 tested"]
+  theirs = saved(second)
+
+  for target in presses { first.click(target) }
+  expect saved(second) == theirs and second.texts(css(".coverage")) == ["55 of 65 tested"]
+  expect first.has_text(role(:alert), "couldn't save")
 }
