@@ -57,7 +57,7 @@ pub fn replace_register(next: Register, message: Str) {
   proved require next.is_sound()
 
   before = copy @register
-  @saved.set(next)
+  save(next)
   if remember(before) { offer_undo(message) }
 }
 
@@ -69,13 +69,17 @@ pub fn undo() {
 pub fn redo() {
   offer_undo.stop()
   var next = copy @register
-  if @history.redo(edit next) { @saved.set(next) }
+  if @history.redo(edit next) { save(next) }
 }
 
 fn step_back() {
   var previous = copy @register
-  if @history.undo(edit previous) { @saved.set(previous) }
+  if @history.undo(edit previous) { save(previous) }
 }
+
+// After a failed save, this tab doesn't hear of another's. `set` would then erase that work, where
+// `change` goes on failing.
+fn save(next: Register) { @saved.change(register => register = copy next) }
 
 // The toast's Undo takes back the latest change, so the toast goes as soon as there's a later one.
 action offer_undo(message: Text) {
