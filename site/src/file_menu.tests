@@ -1,5 +1,6 @@
 import test_tabs { BrowserTab, css, open_tab, role }
-import ./helpers { verdicts }
+import ./helpers { open_with, verdicts }
+import ./rules/fixtures { add_barrier, game }
 
 with test_tabs
 
@@ -96,4 +97,20 @@ test "a report is of the game as it is, even during a preview" {
   lines = tab.downloads()[0].body.utf8_lossy().lines().map(line => "{line}")
   expect lines.has("### One-handed: Can't finish")
   expect lines.has("### 3. Pause wheel needs two hands (+4)")
+}
+
+// A browser counts what it keeps in characters, and a file's size is in bytes.
+test "a register that fills much of the browser's storage is downloaded and opened again" {
+  set_time_limit(240s)
+  var register = game([(1, 2)], 2)
+  add_barrier(edit register, 10, :inside(2))
+  register.barriers[0].notes = "音".repeat(1_700_000)
+  tab = open_with(register, "/")
+  choose(tab, "Download the register")
+  file = tab.downloads()[0]
+
+  other = open_tab("/", browser: "colleague")
+  choose(other, "Open a register…")
+  drop(other, file.name, file.body)
+  expect other.count(role(:alert)) == 0 and verdicts(other) == ["Can't finish"]
 }
