@@ -1,5 +1,5 @@
-import test_tabs { BrowserTab, css, open_tab, role }
-import ./helpers { open_with, verdicts }
+import test_tabs { BrowserTab, becomes_true, css, open_tab, role }
+import ./helpers { verdicts }
 import ./rules/fixtures { add_barrier, game }
 
 with test_tabs
@@ -99,18 +99,21 @@ test "a report is of the game as it is, even during a preview" {
   expect lines.has("### 3. Pause wheel needs two hands (+4)")
 }
 
-// A browser counts what it keeps in characters, and a file's size is in bytes.
-test "a register that fills much of the browser's storage is downloaded and opened again" {
+// The first fits in a browser's storage, which counts characters and not bytes. The second doesn't,
+// and the page then tells the person to download it.
+test "a register opens again from its download, whether or not the browser had room for it" {
   set_time_limit(240s)
+  (letter, count) = each(("音", 1_700_000), ("a", 5_500_000))
   var register = game([(1, 2)], 2)
   add_barrier(edit register, 10, :inside(2))
-  register.barriers[0].notes = "音".repeat(1_700_000)
-  tab = open_with(register, "/")
-  choose(tab, "Download the register")
-  file = tab.downloads()[0]
+  register.barriers[0].notes = letter.repeat(count)
+  text = file_format.to_text(register)
 
-  other = open_tab("/", browser: "colleague")
-  choose(other, "Open a register…")
-  drop(other, file.name, file.body)
-  expect other.count(role(:alert)) == 0 and verdicts(other) == ["Can't finish"]
+  tab = open_tab("/")
+  choose(tab, "Open a register…")
+  drop(tab, "Test.json", text.bytes)
+  expect becomes_true(10s, () => verdicts(tab) == ["Can't finish"])
+  choose(tab, "Download the register")
+  is_same = tab.downloads()[0].body == text.bytes
+  expect is_same
 }
