@@ -14,8 +14,9 @@ import ./viewing
 
 const blank = Register("Untitled game")
 
-// A browser keeps about this much for a site, so a larger file couldn't be saved.
-const largest_file = 5_000_000
+// A register can outgrow the browser's storage, and still has to open. This is about the longest
+// text that a browser can hold at all.
+const largest_file = 500_000_000
 
 pub view FileMenu() {
   var is_opening = false
