@@ -45,3 +45,10 @@ test "the report has the model's verdict and count for each setup" (seed: u64) {
     )
   }
 }
+
+test "a button's name in angle brackets isn't taken for a tag, and so hidden" {
+  var register = game([(1, 2)], 2)
+  add_barrier(edit register, 10, :inside(2))
+  register.barriers[0].name = "Mash <A> and *B*"
+  expect report(register).lines().has(`### 1. Mash \<A\> and \*B\* (+1)`)
+}
