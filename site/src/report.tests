@@ -52,3 +52,54 @@ test "a button's name in angle brackets isn't taken for a tag, and so hidden" {
   register.barriers[0].name = "Mash <A> and *B*"
   expect report(register).lines().has(`### 1. Mash \<A\> and \*B\* (+1)`)
 }
+
+// A game in which every name and note that the report prints is `words`.
+fn worded(words: Str) -> Register {
+  var register = game([(1, 2), (2, 3), (3, 4)], 4)
+  add_barrier(edit register, 10, :inside(2))
+  add_setting(edit register, 20, [3], [10])
+  untest(edit register, 3)
+  register.game = words
+  for edit section in register.sections { section.name = words }
+  (register.barriers[0].name, register.barriers[0].notes) = (words, words)
+  (register.settings[0].name, register.setups[0].name) = (words, words)
+  register
+}
+
+// What a Markdown viewer shows for a line of the report, or none if it might find markup there.
+fn as_shown(line: Str) -> Text? {
+  (marker, rest) = line.cut(' ')
+  text = if marker is "#" | "##" | "###" | "-" { rest else "" } else { line }
+  var shown = "", is_escaped = false, may_open_list = marker == "-"
+  for char in text.chars {
+    if char == '\\' and not is_escaped {
+      is_escaped = true
+      continue
+    }
+
+    is_markup =
+      "`*_[]<>#&~|$\r".contains("{char}") or (may_open_list and char is '-' | '+' | '.' | ')')
+    is_punctuation = char is '!'..='/' | ':'..='@' | '['..='`' | '{'..='~'
+    if (is_escaped and not is_punctuation) or (is_markup and not is_escaped) { return none }
+    shown.push_char(char)
+    (is_escaped, may_open_list) = (false, may_open_list and char.is_digit())
+  }
+
+  if is_escaped { none } else { shown }
+}
+
+type Printable = u8 where 33 <= it <= 126
+
+test "whatever names and notes say, a viewer shows them as they were typed" (
+  first: List<Printable>,
+  last: Printable,
+) {
+  start = "{each("", "1", "-")}{first.map(it => "{Char(it)}").join("")}{Char(last)}"
+  expected = report(worded("WORDS"))
+    .lines()
+    .map(line => as_shown(line).map(shown => shown.replace("WORDS", "{start} end")))
+
+  expect expected.all(line => line is not none)
+  expect report(worded("{start}{each(" ", "\n", "\r", "\r\n")}end")).lines().map(as_shown)
+    == expected
+}
