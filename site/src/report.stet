@@ -1,4 +1,5 @@
 // A report in Markdown, for the people who will make the fixes.
+import ./markdown { Block }
 import ./rules/findings { findings_for }
 import ./rules/progress { assess }
 import ./rules/ranking { Fix, rank }
@@ -6,24 +7,27 @@ import ./rules/register { Register, Setup }
 import ./wording { effect_sentence, gain_sentence, listed, spot_name, verdict_sentence }
 
 pub fn report(register: Register) -> Text {
-  var blocks: List<Text> = ["# Access report: {register.game}", "## How far each setup gets"]
+  var blocks: List<Block> = [
+    :heading(1, "Access report: {register.game}"),
+    :heading(2, "How far each setup gets"),
+  ]
   for setup in register.setups { blocks.extend(setup_blocks(register, setup)) }
 
   fixes = rank(register, register.setups)
-  blocks.push("## Open barriers, by the sections that a fix would unlock")
+  blocks.push(:heading(2, "Open barriers, by the sections that a fix would unlock"))
   blocks.push(
     if fixes.is_empty() {
-      "There are none."
+      :paragraph("There are none.")
     } else {
-      "A section counts once for each setup that gains it."
+      :paragraph("A section counts once for each setup that gains it.")
     }
   )
   for at, fix in fixes { blocks.extend(fix_blocks(register, fix, at + 1)) }
 
-  blocks.join("\n\n") + "\n"
+  markdown.write(blocks)
 }
 
-fn setup_blocks(register: Register, setup: Setup) -> List<Text> {
+fn setup_blocks(register: Register, setup: Setup) -> List<Block> {
   progress = assess(register, setup)
   findings = findings_for(register, setup, progress)
   var points: List<Text> = [
@@ -40,25 +44,23 @@ fn setup_blocks(register: Register, setup: Setup) -> List<Text> {
   }
 
   [
-    "### {setup.name}: {progress.verdict.label}",
-    verdict_sentence(register, progress),
-    bullets(points),
+    :heading(3, "{setup.name}: {progress.verdict.label}"),
+    :paragraph(verdict_sentence(register, progress)),
+    :bullets(points),
   ]
 }
 
-fn fix_blocks(register: Register, fix: Fix, place: Int) -> List<Text> {
+fn fix_blocks(register: Register, fix: Fix, place: Int) -> List<Block> {
   barrier = fix.barrier
   var points: List<Text> = [
     "Where: {spot_name(register, barrier.spot)}",
     "Demands: {barrier.demand.label}",
   ]
-  if not barrier.notes.is_empty() { points.push("Notes: {barrier.notes.lines().join(" ")}") }
+  if not barrier.notes.is_empty() { points.push("Notes: {barrier.notes}") }
   for gain in fix.gains {
-    setup = register.setup(gain.setup) else continue
+    setup = register.setup(gain.setup) else panic("a gain names a setup of the register")
     points.push("{setup.name} +{gain.unlocked()}. {gain_sentence(register, gain)}")
   }
 
-  ["### {place}. {barrier.name} (+{fix.unlocked()})", bullets(points)]
+  [:heading(3, "{place}. {barrier.name} (+{fix.unlocked()})"), :bullets(points)]
 }
-
-fn bullets(points: [Text]) -> Text { points.map(point => "- {point}").join("\n") }
