@@ -1,6 +1,6 @@
 import test_tabs { BrowserTab, css, open_tab }
 import ../helpers { drawn_as, open_section, open_with, verdicts }
-import ../rules/fixtures { add_barrier, add_setting, game }
+import ../rules/fixtures { add_barrier, add_setting, game, untest }
 
 with test_tabs
 
@@ -103,4 +103,15 @@ test "the toast's Undo goes once there's a later change, which it would take bac
   expect tab.is_visible("Undo that")
   tab.click("Tested with “One-handed”")
   expect not tab.is_visible("Undo that")
+}
+
+test "a fix isn't promised to open an ending that nobody has tested" {
+  var register = game([(1, 2), (2, 3)], 3)
+  add_barrier(edit register, 10, :inside(2))
+  untest(edit register, 3)
+  tab = open_with(register, "/?screen=fixes")
+  expect tab.texts(css("#ranked dt")) == ["No sound +2 May open an ending"]
+  tab.click("Trace")
+  expect tab.texts(css(".unlocks"))
+    == ["A fix unlocks 1 section. Pending tests, it may unlock 1 more, including an ending."]
 }
