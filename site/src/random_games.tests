@@ -70,8 +70,8 @@ fn without(register: Register, barrier: Barrier) -> Register {
   Register { ..register, barriers: register.barriers.filter(it => it != barrier) }
 }
 
-// What Fixes should say that a setup gains.
-data Gained { size: Int, heading: Text, detail: Text }
+// What Fixes should say that a setup gains, and the `summary` that goes beside the map.
+data Gained { size: Int, heading: Text, detail: Text, summary: Text }
 
 fn gained(before: Register, after: Register, setup: Setup) -> Gained {
   (was_sure, was_hoped) =
@@ -82,18 +82,43 @@ fn gained(before: Register, after: Register, setup: Setup) -> Gained {
   is_ending =
     can_finish(after, setup, :untested_too) and not can_finish(before, setup, :untested_too)
 
-  var parts = List<Text>()
+  is_sure_ending = is_ending and can_finish(after, setup, :tested_only)
+
+  var parts = List<Text>(), summary = List<Text>()
   if not passable.is_empty() {
     parts.push("Passable at once: {listed(names(before, passable))}.")
+    ending = if is_sure_ending { ", including an ending" } else { "" }
+    summary.push("A fix unlocks {passable.size.with_noun("section", "sections")}{ending}.")
   }
 
   if not pending.is_empty() {
     parts.push("Open, pending tests: {listed(names(before, pending))}.")
+    ending = if is_ending and not is_sure_ending { ", including an ending" } else { "" }
+    summary.push(
+      if passable.is_empty() {
+        "Pending tests, a fix may unlock {pending.size.with_noun("section", "sections")}{ending}."
+      } else {
+        "Pending tests, it may unlock {pending.size} more{ending}."
+      }
+    )
   }
 
   size = passable.size + pending.size
-  badge = if is_ending { " Opens an ending" } else { "" }
-  Gained { size, heading: "{setup.name} +{size}{badge}", detail: parts.join(" ") }
+  if size == 0 { summary.push("Fixing only this unlocks nothing.") }
+  badge = if is_sure_ending {
+    " Opens an ending"
+  } else if is_ending {
+    " May open an ending"
+  } else {
+    ""
+  }
+
+  Gained {
+    size,
+    heading: "{setup.name} +{size}{badge}",
+    detail: parts.join(" "),
+    summary: summary.join(" "),
+  }
 }
 
 test "Fixes shows what the model gains when each barrier is taken out" {
@@ -134,14 +159,7 @@ test "beside the map, a fix is said to unlock what the model gains for that setu
     sentences = tab.texts(css("#stopping .unlocks"))
     for at, name in tab.texts(css("#stopping strong")) {
       barrier = register.barriers.first_where(it => it.name == name) else panic("no such barrier")
-      gain = gained(register, without(register, barrier), setup)
-      ending = if gain.heading.ends_with("ending") { ", including an ending" } else { "" }
-      expect sentences[at]
-        == if gain.size == 0 {
-          "Fixing only this unlocks nothing."
-        } else {
-          "A fix unlocks {gain.size.with_noun("section", "sections")}{ending}."
-        }
+      expect sentences[at] == gained(register, without(register, barrier), setup).summary
     }
   }
 }
