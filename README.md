@@ -65,8 +65,8 @@ what it is to get through a section.
 
 - The ranking has each open barrier once, in order of its score and then of the endings that it
   opens. No fix takes a section away.
-- A fix's score, the setups that gain, "Passable at once", "Open, pending tests" and "Opens an
-  ending" are just what fixing that barrier alone would change.
+- A fix's score, the setups that gain, "Passable at once", "Open, pending tests" and whether it
+  ends a "Can't finish" are just what fixing that barrier alone would change.
 - The register that a preview shows has the chosen barriers fixed, and no other difference.
 - The list of what's untested has every untested section for every setup, and no tested one. Each
   has the right access, and the right count of what it would make passable, and is in that order.
@@ -115,8 +115,8 @@ else it's refused, and that a form is filled in, with a name that isn't taken.
   Marking a barrier as fixed keeps the tests, so do it once you've checked the fix. A setup that
   gains a limit loses its tests.
 - A fix's score counts each section that becomes passable, or stops being blocked or cut off, once
-  for each setup. The page shows the two kinds apart. "Opens an ending" means that the verdict stops
-  being "Can't finish", though the way there may still need testing.
+  for each setup. The page shows the two kinds apart. "Opens an ending" means that "Can't finish"
+  becomes "Can finish", and "May open an ending" that it becomes "Not confirmed".
 - If no connections lead from a start to an ending, the verdict is "No route mapped".
 - A browser keeps one register, which its tabs share. An open form follows their changes, and if two
   of them change the same field, the later save wins. Undo goes back 200 steps, and is cleared by a

@@ -87,10 +87,18 @@ fn out_of_reach(register: Register, setting: Setting, barrier: Barrier) -> Text 
   "“{setting.name}” would get around it, but {reason}."
 }
 
-pub fn unlock_sentence(fix: Fix) -> Text {
-  if fix.unlocked() == 0 { return "Fixing only this unlocks nothing." }
-  ending = if fix.endings() > 0 { ", including an ending" } else { "" }
-  "A fix unlocks {fix.unlocked().with_noun("section", "sections")}{ending}."
+// `fix` is from a ranking for one setup.
+pub fn unlock_sentence(register: Register, fix: Fix) -> Text {
+  gain = fix.gains.first() else return "Fixing only this unlocks nothing."
+  is_sure = gain.confirms_ending(register)
+  sure_ending = if is_sure { ", including an ending" } else { "" }
+  hoped_ending = if gain.opens_ending and not is_sure { ", including an ending" } else { "" }
+  promise = "A fix unlocks {gain.passable.size.with_noun("section", "sections")}{sure_ending}."
+  match (gain.passable.size, gain.to_confirm.size) {
+    (_, 0) => promise
+    (0, pending) => "Pending tests, a fix may unlock {pending.with_noun("section", "sections")}{hoped_ending}."
+    (_, pending) => "{promise} Pending tests, it may unlock {pending} more{hoped_ending}."
+  }
 }
 
 pub fn gain_sentence(register: Register, gain: Gain) -> Text {

@@ -20,6 +20,11 @@ pub data Fix { barrier: Barrier, gains: List<Gain> }
 
 pub fn Gain.unlocked(self) -> Int { @passable.size + @to_confirm.size }
 
+// The fix takes the setup from "Can't finish" to "Can finish", with no test left to do on the way.
+pub fn Gain.confirms_ending(self, register: Register) -> Bool {
+  @opens_ending and includes_ending(register, @passable)
+}
+
 // A section counts once for each setup that gains it.
 pub fn Fix.unlocked(self) -> Int {
   claim result == @gains.sum(gain => gain.passable.size + gain.to_confirm.size)

@@ -79,7 +79,7 @@ view Stoppers(barriers: List<Barrier>, register: Register, traced: Traced) {
     <ul class="bare-list loose">
       for fix in @fixes key fix.barrier.id {
         <BarrierNote register={register} traced={traced} barrier={fix.barrier}>
-          <span class="unlocks">{unlock_sentence(fix)}</span>
+          <span class="unlocks">{unlock_sentence(register, fix)}</span>
           <div class="row"><FixButtons id={fix.barrier.id}/></div>
         </BarrierNote>
       }

@@ -15,8 +15,8 @@ test "a workaround in a blocked menu doesn't count, and the panel says why" {
     "“Remap controls” would get around it, but it's switched on in Pause menu, which this setup can't get through.",
   ]
   expect tab.texts(css(".unlocks")) == [
-    "A fix unlocks 4 sections, including an ending.",
-    "A fix unlocks 3 sections, including an ending.",
+    "A fix unlocks 2 sections. Pending tests, it may unlock 2 more, including an ending.",
+    "A fix unlocks 1 section. Pending tests, it may unlock 2 more, including an ending.",
   ]
   expect tab.texts(css("#worked-around p")) == ["“Auto-row”, in Options menu, gets around it."]
   expect tab.texts(css("#untested p")) == ["Sea caves and Keeper's duel"]

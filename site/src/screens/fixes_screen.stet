@@ -95,8 +95,10 @@ view RankedFix(register: Register, fix: Fix, place: Int, best: Int) {
           setup = register.setup(gain.setup) else continue
           <dt>
             "{setup.name} +{gain.unlocked()}"
-            if gain.opens_ending {
+            if gain.confirms_ending(register) {
               <span class="badge primary"><Icon name={icons.flag}/>"Opens an ending"</span>
+            } else if gain.opens_ending {
+              <span class="badge"><Icon name={icons.flag}/>"May open an ending"</span>
             }
           </dt>
           <dd>{gain_sentence(register, gain)}</dd>

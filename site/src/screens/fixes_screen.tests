@@ -22,7 +22,7 @@ test "the sample's barriers are ranked by the sections that each would unlock" {
     "+1 Mash to reel in",
     "+1 Hidden door is found by its echo",
   ]
-  expect tab.texts(css("#ranked li:nth-child(3) dt")) == ["One-handed +4 Opens an ending"]
+  expect tab.texts(css("#ranked li:nth-child(3) dt")) == ["One-handed +4 May open an ending"]
   expect tab.texts(css("#ranked li:nth-child(3) dd")) == [
     "Passable at once: Pause menu and Clockwork hall. Open, pending tests: Keeper's duel and First light.",
   ]
