@@ -96,7 +96,8 @@ pub fn unlock_sentence(register: Register, fix: Fix) -> Text {
   promise = "A fix unlocks {gain.passable.size.with_noun("section", "sections")}{sure_ending}."
   match (gain.passable.size, gain.to_confirm.size) {
     (_, 0) => promise
-    (0, pending) => "Pending tests, a fix may unlock {pending.with_noun("section", "sections")}{hoped_ending}."
+    (0, pending) =>
+      "Pending tests, a fix may unlock {pending.with_noun("section", "sections")}{hoped_ending}."
     (_, pending) => "{promise} Pending tests, it may unlock {pending} more{hoped_ending}."
   }
 }

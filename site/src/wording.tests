@@ -44,6 +44,13 @@ test "there's said to be another way only if every setup that's stopped has one"
   expect no_gain_of(register, register.barriers[0]) == "Another barrier has to be fixed as well."
 }
 
+test "a barrier on a shortcut isn't said to need fixing because the section beyond is blocked" {
+  var register = game([(1, 2), (2, 3), (1, 3)], 3)
+  add_barrier(edit register, 10, along(1, 3))
+  add_barrier(edit register, 11, :inside(3))
+  expect no_gain_of(register, register.barriers[0]) == "There's another way to S3."
+}
+
 test "the optional sections that are closed are those blocked and those cut off" {
   var register = game([(1, 2), (1, 3), (3, 4), (1, 5)], 2)
   untest(edit register, 5)
