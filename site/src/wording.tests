@@ -1,8 +1,9 @@
 import ./rules/changes
 import ./rules/fixtures { add_barrier, add_setting, along, game, random_games, untest }
 import ./rules/meaning { Trust }
-import ./rules/model { walked }
+import ./rules/model { finds_setting, standings, walked }
 import ./rules/progress { assess }
+import ./rules/ranking { rank }
 
 fn verdict_of(register: Register) -> Text {
   verdict_sentence(register, assess(register, register.setups[0]))
@@ -176,6 +177,38 @@ test "Fixes names a setting only for setups that the model gets to it" (seed: u6
       } else {
         expect settings_in(register, text) == common
       }
+    }
+  }
+}
+
+test "Fixes gives the model's reason for a fix that's no help to those it stops" (seed: u64) {
+  for register in random_games(seed) {
+    for fix in rank(register, register.setups).filter(it => it.unlocked() == 0) {
+      barrier = fix.barrier
+      stopped = register.setups.filter(
+        setup => barrier.affects(setup)
+          and not finds_setting(register, setup, :untested_too, barrier.id)
+      )
+      if stopped.is_empty() { continue }
+
+      beyond = match barrier.spot {
+        :inside(id) => id
+        :along(link) => link.to
+      }
+
+      at = register.sections.find_where(it => it.id == beyond) else panic("no such section")
+      gets_in = stopped.all(setup => standings(register, setup)[at] != "Cut off")
+      open_game = Register { ..register, barriers: [] }
+
+      // Whether this fix would ever be needed isn't worked out, so no reason may say that it is.
+      expect no_gain_of(register, barrier)
+        == if barrier.spot is :along(_) and gets_in {
+          "There's another way to S{beyond}."
+        } else if walked(open_game, stopped[0], :untested_too).has(barrier.spot.section()) {
+          "Another barrier is in the way too."
+        } else {
+          "No connections lead to it from the start."
+        }
     }
   }
 }
