@@ -3,6 +3,7 @@ import ./rules/effects { Effect, effect_of }
 import ./rules/progress { Progress, Standing, connected }
 import ./rules/ranking { Fix, Gain }
 import ./rules/register { Barrier, Id, Register, Setting, Setup, Spot }
+import ./rules/trace { arrives_at }
 import ./rules/workarounds { shared_settings, way_around }
 
 // Joins names as in "a, b and c".
@@ -126,12 +127,12 @@ pub fn no_gain_sentence(register: Register, traces: [(Setup, Progress)], barrier
   } else if stopped.is_empty() {
     workaround_sentence(register, affected, barrier)
   } else if barrier.spot is :along(link)
-      and stopped.all(((_, progress)) => progress.hoped.has(link.to)) {
+      and stopped.all(((setup, progress)) => arrives_at(register, setup, progress.hoped, link.to)) {
     "There's another way to {section_name(register, link.to)}."
   } else if not connected(register).has(barrier.spot.section()) {
     "No connections lead to it from the start."
   } else {
-    "Another barrier has to be fixed as well."
+    "Another barrier is in the way too."
   }
 }
 

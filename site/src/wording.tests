@@ -41,8 +41,9 @@ test "there's said to be another way only if every setup that's stopped has one"
   changes.apply(edit register, :put_setup(2, "Bo", [:hearing, :speech]))
   add_barrier(edit register, 10, along(1, 3))
   expect no_gain_of(register, register.barriers[0]) == "There's another way to S3."
-  add_barrier(edit register, 11, :inside(3), demand: :speech)
-  expect no_gain_of(register, register.barriers[0]) == "Another barrier has to be fixed as well."
+  add_barrier(edit register, 11, along(2, 3), demand: :speech)
+  add_barrier(edit register, 12, along(1, 3), demand: :speech)
+  expect no_gain_of(register, register.barriers[0]) == "Another barrier is in the way too."
 }
 
 test "a barrier on a shortcut isn't said to need fixing because the section beyond is blocked" {

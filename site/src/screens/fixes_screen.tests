@@ -36,7 +36,7 @@ test "a barrier that unlocks nothing says why" {
   expect tab.has_text(css("#idle li", showing: "Rowing"), "It has a workaround in “Auto-row”")
   expect tab.has_text(
     css("#idle li", showing: "no audio cue"),
-    "Another barrier has to be fixed as well.",
+    "Another barrier is in the way too.",
   )
 }
 
