@@ -1,5 +1,6 @@
-import test_tabs { BrowserTab, css, open_tab }
-import ../helpers { choose_setup, drawn_as }
+import test_tabs { BrowserTab, css, open_tab, wait }
+import ../helpers { choose_setup, drawn_as, open_with }
+import ../rules/fixtures { game }
 
 with test_tabs
 
@@ -46,4 +47,12 @@ test "a barred connection and its token are drawn between their own two sections
   token = tab.bounding_box(css(".on-wire"))
   expect caves.y + caves.height < token.y + token.height / 2.0 < vault.y
   expect caves.x < token.x < caves.x + caves.width
+}
+
+test "a map with a hundred levels side by side can be zoomed until it's readable" {
+  set_time_limit(120s)
+  tab = open_with(game(List.filled_by(100, at => (1, at + 2)), 2), "/")
+  for _ in 0..12 { tab.press_in("Zoom in", "enter") }
+  wait(1s)
+  expect tab.bounding_box("S1: Passable").width > 120.0
 }
