@@ -49,10 +49,12 @@ test "a barred connection and its token are drawn between their own two sections
   expect caves.x < token.x < caves.x + caves.width
 }
 
-test "a map with a hundred levels side by side can be zoomed until it's readable" {
+test "however wide a map is, it can be zoomed until it's readable, even on a phone" {
   set_time_limit(120s)
-  tab = open_with(game(List.filled_by(100, at => (1, at + 2)), 2), "/")
-  for _ in 0..12 { tab.press_in("Zoom in", "enter") }
+  levels = each(1, 30, 100)
+  tab = open_with(game(List.filled_by(levels, at => (1, at + 2)), 2), "/")
+  tab.resize(each(360, 1280), 800)
+  for _ in 0..9 { tab.press_in("Zoom in", "enter") }
   wait(1s)
   expect tab.bounding_box("S1: Passable").width > 120.0
 }
