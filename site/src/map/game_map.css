@@ -1,12 +1,23 @@
 .frame { container-type: inline-size }
 
-/* --unit is the size on the screen of one of the layout's units. */
-.map {
-  --unit: calc(100cqw / var(--map-width));
-  position: relative;
+/* A wide map is only a strip, so it's centered in a space that's tall enough to zoom in on. */
+.fitted {
+  --fitted-height: calc(100cqw * var(--map-height) / var(--map-width));
+  --spare: calc((16rem - var(--fitted-height)) / 2);
+  box-sizing: content-box;
   width: 100cqw;
-  /* This leaves room for the zoom buttons. */
-  padding-bottom: 2rem;
+  height: var(--fitted-height);
+  /* The bottom also leaves room for the zoom buttons. */
+  padding-block: max(0px, var(--spare)) max(2rem, var(--spare));
+}
+
+/* --unit is the size of one of the layout's units, before the map is scaled to fit. */
+.map {
+  --unit: calc(100cqw * var(--oversize) / var(--map-width));
+  position: relative;
+  width: calc(100cqw * var(--oversize));
+  scale: calc(1 / var(--oversize));
+  transform-origin: top left;
 }
 
 .map > svg { display: block; width: 100%; height: auto }

@@ -10,36 +10,49 @@ import ./layout { Layout, Node, Point, Wire, box_height, box_width, lay_out }
 
 const most_pips = 4
 
+// The map shrinks to fit its frame, and has to zoom back to full size even in one this narrow.
+const narrowest_frame = 250.0
+
+// A browser rounds borders up to a pixel, which would fill a tiny section. So a map that's wider
+// than this is laid out larger than its frame, and then scaled down.
+const widest_unscaled = 800.0
+
 pub view GameMap(register: Register, traced: Traced) {
   live layout = lay_out(register)
 
-  <Zoomable label="Map of the game" class="frame">
-    <div class="map" style.--map-width={@layout.width}>
-      <svg viewBox="0 0 {@layout.width} {@layout.height}" aria-hidden="true">
-        for wire in @layout.wires {
-          <g
-            class="wire"
-            data-crossing={crossing_of(register, traced.setup, traced.progress, wire.link)}
-          >
-            <path class="line" d={curve(wire.points)}/>
-            <path class="head" d={arrowhead(wire.points)}/>
-          </g>
-        }
-      </svg>
-      for node in @layout.nodes {
-        section = register.section(node.section) else continue
-        <SectionNode register={register} traced={traced} section={section} node={node}/>
-      }
-      for wire in @layout.wires {
-        if register.barriers.any(it => it.spot == :along(wire.link)) {
-          at = halfway(wire.points[0], wire.points[1])
-          <span class="placed on-wire" style.--x={at.x} style.--y={at.y}>
-            <Pips register={register} traced={traced} spot={:along(wire.link)}/>
-          </span>
-        }
-      }
+  <Zoomable label="Map of the game" class="frame" most={max(8.0, @layout.width / narrowest_frame)}>
+    <div class="fitted" style.--map-width={@layout.width} style.--map-height={@layout.height}>
+      <Drawing register={register} traced={traced} layout={@layout}/>
     </div>
   </Zoomable>
+}
+
+view Drawing(register: Register, traced: Traced, layout: Layout) {
+  <div class="map" style.--oversize={max(1.0, layout.width / widest_unscaled)}>
+    <svg viewBox="0 0 {layout.width} {layout.height}" aria-hidden="true">
+      for wire in layout.wires {
+        <g
+          class="wire"
+          data-crossing={crossing_of(register, traced.setup, traced.progress, wire.link)}
+        >
+          <path class="line" d={curve(wire.points)}/>
+          <path class="head" d={arrowhead(wire.points)}/>
+        </g>
+      }
+    </svg>
+    for node in layout.nodes {
+      section = register.section(node.section) else continue
+      <SectionNode register={register} traced={traced} section={section} node={node}/>
+    }
+    for wire in layout.wires {
+      if register.barriers.any(it => it.spot == :along(wire.link)) {
+        at = halfway(wire.points[0], wire.points[1])
+        <span class="placed on-wire" style.--x={at.x} style.--y={at.y}>
+          <Pips register={register} traced={traced} spot={:along(wire.link)}/>
+        </span>
+      }
+    }
+  </div>
 }
 
 view SectionNode(register: Register, traced: Traced, section: Section, node: Node) {

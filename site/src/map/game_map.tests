@@ -56,5 +56,9 @@ test "however wide a map is, it can be zoomed until it's readable, even on a pho
   tab.resize(each(360, 1280), 800)
   for _ in 0..9 { tab.press_in("Zoom in", "enter") }
   wait(1s)
-  expect tab.bounding_box("S1: Passable").width > 120.0
+  section = tab.bounding_box("S1: Passable")
+  name = tab.bounding_box(css("#section-1 .name"))
+  expect section.width > 120.0 and name.height > 12.0 and name.width > 24.0
+  expect tab.bounding_box(css(".frame")).height > 200.0
+  expect not tab.overflows_horizontally(css("html"))
 }
