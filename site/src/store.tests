@@ -29,6 +29,34 @@ test "a change can be undone and redone, by button or by key" {
   expect tab.is_visible("Sea caves: Untested")
 }
 
+test "Undo and Redo save just the registers that there were, so each can be read again" {
+  set_time_limit(120s)
+  edits: List<List<Text>> = [
+    ["Mash to reel in", "Delete"],
+    ["Sections (13)", "Clockwork hall", "Delete"],
+    ["Smugglers' vault", "Remove: Sea caves", "Save"],
+    ["Play setups (5)", "Without sound", "Speech", "Save"],
+    ["File", "New register", "Replace", "Cancel"],
+  ]
+
+  tab = open_tab("/?screen=register")
+  var versions: List<Register> = [sample]
+  for presses in edits {
+    for target in presses { tab.click(target) }
+    versions.push(saved(tab))
+  }
+
+  for version in reverse versions[..edits.size] {
+    tab.click("Undo")
+    expect saved(tab) == version
+  }
+
+  for version in versions[1..] {
+    tab.click("Redo")
+    expect saved(tab) == version
+  }
+}
+
 test "two tabs keep each other's work, and neither can undo the other's" {
   (first, second) = (open_tab("/"), open_tab("/"))
   record_test(first, "Sea caves")
