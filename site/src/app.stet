@@ -111,7 +111,7 @@ view StorageWarning() {
     </p>
   } else if store.is_unreadable {
     <p class="alert warning" role="alert">
-      "The register that this browser had saved can't be read, so this is the sample. Your first change sets the old text aside in the browser's storage, as “register.unread”."
+      "The register that this browser had saved can't be read, so this is the sample. Your first change sets the old text aside in the browser's storage, under a key that ends in “register.unread”."
     </p>
   }
 }
