@@ -12,6 +12,27 @@ a real screen reader.
     stet prove
     stet release        # writes the site to site/dist, which works from any folder of any host
 
+## Open questions for the owner
+
+The brief doesn't settle these, and every proof allows them. The first three can show "Can finish"
+for a route that nobody has played, so they need an answer before a release.
+
+1. **Should a fix or a new workaround call for another test?** Today the tests are kept. So a section
+   that stopped its tester becomes passable as soon as its barrier is marked as fixed, or is given a
+   setting. It could become untested for the setups that were stopped, but then "Passable at once"
+   would rarely apply.
+2. **Should a new connection call for another test?** Today a test covers a way out that's added
+   later. Joining the sample's title screen to its ending gives One-handed "Can finish". The section
+   that it leaves could lose its tests, which would make a late correction to the map costly.
+3. **Can a player always go back for a setting?** Today one that's found at a dead end, or after an
+   ending, counts on every branch, as if they started again and kept it. It could count only where
+   connections lead on from it, but then every menu would need its way back recorded.
+4. **Can a setting be switched on inside the section that it helps with?** Today it can't, so a level
+   with its own pause menu shows "Blocked" unless that menu is recorded as a section that's reached
+   first. Counting it on arrival would pass a menu whose narration is switched on inside it.
+5. **Should untested sections count in a fix's score?** Today they count in full, so a fix that's
+   mostly hope can outrank a sure one. The ranking could go by passable sections first.
+
 ## Using it
 
 It opens on a made-up game, and **Start your own** begins an empty register.
@@ -78,6 +99,8 @@ what it is to get through a section.
 - No edit makes a section tested, except marking it so. A setup that gains a limit loses its tests.
 - No edit and no opened file leaves a repeat, or a record that refers to something that isn't there.
   The sample and a new register have neither, and any such register reads back as it was written.
+- When a form's list is merged with a change from elsewhere, what the person added or took out stays
+  so, and the rest follows that change. That each form does this is only tested.
 
 ### Where the proofs stop
 
@@ -91,11 +114,13 @@ what it is to get through a section.
 Trace, Fixes, the testing grid and the report's verdicts and counts are compared on random games
 with a [slow model](site/src/rules/model.tests) of a player, as are the settings that the sentences
 name. Also only tested are the order of fixes that still tie, that an edit keeps the lists in order,
-the map's layout, the forms, choosing a preview, saving, undo, and downloading and opening files.
+the map's layout, the forms, choosing a preview, saving, undo, downloading and opening files, and the
+report's escaping. That saved work outlasts a killed browser was tried by hand, and has no test.
 The largest game that's tested has 150 sections, 298 barriers and 10 setups.
 
 **These are checked at run time:** that a file or the saved text has no repeats or loose ends, or
-else it's refused, and that a form is filled in, with a name that isn't taken.
+else it's refused, and that a form is filled in, with a name that isn't taken. A file's names aren't
+checked.
 
 ## Where the brief was silent
 
@@ -130,7 +155,7 @@ In site/src, rules/ has the register and all that's worked out from it, with no 
 meaning.stet, unlocking.stet and facts.stet define what's proved, and lemmas.stet and proofs/ have
 the steps. None of those runs. store.stet saves and undoes, and viewing.stet has what's chosen and
 previewed. The views are in screens/, map/, forms/ and parts/, and wording.stet has the sentences
-that explain a trace.
+that explain a trace. A new field in a form needs a line from forms/follow.stet.
 
 It uses Stet's look, data tables, zoomable frame, undo, uploads, icons, dialogs, toasts, tabs, menus,
 tooltips, shortcuts and MultiSelect. It leaves out extra/panes, since the map scales to its column
