@@ -16,7 +16,11 @@ fn written(block: Block) -> Text {
 fn own_line(text: Str) -> Text {
   line = escaped(text.trim())
   at = line.bytes.skip(0, digits)
-  if line.bytes.get(at) is some('-' | '+' | '.' | ')') { "{line[..at]}\\{line[at..]}" } else { line }
+  if line.bytes.get(at) is some('-' | '+' | '.' | ')') {
+    "{line[..at]}\\{line[at..]}"
+  } else {
+    line
+  }
 }
 
 const digits = ascii_set("0123456789")
