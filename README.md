@@ -12,27 +12,6 @@ a real screen reader.
     stet prove
     stet release        # writes the site to site/dist, which works from any folder of any host
 
-## Open questions for the owner
-
-The brief doesn't settle these, and every proof allows them. The first three can show "Can finish"
-for a route that nobody has played, so they need an answer before a release.
-
-1. **Should a fix or a new workaround call for another test?** Today the tests are kept. So a section
-   that stopped its tester becomes passable as soon as its barrier is marked as fixed, or is given a
-   setting. It could become untested for the setups that were stopped, but then "Passable at once"
-   would rarely apply.
-2. **Should a new connection call for another test?** Today a test covers a way out that's added
-   later. Joining the sample's title screen to its ending gives One-handed "Can finish". The section
-   that it leaves could lose its tests, which would make a late correction to the map costly.
-3. **Can a player always go back for a setting?** Today one that's found at a dead end, or after an
-   ending, counts on every branch, as if they started again and kept it. It could count only where
-   connections lead on from it, but then every menu would need its way back recorded.
-4. **Can a setting be switched on inside the section that it helps with?** Today it can't, so a level
-   with its own pause menu shows "Blocked" unless that menu is recorded as a section that's reached
-   first. Counting it on arrival would pass a menu whose narration is switched on inside it.
-5. **Should untested sections count in a fix's score?** Today they count in full, so a fix that's
-   mostly hope can outrank a sure one. The ranking could go by passable sections first.
-
 ## Using it
 
 It opens on a made-up game, and **Start your own** begins an empty register.
@@ -49,9 +28,46 @@ It opens on a made-up game, and **Start your own** begins an empty register.
 |-|-|
 | Passable | It was tested with this setup, and so was a clear way to it and to any setting that it needs |
 | Unconfirmed | It was tested, but that way, or the way to that setting, wasn't |
-| Untested | No known barrier is in the way, but nobody has tried it with this setup |
+| Untested | No known barrier is in the way, but it needs a test with this setup |
 | Blocked | No known barrier keeps the player out, but one inside stops them |
 | Cut off | Every way to it is closed, or no connection leads there |
+
+## What a test and a setting count for
+
+**A fix calls for another test,** since a tester who was stopped never played the rest of that
+section.
+
+- A barrier *stops* a setup when it's open, affects that setup, and has no setting in a section
+  that's Passable, Unconfirmed or Untested for it. The setup needn't get as far as the barrier.
+- When an edit leaves such a barrier fixed, or with a setting in such a section, that setup loses
+  its test of the barrier's section. For a barrier on a connection, that's the section that it
+  leaves, even if there's another way to the one beyond. If the same edit moves the barrier, it's
+  the section that it moves to.
+- That goes for every edit that brings a setting into reach, such as a fix to its menu, a new
+  connection to that menu, deleting the barrier that shut it, or taking a limit off the setup.
+- A setup that the barrier didn't stop keeps its test. So a barrier that's first recorded together
+  with a setting in reach takes none. Nor does opening a file.
+- Deleting a barrier is a correction, so its section keeps its tests, unless that brings a setting
+  into reach for another barrier there.
+- The page says which tests were taken, by setup and section. One Undo restores both the edit and
+  the tests. **Reopen** doesn't restore them.
+- Scores and previews assume that these retests pass.
+
+**A new connection records what a tester saw,** so the section that it leaves keeps its tests, with
+the same exception as for a deleted barrier. Nothing checks that anyone has played it, so one that's
+added by mistake can give "Can finish".
+
+**A setting counts on every branch,** even if it's found at a dead end or after an ending, as if the
+player started again and kept it. An item that's lost on a restart shouldn't be recorded as one.
+
+**A setting never counts inside the section that it helps with,** since a player has to get through
+a section to use its settings. To record a level's own pause menu, add it as a section of the kind
+"Settings menu" that's reached from the section *before* the level, and switch the setting on there.
+If the level is the start, make the menu the start, and have it lead to the level. A menu that's
+reached only from the level would leave the level Blocked.
+
+**Untested sections count in full in a fix's score,** so a fix that's mostly hope can outrank a sure
+one. Fixes shows the two kinds apart.
 
 ## The rules that it keeps
 
@@ -132,16 +148,13 @@ checked.
 - A setting is named as a barrier's workaround only if it can be reached without getting past that
   barrier. Fixes names those that all the affected setups can reach, or each one's own if they share
   none.
-- Settings stay on, and a player can always start again. So a setting that's found on one branch
-  helps on another. An item that's lost on a restart shouldn't be recorded as a setting.
 - Connections go one way. Any one of them is enough to enter a section, and any one ending finishes
   the game. There's no "only after both A and B".
-- A test is of one section with one setup, and covers its ways out, even one that's added later.
-  Marking a barrier as fixed keeps the tests, so do it once you've checked the fix. A setup that
-  gains a limit loses its tests.
+- A test is of one section with one setup, and covers its ways out. A setup that gains a limit
+  loses its tests.
 - A fix's score counts each section that becomes passable, or stops being blocked or cut off, once
-  for each setup. The page shows the two kinds apart. "Opens an ending" means that "Can't finish"
-  becomes "Can finish", and "May open an ending" that it becomes "Not confirmed".
+  for each setup. "Opens an ending" means that "Can't finish" becomes "Can finish" once the fix's
+  retests pass, and "May open an ending" that it becomes "Not confirmed" even then.
 - If no connections lead from a start to an ending, the verdict is "No route mapped".
 - A browser keeps one register, which its tabs share. An open form follows their changes, and if two
   of them change the same field, the later save wins. Undo goes back 200 steps, and is cleared by a
