@@ -22,6 +22,8 @@ test "a barrier on the main route ends the game, until a setting gets around it"
   tab.click("Edit A warning is only a shout")
   pick(tab, "Settings that get around it", "Sound captions")
   tab.click("Save")
+  expect verdicts(tab)[1] == "Not confirmed"
+  tab.click("Tested with “Without sound”")
   expect verdicts(tab)[1] == "Can finish" and tab.is_visible("Second phase")
   expect tab.is_visible("“Sound captions”, in Options menu or Pause menu, gets around it.")
 }

@@ -1,6 +1,7 @@
 // Every way in which a register can be changed.
 import ./facts { Fact, is_grounded, is_meant, says }
 import ./register { Barrier, Demand, Id, Link, Register, Section, Setting, Setup, Workaround }
+import ./retests { Retest, retests }
 
 // A `put` adds a record, or replaces the one that has its id.
 pub type Change =
@@ -34,7 +35,23 @@ spec fn is_about(change: Change, barrier: Barrier) -> Bool {
   }
 }
 
-pub fn apply(edit register: Register, change: Change) {
+// Makes the change, and returns the tests that it took away for a retest.
+pub fn apply(edit register: Register, change: Change) -> ignorable List<Retest> {
+  before = copy register
+  carry_out(edit register, change)
+  taken = retests(before, register)
+  take_away(edit register, taken)
+  taken
+}
+
+fn take_away(edit register: Register, taken: [Retest]) {
+  register.setups = register.setups.map(it => Setup {
+    ..it,
+    tested: it.tested.filter(section => not taken.has(Retest { setup: it.id, section })),
+  })
+}
+
+fn carry_out(edit register: Register, change: Change) {
   claim register.is_whole()
   claim if (old register).lists_each_once() { register.lists_each_once() }
 

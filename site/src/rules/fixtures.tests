@@ -28,8 +28,11 @@ pub fn add_barrier(edit register: Register, id: Id, spot: Spot, demand: Demand =
   changes.apply(edit register, :put_barrier(Barrier { id, name: "B{id}", spot, demand }, []))
 }
 
+// The setups keep their tests, as if they had played with this setting.
 pub fn add_setting(edit register: Register, id: Id, places: [Id], barriers: [Id]) {
+  setups = copy register.setups
   changes.apply(edit register, :put_setting(Setting { id, name: "W{id}", places }, barriers))
+  register.setups = setups
 }
 
 pub fn untest(edit register: Register, section: Id) {
@@ -66,7 +69,7 @@ pub fn generated(steps: [Step]) -> Register {
   register
 }
 
-fn change_for(register: Register, step: Step) -> changes.Change {
+pub fn change_for(register: Register, step: Step) -> changes.Change {
   match step {
     :section(id, kind, entries, exits, is_start) => {
       section = Section { id, name: "S{id}", kind }

@@ -83,3 +83,24 @@ pub fn finds_setting(register: Register, setup: Setup, trust: Trust, barrier: Id
   visited = walked(register, setup, trust)
   register.settings_for(barrier).any(it => it.places.any(place => visited.has(place)))
 }
+
+// The tests, as a setup and a section, that an edit from `before` to `after` calls for again.
+pub fn due_again(before: Register, after: Register) -> List<(Id, Id)> {
+  var due = List<(Id, Id)>()
+  for earlier in before.setups {
+    setup = after.setup(earlier.id) else continue
+    for barrier in before.barriers {
+      if barrier.is_fixed or not earlier.limits.has(barrier.demand) { continue }
+      if finds_setting(before, earlier, :untested_too, barrier.id) { continue }
+      edited = after.barrier(barrier.id) else continue
+      if edited.is_fixed or finds_setting(after, setup, :untested_too, barrier.id) {
+        due.push(match edited.spot {
+          :inside(section) => (setup.id, section)
+          :along(link) => (setup.id, link.from)
+        })
+      }
+    }
+  }
+
+  due
+}

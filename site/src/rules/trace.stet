@@ -1,6 +1,7 @@
 // Plays a game through with one setup, as far as it will go.
 import ./meaning {
   Trust, can_enter, can_pass, can_switch_on, is_clear, is_exhausted, is_in_the_way, is_playable,
+  is_worked_around,
 }
 import ./register { Barrier, Id, Link, Register, Setup, Spot }
 
@@ -81,10 +82,15 @@ pub fn is_open(register: Register, setup: Setup, passed: [Id], spot: Spot) -> Bo
 pub fn stops(register: Register, setup: Setup, passed: [Id], barrier: Barrier) -> Bool {
   claim result == is_in_the_way(register, setup, passed, barrier)
 
-  barrier.affects(setup)
-    and not register.workarounds.any(
-      it => it.barrier == barrier.id and is_available(register, passed, it.setting)
-    )
+  barrier.affects(setup) and not has_setting(register, passed, barrier.id)
+}
+
+pub fn has_setting(register: Register, passed: [Id], barrier: Id) -> Bool {
+  claim result == is_worked_around(register, passed, barrier)
+
+  register.workarounds.any(
+    it => it.barrier == barrier and is_available(register, passed, it.setting)
+  )
 }
 
 pub fn is_available(register: Register, passed: [Id], setting: Id) -> Bool {

@@ -34,6 +34,8 @@ test "offering a setting in a menu that can be reached makes it count" {
   pick(tab, "Switched on in", "Options menu")
   tab.click("Save")
   tab.click("Trace")
+  tab.click("Clockwork hall: Untested")
+  tab.click("Tested with “One-handed”")
   expect tab.is_visible("Clockwork hall: Passable") and tab.is_visible("Pause menu: Blocked")
 }
 

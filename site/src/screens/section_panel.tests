@@ -20,9 +20,13 @@ test "fixing the pause menu brings its setting within reach, but doesn't vouch f
   expect tab.texts(css("#settings-here .setting"))
     == ["Sound captions", "Remap controls", "Toggle holds", "Shape markers"]
   tab.click("Mark fixed: Pause wheel needs two hands")
+  tab.click("Tested with “One-handed”")
+  tab.click("Clockwork hall: Untested")
+  tab.click("Tested with “One-handed”")
   expect drawn_as(tab, "good").has("Clockwork hall")
   expect drawn_as(tab, "unknown") == ["Sea caves", "Keeper's duel"]
   expect verdicts(tab)[0] == "Not confirmed"
+  open_section(tab, "Pause menu")
   tab.click("Reopen: Pause wheel needs two hands")
   expect verdicts(tab)[0] == "Can't finish"
 }
