@@ -90,6 +90,9 @@ button.link { text-align: start; white-space: normal }
   margin-inline: auto;
 }
 
+/* One edit can call for hundreds of retests, and its toast names them all. */
+.toast > :not(button) { max-height: 30dvh; overflow-y: auto }
+
 [tabindex="-1"]:focus { outline: none }
 
 .reading-width { max-width: 72rem; margin-inline: auto }

@@ -58,3 +58,18 @@ test "a game of 150 sections, 298 barriers and 10 setups is traced and ranked" {
   tab.click("Testing")
   expect tab.has_text(css("tbody tr"), "50 sections")
 }
+
+test "news of hundreds of retests fits a phone" {
+  set_time_limit(120s)
+  var register = large_game()
+  register.barriers[0] = Barrier { ..register.barriers[0], spot: :inside(id(0)), name: "Gate" }
+  tab = open_with(register, "/?screen=fixes")
+  tab.resize(390, 800)
+  tab.click("Mark fixed: Gate")
+  expect tab.has_text(
+    css(".toast"),
+    "Test again with “Setup 7”: Chapter 1., Chapter 3., Chapter 5.",
+  )
+  (toast, undo) = (tab.bounding_box(css(".toast")), tab.bounding_box("Undo that"))
+  expect 400.0 < toast.y < undo.y < 780.0
+}

@@ -7,6 +7,7 @@ import ./rules/changes { Change }
 import ./rules/file_format
 import ./rules/register { Register }
 import ./sample { sample }
+import ./wording { retest_sentence }
 
 const most_undo_steps = 200
 
@@ -36,20 +37,18 @@ fn choose_area() -> page.StorageArea {
   if Storage.set(:unsent, "register", text) { :unsent } else { :local }
 }
 
-// Returns whether that made any difference.
-pub fn change(wanted: Change) -> ignorable Bool {
-  before = @saved.change(register => {
-    earlier = copy register
-    changes.apply(edit register, wanted)
-    earlier
-  })
-
-  remember(before)
-}
+// Says nothing, unless the change takes tests away.
+pub fn change(wanted: Change) { change_and_say(wanted, "") }
 
 // Makes a change whose subject then leaves the screen, so it says what happened.
 pub fn change_and_say(wanted: Change, message: Str) {
-  if change(wanted) { offer_undo(message) }
+  (before, taken) = @saved.change(register => {
+    earlier = copy register
+    (earlier, changes.apply(edit register, wanted))
+  })
+
+  news = "{message} {retest_sentence(@register, taken)}".trim()
+  if remember(before) and not news.is_empty() { offer_undo(news, retests: taken.size) }
 }
 
 pub fn replace_register(next: Register, message: Str) {
@@ -82,10 +81,13 @@ fn step_back() {
 fn save(next: Register) { @saved.change(register => register = copy next) }
 
 // The toast's Undo takes back the latest change, so the toast goes as soon as there's a later one.
-action offer_undo(message: Text) {
+// Otherwise it stays long enough to read each retest that it names.
+action offer_undo(message: Text, retests: Int = 0) {
   restart if running
 
-  if await toasts.show_with_button(message, "Undo that") { step_back() }
+  if await toasts.show_with_button(message, "Undo that", duration: 10s + 2s * retests) {
+    step_back()
+  }
 }
 
 fn remember(take before: Register) -> Bool {

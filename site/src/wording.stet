@@ -3,6 +3,7 @@ import ./rules/effects { Effect, effect_of }
 import ./rules/progress { Progress, Standing, connected }
 import ./rules/ranking { Fix, Gain }
 import ./rules/register { Barrier, Id, Register, Setting, Setup, Spot }
+import ./rules/retests { Retest }
 import ./rules/trace { arrives_at }
 import ./rules/workarounds { shared_settings, way_around }
 
@@ -86,6 +87,16 @@ fn out_of_reach(register: Register, setting: Setting, barrier: Barrier) -> Text 
   }
 
   "“{setting.name}” would get around it, but {reason}."
+}
+
+// Names the tests that an edit took away. It's empty if there were none.
+pub fn retest_sentence(register: Register, taken: [Retest]) -> Text {
+  parts = register.setups.filter_map(setup => {
+    names = section_names(register, taken.filter(it => it.setup == setup.id).map(it => it.section))
+    if names.is_empty() { none } else { some("Test again with “{setup.name}”: {listed(names)}.") }
+  })
+
+  parts.join(" ")
 }
 
 // `fix` is from a ranking for one setup.
