@@ -102,7 +102,7 @@ what it is to get through a section.
 
 - The ranking has each open barrier once, in order of its score and then of the endings that it
   opens. No fix takes a section away.
-- A fix's score, the setups that gain, "Passable at once", "Open, pending tests" and whether it
+- A fix's score, the setups that gain, "Passable once retested", "Open, pending tests" and whether it
   ends a "Can't finish" are just what fixing that barrier alone would change.
 - The register that a preview shows has the chosen barriers fixed, and no other difference.
 - The list of what's untested has every untested section for every setup, and no tested one. Each

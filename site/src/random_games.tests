@@ -86,7 +86,7 @@ fn gained(before: Register, after: Register, setup: Setup) -> Gained {
 
   var parts = List<Text>(), summary = List<Text>()
   if not passable.is_empty() {
-    parts.push("Passable at once: {listed(names(before, passable))}.")
+    parts.push("Passable once retested: {listed(names(before, passable))}.")
     ending = if is_sure_ending { ", including an ending" } else { "" }
     summary.push("A fix unlocks {passable.size.with_noun("section", "sections")}{ending}.")
   }

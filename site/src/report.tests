@@ -30,7 +30,7 @@ test "the report has each setup's verdict, what's untested and the ranking" {
     - Where: S2
     - Demands: Hearing
     - Notes: Seen twice. Build 12.
-    - No sound +3. Passable at once: S2. Open, pending tests: S3 and S4.
+    - No sound +3. Passable once retested: S2. Open, pending tests: S3 and S4.
 
     """
 }

@@ -21,11 +21,20 @@ fn small_game() -> Register {
 
 fn says(tab: BrowserTab, news: Str) -> Bool { tab.is_visible(news) and tab.is_visible("Undo that") }
 
+test "a score and a preview assume that the retests pass, and say so" {
+  tab = open_with(small_game(), "/?screen=fixes")
+  expect tab.texts(css(".score strong")) == ["+2"]
+  expect tab.texts(css("#ranked dd")) == ["Passable once retested: Boss and End."]
+  expect tab.has_text(css("hgroup"), "Scores assume that those retests pass.")
+  tab.click("Preview fix: Roar")
+  for screen in ["Fixes", "Trace"] {
+    tab.click(role(:link, screen))
+    expect verdicts(tab) == ["Can finish"] and tab.is_visible("This assumes that the retests pass.")
+  }
+}
+
 test "a fixed barrier's section is untested until it's ticked, and Undo takes back each step" {
   tab = open_with(small_game(), "/?screen=fixes")
-  tab.click("Preview fix: Roar")
-  expect verdicts(tab) == ["Can finish"]
-  tab.click("End preview")
   tab.click("Mark fixed: Roar")
   expect says(tab, "Marked “Roar” as fixed. Test again with “Deaf”: Boss.")
   tab.click("Testing")

@@ -117,7 +117,7 @@ pub fn unlock_sentence(register: Register, fix: Fix) -> Text {
 pub fn gain_sentence(register: Register, gain: Gain) -> Text {
   var parts = List<Text>()
   if not gain.passable.is_empty() {
-    parts.push("Passable at once: {listed(section_names(register, gain.passable))}.")
+    parts.push("Passable once retested: {listed(section_names(register, gain.passable))}.")
   }
 
   if not gain.to_confirm.is_empty() {

@@ -16,6 +16,7 @@ pub view PreviewBanner() {
         <Icon name={icons.x}/>
       </button>
     }
+    <small>"This assumes that the retests pass."</small>
     <button class="small primary end" on.click={viewing.end_preview()}>"End preview"</button>
   </section>
 }

@@ -20,7 +20,7 @@ pub data Fix { barrier: Barrier, gains: List<Gain> }
 
 pub fn Gain.unlocked(self) -> Int { @passable.size + @to_confirm.size }
 
-// The fix takes the setup from "Can't finish" to "Can finish", with no test left to do on the way.
+// The fix takes the setup from "Can't finish" to "Can finish", once its own retests have passed.
 pub fn Gain.confirms_ending(self, register: Register) -> Bool {
   @opens_ending and includes_ending(register, @passable)
 }
@@ -34,7 +34,7 @@ pub fn Fix.unlocked(self) -> Int {
 
 pub fn Fix.endings(self) -> Int { @gains.count(gain => gain.opens_ending) }
 
-// The register as it would be if these barriers were fixed.
+// The register as it would be if these barriers were fixed, and the retests had passed.
 pub fn with_fixed(register: Register, ids: [Id]) -> Register {
   claim is_with_fixed(register, ids, result)
   claim if register.is_sound() { result.is_sound() }

@@ -26,6 +26,9 @@ pub view FixesScreen() {
           <p>
             "Each barrier is fixed by itself, and a section counts once for each setup that gains it."
           </p>
+          <p>
+            "A fix calls for another test wherever a setup was stopped. Scores assume that those retests pass."
+          </p>
         </hgroup>
         <select aria-label="Rank for" value={@only} on.change={@wanted = value}>
           <option value="">"All setups"</option>

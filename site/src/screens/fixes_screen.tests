@@ -24,7 +24,7 @@ test "the sample's barriers are ranked by the sections that each would unlock" {
   ]
   expect tab.texts(css("#ranked li:nth-child(3) dt")) == ["One-handed +4 May open an ending"]
   expect tab.texts(css("#ranked li:nth-child(3) dd")) == [
-    "Passable at once: Pause menu and Clockwork hall. Open, pending tests: Keeper's duel and First light.",
+    "Passable once retested: Pause menu and Clockwork hall. Open, pending tests: Keeper's duel and First light.",
   ]
   expect tab.attribute(css("#ranked li:nth-child(1) .sure"), "style") == "width: 44.4444%;"
   expect tab.attribute(css("#ranked li:nth-child(1) .pending"), "style") == "width: 55.5556%;"
