@@ -1,5 +1,7 @@
 import test_tabs { css, open_tab }
-import ../helpers { choose_setup, open_section }
+import ../helpers { choose_setup, open_section, open_with }
+import ../rules/fixtures { add_barrier, along, game }
+import ../rules/register { Register }
 
 with test_tabs
 
@@ -52,4 +54,20 @@ test "a settings menu is reported before any setting is recorded in it" {
   tab.click("Close section")
   expect tab.texts(css("#menus .link")) == ["Options menu", "Pause menu", "Sea caves"]
   expect tab.texts(css("#menus .mark")) == ["Passable", "Blocked", "Untested"]
+}
+
+// The title leads to a cave, 2, which leads to the ending, and back by a way that's barred. Nothing
+// leads to the attic, 4.
+fn attic_game() -> Register {
+  var register = game([(1, 2), (2, 3), (2, 1), (4, 1)], 3)
+  register.links.retain(link => link.from != 4)
+  add_barrier(edit register, 10, along(2, 1))
+  register
+}
+
+test "a section that nothing leads to is said not to be connected, and isn't called closed" {
+  tab = open_with(attic_game(), "/")
+  expect tab.texts(css(".banner .mark")) == ["Can finish"]
+  expect tab.texts(css(".banner p"))
+    == ["A tested route reaches an ending. 1 section isn't connected to the start."]
 }
