@@ -1,7 +1,7 @@
 import ./rules/changes
 import ./rules/fixtures { add_barrier, add_setting, along, game, random_games, untest }
 import ./rules/meaning { Trust }
-import ./rules/model { finds_setting, standings, walked }
+import ./rules/model { can_finish, finds_setting, standings, walked }
 import ./rules/progress { assess }
 import ./rules/ranking { rank }
 
@@ -60,6 +60,26 @@ test "the optional sections that are closed are those blocked and those cut off"
   add_barrier(edit register, 10, :inside(3))
   expect verdict_of(register)
     == "A tested route reaches an ending, though 2 optional sections are closed."
+}
+
+// The number that comes just before these words, or 0 if the text doesn't have them.
+fn count_before(text: Str, words: Str) -> Int {
+  (before, some(_)) = text.cut_text(words) else return 0
+  before.words().list().last()?.to_int() else panic("no number comes before “{words}”")
+}
+
+test "sections are called closed just if the model gets to them with no barriers" (seed: u64) {
+  for register in random_games(seed) {
+    for setup in register.setups.filter(it => can_finish(register, it, :tested_only)) {
+      text = verdict_sentence(register, assess(register, setup))
+      reached = walked(register, setup, :untested_too).size
+      mapped = walked(Register { ..register, barriers: [] }, setup, :untested_too).size
+      expect count_before(text, " optional section") == mapped - reached
+      expect count_before(text, " section isn't connected")
+          + count_before(text, " sections aren't connected")
+        == register.sections.size - mapped
+    }
+  }
 }
 
 test "a setting that's out of reach says why" {
