@@ -30,10 +30,8 @@ pub fn spot_name(register: Register, spot: Spot) -> Text {
 }
 
 pub fn verdict_sentence(register: Register, progress: Progress) -> Text {
-  shut = progress.count(:blocked) + progress.count(:cut_off)
   match progress.verdict {
-    :finishable if shut > 0 => "A tested route reaches an ending, though {shut.with_noun("optional section is", "optional sections are")} closed."
-    :finishable => "A tested route reaches an ending."
+    :finishable => finishable_sentence(register, progress)
     :unconfirmed => "No known barrier closes the way to an ending, but that relies on sections that haven't been tested."
     :impossible => "Barriers close every route to an ending."
     :unmapped if register.start is none => "No section is marked as the start."
@@ -41,6 +39,24 @@ pub fn verdict_sentence(register: Register, progress: Progress) -> Text {
       "No section is marked as an ending."
     :unmapped => "No connections lead from the start to an ending."
   }
+}
+
+// Barriers are to blame only for the sections that connections lead to.
+fn finishable_sentence(register: Register, progress: Progress) -> Text {
+  shut = progress.count(:blocked) + progress.count(:cut_off)
+  unconnected = if shut == 0 { 0 } else { register.sections.size - connected(register).size }
+  closed = shut - unconnected
+
+  var text = "A tested route reaches an ending"
+  if closed > 0 {
+    text.add(", though {closed.with_noun("optional section is", "optional sections are")} closed")
+  }
+
+  if unconnected > 0 {
+    text.add(". {unconnected.with_noun("section isn't", "sections aren't")} connected to the start")
+  }
+
+  "{text}."
 }
 
 pub fn standing_sentence(register: Register, section: Id, standing: Standing) -> Text {

@@ -60,6 +60,9 @@ test "the optional sections that are closed are those blocked and those cut off"
   add_barrier(edit register, 10, :inside(3))
   expect verdict_of(register)
     == "A tested route reaches an ending, though 2 optional sections are closed."
+  register.links.retain(link => link.to != 5)
+  expect verdict_of(register)
+    == "A tested route reaches an ending, though 2 optional sections are closed. 1 section isn't connected to the start."
 }
 
 // The number that comes just before these words, or 0 if the text doesn't have them.
