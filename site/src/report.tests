@@ -1,4 +1,4 @@
-import ./rules/fixtures { add_barrier, add_setting, game, random_games, untest }
+import ./rules/fixtures { add_barrier, add_setting, along, game, random_games, untest }
 import ./rules/model { verdict, walked }
 
 test "the report has each setup's verdict, what's untested and the ranking" {
@@ -33,6 +33,13 @@ test "the report has each setup's verdict, what's untested and the ranking" {
     - No sound +3. Passable once retested: S2. Open, pending tests: S3 and S4.
 
     """
+}
+
+test "the report doesn't say that a barred way back stops anyone" {
+  var register = game([(1, 2), (2, 3), (2, 1)], 3)
+  add_barrier(edit register, 10, along(2, 1))
+  expect report(register).lines().filter(line => line.contains("“B10”"))
+    == ["- Barred, but there's another way: “B10” (S2 → S1). No setting gets around it."]
 }
 
 test "the report has the model's verdict and count for each setup" (seed: u64) {

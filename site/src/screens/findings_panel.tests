@@ -71,3 +71,10 @@ test "a section that nothing leads to is said not to be connected, and isn't cal
   expect tab.texts(css(".banner p"))
     == ["A tested route reaches an ending. 1 section isn't connected to the start."]
 }
+
+test "a barred way back is listed under its own heading, and can be fixed from there" {
+  tab = open_with(attic_game(), "/")
+  expect not tab.is_visible("Stopped by")
+  expect tab.texts(css("#bypassed h3")) == ["Barred, but there's another way"]
+  expect tab.texts(css("#bypassed strong")) == ["B10"] and tab.is_visible("Mark fixed: B10")
+}
