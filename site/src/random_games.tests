@@ -66,6 +66,40 @@ test "a barrier's token is drawn as worked around only if the model surely gets 
   }
 }
 
+fn is_cut_off(register: Register, setup: Setup, section: Id) -> Bool {
+  at = register.sections.find_where(it => it.id == section) else panic("no such section")
+  standings(register, setup)[at] == "Cut off"
+}
+
+test "each barrier in the way is listed once, and blamed only if the model has no other way" {
+  set_time_limit(120s)
+  register = some_game(each(0..10))
+  tab = open_with(register, "/")
+  for setup in register.setups {
+    choose_setup(tab, setup.name)
+    reached = walked(register, setup, :untested_too)
+    in_the_way = register.barriers.filter(
+      it => it.affects(setup) and not finds_setting(register, setup, :untested_too, it.id)
+    )
+    headings = in_the_way.map(barrier => match barrier.spot {
+      :inside(id) if is_cut_off(register, setup, id) => "further-on"
+      :inside(_) => "stopping"
+      :along(link) if not is_cut_off(register, setup, link.to) => "bypassed"
+      :along(link) if reached.has(link.from) => "stopping"
+      :along(_) => "further-on"
+    })
+
+    for heading in ["stopping", "bypassed", "further-on"] {
+      var names_there = List<Text>()
+      for at, barrier in in_the_way {
+        if headings[at] == heading { names_there.push(barrier.name) }
+      }
+
+      expect tab.texts(css("#{heading} strong")).sorted() == names_there
+    }
+  }
+}
+
 fn without(register: Register, barrier: Barrier) -> Register {
   Register { ..register, barriers: register.barriers.filter(it => it != barrier) }
 }

@@ -1,6 +1,6 @@
 // The barriers and menus that explain one setup's progress, sorted into the lists that are shown.
 import ./effects { effect_of, is_met }
-import ./meaning { is_worked_around }
+import ./meaning { can_enter, is_worked_around }
 import ./progress { Progress, Standing }
 import ./register { Barrier, Register, Section, Setup }
 
@@ -44,6 +44,14 @@ pub fn findings_for(register: Register, setup: Setup, progress: Progress) -> Fin
     result.stopping.has(barrier) == (is_listed and not has_setting and is_reached)
       and result.further_on.has(barrier) == (is_listed and not has_setting and not is_reached)
       and result.worked_around.has(barrier) == (is_listed and has_setting and is_reached)
+  }
+
+  // No barrier is blamed for keeping the player out of a section that they can get into.
+  claim every barrier: Barrier {
+    if (result.stopping.has(barrier) or result.further_on.has(barrier))
+        and barrier.spot is :along(link) {
+      not can_enter(register, setup, progress.hoped, link.to)
+    }
   }
 
   var findings = Findings { untested: register.sections.filter(it => not setup.tested.has(it.id)) }
