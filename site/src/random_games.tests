@@ -190,8 +190,8 @@ test "beside the map, a fix is said to unlock what the model gains for that setu
   tab = open_with(register, "/")
   for setup in register.setups {
     choose_setup(tab, setup.name)
-    sentences = tab.texts(css("#stopping .unlocks"))
-    for at, name in tab.texts(css("#stopping strong")) {
+    sentences = tab.texts(css(".unlocks"))
+    for at, name in tab.texts(css("#stopping strong, #bypassed strong")) {
       barrier = register.barriers.first_where(it => it.name == name) else panic("no such barrier")
       expect sentences[at] == gained(register, without(register, barrier), setup).summary
     }

@@ -1,10 +1,12 @@
 // A report in Markdown, for the people who will make the fixes.
 import ./markdown { Block }
 import ./rules/findings { findings_for }
-import ./rules/progress { assess }
+import ./rules/progress { Progress, assess }
 import ./rules/ranking { Fix, rank }
-import ./rules/register { Register, Setup }
-import ./wording { effect_sentence, gain_sentence, listed, spot_name, verdict_sentence }
+import ./rules/register { Barrier, Register, Setup }
+import ./wording {
+  bypassed_heading, effect_sentence, gain_sentence, listed, spot_name, verdict_sentence,
+}
 
 pub fn report(register: Register) -> Text {
   var blocks: List<Block> = [
@@ -35,8 +37,11 @@ fn setup_blocks(register: Register, setup: Setup) -> List<Block> {
   ]
   for (menu, standing) in findings.menus { points.push("{menu.name}: {standing.label}") }
   for barrier in findings.stopping {
-    effect = effect_sentence(register, setup, progress, barrier)
-    points.push("Stopped by “{barrier.name}” ({spot_name(register, barrier.spot)}). {effect}")
+    points.push("Stopped by {barrier_point(register, setup, progress, barrier)}")
+  }
+
+  for barrier in findings.bypassed {
+    points.push("{bypassed_heading}: {barrier_point(register, setup, progress, barrier)}")
   }
 
   if not findings.untested.is_empty() {
@@ -48,6 +53,11 @@ fn setup_blocks(register: Register, setup: Setup) -> List<Block> {
     :paragraph(verdict_sentence(register, progress)),
     :bullets(points),
   ]
+}
+
+fn barrier_point(register: Register, setup: Setup, progress: Progress, barrier: Barrier) -> Text {
+  effect = effect_sentence(register, setup, progress, barrier)
+  "“{barrier.name}” ({spot_name(register, barrier.spot)}). {effect}"
 }
 
 fn fix_blocks(register: Register, fix: Fix, place: Int) -> List<Block> {

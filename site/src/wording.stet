@@ -7,6 +7,8 @@ import ./rules/retests { Retest }
 import ./rules/trace { arrives_at }
 import ./rules/workarounds { shared_settings, way_around }
 
+pub const bypassed_heading = "Barred, but there's another way"
+
 // Joins names as in "a, b and c".
 pub fn listed(names: [Text], last_word: Str = "and") -> Text {
   last = names.last() else return ""

@@ -3,13 +3,16 @@ import ./effects { effect_of, is_met }
 import ./meaning { can_enter, is_worked_around }
 import ./progress { Progress, Standing }
 import ./register { Barrier, Register, Section, Setup }
+import ./trace { arrives_at }
 
 // `stopping` has the barriers that the player gets as far as, and `further_on` has those that would
-// stop them too, if they got there. `worked_around` has those that they meet and have a setting
-// for.
+// stop them too, if they got there. Neither has one on a connection to a section that they have
+// another way into, which goes in `bypassed`. `worked_around` has those that they meet and have a
+// setting for.
 pub data Findings {
   menus: List<(Section, Standing)> = [],
   stopping: List<Barrier> = [],
+  bypassed: List<Barrier> = [],
   further_on: List<Barrier> = [],
   worked_around: List<Barrier> = [],
   untested: List<Section> = [],
@@ -41,8 +44,12 @@ pub fn findings_for(register: Register, setup: Setup, progress: Progress) -> Fin
     has_setting = is_worked_around(register, progress.sure, barrier.id)
       or is_worked_around(register, progress.hoped, barrier.id)
     is_reached = is_met(register, setup, progress, barrier)
-    result.stopping.has(barrier) == (is_listed and not has_setting and is_reached)
-      and result.further_on.has(barrier) == (is_listed and not has_setting and not is_reached)
+    has_other_way =
+      barrier.spot is :along(link) and can_enter(register, setup, progress.hoped, link.to)
+    is_blamed = is_listed and not has_setting and not has_other_way
+    result.stopping.has(barrier) == (is_blamed and is_reached)
+      and result.further_on.has(barrier) == (is_blamed and not is_reached)
+      and result.bypassed.has(barrier) == (is_listed and not has_setting and has_other_way)
       and result.worked_around.has(barrier) == (is_listed and has_setting and is_reached)
   }
 
@@ -64,6 +71,9 @@ pub fn findings_for(register: Register, setup: Setup, progress: Progress) -> Fin
       effect_of(register, setup, progress, barrier),
       is_met(register, setup, progress, barrier),
     ) {
+      (:in_the_way, _) if is_bypassed(register, setup, progress, barrier) => {
+        findings.bypassed.push(barrier)
+      }
       (:in_the_way, true) => findings.stopping.push(barrier)
       (:in_the_way, false) => findings.further_on.push(barrier)
       (:worked_around | :maybe_worked_around, true) => findings.worked_around.push(barrier)
@@ -72,6 +82,10 @@ pub fn findings_for(register: Register, setup: Setup, progress: Progress) -> Fin
   }
 
   findings
+}
+
+fn is_bypassed(register: Register, setup: Setup, progress: Progress, barrier: Barrier) -> Bool {
+  barrier.spot is :along(link) and arrives_at(register, setup, progress.hoped, link.to)
 }
 
 // Any section where a setting is switched on serves as a settings menu, whatever it's called.

@@ -5,13 +5,14 @@ import ../parts/barrier_note { BarrierNote }
 import ../parts/fix_buttons { FixButtons }
 import ../parts/marks { StandingMark, VerdictMark, verdict_tone }
 import ../rules/findings { findings_for }
-import ../rules/ranking { rank }
+import ../rules/ranking { Fix, rank }
 import ../rules/register { Barrier, Register }
 import ../viewing { Traced }
-import ../wording { listed, unlock_sentence, verdict_sentence }
+import ../wording { bypassed_heading, listed, unlock_sentence, verdict_sentence }
 
 pub view FindingsPanel(register: Register, traced: Traced) {
   live findings = findings_for(register, traced.setup, traced.progress)
+  live fixes = rank(register, [traced.setup])
 
   <aside class="panel side-panel" aria-label="Findings">
     <header class="banner" data-tone={verdict_tone(traced.progress.verdict)} role="status">
@@ -43,7 +44,24 @@ pub view FindingsPanel(register: Register, traced: Traced) {
         }
       </ul>
     </section>
-    <Stoppers barriers={@findings.stopping} register={register} traced={traced}/>
+    if not @findings.stopping.is_empty() {
+      <Fixable
+        id="stopping"
+        title="Stopped by"
+        fixes={@fixes.filter(fix => @findings.stopping.has(fix.barrier))}
+        register={register}
+        traced={traced}
+      />
+    }
+    if not @findings.bypassed.is_empty() {
+      <Fixable
+        id="bypassed"
+        title={bypassed_heading}
+        fixes={@fixes.filter(fix => @findings.bypassed.has(fix.barrier))}
+        register={register}
+        traced={traced}
+      />
+    }
     <Barriers
       id="further-on"
       title="Waiting further on"
@@ -69,15 +87,12 @@ pub view FindingsPanel(register: Register, traced: Traced) {
   </aside>
 }
 
-// The barriers that stop this setup, with the one that's most worth fixing first.
-view Stoppers(barriers: List<Barrier>, register: Register, traced: Traced) {
-  live fixes = rank(register, [traced.setup]).filter(fix => barriers.has(fix.barrier))
-
-  if barriers.is_empty() { return }
-  <section id="stopping" tabindex="-1">
-    <h3 class="eyebrow">"Stopped by"</h3>
+// Barriers that are in this setup's way, with the one that's most worth fixing first.
+view Fixable(id: HtmlName, title: Str, fixes: List<Fix>, register: Register, traced: Traced) {
+  <section id={id} tabindex="-1">
+    <h3 class="eyebrow">{title}</h3>
     <ul class="bare-list loose">
-      for fix in @fixes key fix.barrier.id {
+      for fix in fixes key fix.barrier.id {
         <BarrierNote register={register} traced={traced} barrier={fix.barrier}>
           <span class="unlocks">{unlock_sentence(register, fix)}</span>
           <div class="row"><FixButtons id={fix.barrier.id}/></div>
