@@ -1,6 +1,6 @@
-import test_tabs { BrowserTab, css, open_tab, wait }
+import test_tabs { BoundingBox, BrowserTab, css, open_tab, wait }
 import ../helpers { choose_setup, drawn_as, open_with }
-import ../rules/fixtures { game }
+import ../rules/fixtures { game, hub_game }
 
 with test_tabs
 
@@ -60,5 +60,25 @@ test "however wide a map is, it can be zoomed until it's readable, even on a pho
   name = tab.bounding_box(css("#section-1 .name"))
   expect section.width > 120.0 and name.height > 12.0 and name.width > 24.0
   expect tab.bounding_box(css(".frame")).height > 200.0
+  expect not tab.overflows_horizontally(css("html"))
+}
+
+fn holds(outer: BoundingBox, inner: BoundingBox) -> Bool {
+  outer.x <= inner.x
+    and inner.x + inner.width <= outer.x + outer.width
+    and outer.y <= inner.y
+    and inner.y + inner.height <= outer.y + outer.height
+}
+
+test "a hub's map can be read as it first appears" {
+  set_time_limit(120s)
+  tab = open_with(hub_game(14), "/")
+  tab.resize(1360, 900)
+  frame = tab.bounding_box(css(".frame"))
+  sections = tab.bounding_boxes(css(".node"))
+  expect sections.size == 18 and sections.all(section => holds(frame, section))
+
+  // A name's line is 1.15 times as tall as its type.
+  expect tab.bounding_boxes(css(".node .name")).all(name => name.height >= 12.0 * 1.15)
   expect not tab.overflows_horizontally(css("html"))
 }

@@ -22,6 +22,18 @@ pub fn game(links: [(Id, Id)], ending: Id) -> Register {
   }
 }
 
+// The title leads to a hub, 2, which leads to and from each world, and also to a boss, which leads
+// to the ending. The worlds are numbered from 3, and the boss and the ending come after them.
+pub fn hub_game(worlds: Int) -> Register {
+  boss = worlds + 3
+  var links: List<(Id, Id)> = [(1, 2)]
+  for world in 3..boss { links.extend([(2, world), (world, 2)]) }
+  var register = game(links + [(2, boss), (boss, boss + 1)], boss + 1)
+  names = ["Title", "Hub"] + List.filled_by(worlds, at => "World {at + 1}") + ["Boss", "Ending"]
+  for at, name in names { register.sections[at].name = name }
+  register
+}
+
 pub fn along(from: Id, to: Id) -> Spot { :along(Link { from, to }) }
 
 pub fn add_barrier(edit register: Register, id: Id, spot: Spot, demand: Demand = :hearing) {
