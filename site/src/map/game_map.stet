@@ -6,7 +6,7 @@ import ../parts/marks { Pip, StandingMark, effect_tone, standing_tone }
 import ../rules/effects { crossing_of }
 import ../rules/register { Barrier, Register, Section, Spot }
 import ../viewing { Traced }
-import ./layout { Layout, Node, Point, Wire, box_height, box_width, lay_out }
+import ./layout { Layout, Node, Point, Wire, box_height, box_width, halfway, lay_out }
 
 const most_pips = 4
 
@@ -46,8 +46,7 @@ view Drawing(register: Register, traced: Traced, layout: Layout) {
     }
     for wire in layout.wires {
       if register.barriers.any(it => it.spot == :along(wire.link)) {
-        at = halfway(wire.points[0], wire.points[1])
-        <span class="placed on-wire" style.--x={at.x} style.--y={at.y}>
+        <span class="placed on-wire" style.--x={wire.token.x} style.--y={wire.token.y}>
           <Pips register={register} traced={traced} spot={:along(wire.link)}/>
         </span>
       }
@@ -103,8 +102,6 @@ view Pips(register: Register, traced: Traced, spot: Spot) {
   }
   if barriers.size > most_pips { <span class="more">"+{barriers.size - most_pips}"</span> }
 }
-
-fn halfway(a: Point, b: Point) -> Point { Point { x: (a.x + b.x) / 2.0, y: (a.y + b.y) / 2.0 } }
 
 // How far above the tip of a wire its arrowhead begins, which is negative for one that leads up.
 fn head_length(points: [Point]) -> F64 {

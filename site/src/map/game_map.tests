@@ -51,8 +51,12 @@ test "a barred connection and its token are drawn between their own two sections
 
 test "however wide a map is, it can be zoomed until it's readable, even on a phone" {
   set_time_limit(120s)
-  levels = each(1, 30, 100)
-  tab = open_with(game(List.filled_by(levels, at => (1, at + 2)), 2), "/")
+
+  // Levels that each lead to a section of their own share no lanes, so that map can't be narrow.
+  (levels, leading_on) = each((1, 0), (30, 0), (100, 0), (90, 90))
+  links =
+    List.filled_by(levels, at => (1, at + 2)) + List.filled_by(leading_on, at => (at + 2, at + 200))
+  tab = open_with(game(links, 2), "/")
   tab.resize(each(360, 1280), 800)
   for _ in 0..9 { tab.press_in("Zoom in", "enter") }
   wait(1s)

@@ -85,3 +85,12 @@ test "any hub's map is narrow enough to read, and its wires can be followed" (hu
   expect_places(register, layout)
   expect_wires(register, layout)
 }
+
+test "a barrier on the way to or from a world is drawn just above that world" {
+  layout = lay_out(hub_game(14))
+  for wire in layout.wires.filter(it => it.link.from != 1 and it.link.to != 18) {
+    below =
+      layout.nodes.filter(node => node.touches(Point { ..wire.token, y: wire.token.y + 25.0 }))
+    expect below.map(node => node.section) == [max(wire.link.from, wire.link.to)]
+  }
+}
