@@ -86,3 +86,34 @@ test "a hub's map can be read as it first appears" {
   expect tab.bounding_boxes(css(".node .name")).all(name => name.height >= 12.0 * 1.15)
   expect not tab.overflows_horizontally(css("html"))
 }
+
+fn zoom_in(tab: BrowserTab, times: Int) {
+  for _ in 0..times { tab.press_in("Zoom in", "enter") }
+  wait(1s)
+}
+
+// The focused section is wholly in the frame, and in the window, clear of the bars that stay there.
+fn expect_focus_in_view(tab: BrowserTab, window_height: Int) {
+  wait(1s)
+  section = tab.bounding_box(css(".node:focus"))
+  expect holds(tab.bounding_box(css(".frame")), section)
+  expect 0.0 <= section.y and section.y + section.height <= F64(window_height) + 1.0
+  bars = tab.bounding_boxes(css(".shell > header, .shell > header nav, .preview"))
+  expect bars.all(bar => not bar.overlaps(section))
+}
+
+test "Tab brings each section of a zoomed map into view, forward and back" {
+  set_time_limit(120s)
+  tab = open_with(hub_game(14), "/")
+  tab.resize(1360, 900)
+  zoom_in(tab, 4)
+  tab.focus("Title: Passable")
+  for key in ["tab", "shift+tab"] {
+    for _ in 0..17 {
+      tab.press(key)
+      expect_focus_in_view(tab, 900)
+    }
+  }
+
+  expect tab.is_focused("Title: Passable") and tab.bounding_box("Title: Passable").width > 400.0
+}
