@@ -117,3 +117,38 @@ test "Tab brings each section of a zoomed map into view, forward and back" {
 
   expect tab.is_focused("Title: Passable") and tab.bounding_box("Title: Passable").width > 400.0
 }
+
+test "however a section gets the focus, it's in view, at any zoom and in any window" {
+  set_time_limit(120s)
+  (width, height) = each((390, 800), (1360, 600))
+  tab = open_tab("/")
+  tab.resize(width, height)
+  tab.click("Preview fix: Pause wheel needs two hands")
+  zoom_in(tab, each(0, 1, 3))
+  for section in [13, 1, 5, 8] {
+    tab.focus(css("#section-{section}"))
+    expect_focus_in_view(tab, height)
+  }
+
+  // Closing a section's panel gives the focus to that section, which may not be the one it left.
+  tab.press("enter")
+  tab.click(css("#exits-here button", text: "Bell tower"))
+  tab.click(css("#exits-here button"))
+  tab.click("Close section")
+  expect tab.is_focused(css("#section-11"))
+  expect_focus_in_view(tab, height)
+}
+
+test "a zoomed map doesn't move from under the pointer as a section is pressed" {
+  set_time_limit(120s)
+  tab = open_with(hub_game(14), "/")
+  tab.resize(1360, 900)
+  zoom_in(tab, 1)
+  before = tab.bounding_box("World 6: Passable")
+  tab.point_at("World 6: Passable", 20.0, 20.0)
+  tab.pointer_down()
+  wait(1s)
+  expect tab.bounding_box("World 6: Passable") == before
+  tab.pointer_up()
+  expect tab.is_focused(css("h2", text: "World 6"))
+}
