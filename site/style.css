@@ -10,6 +10,9 @@
 body { background: var(--canvas) }
 :root:has(:modal) { overflow: hidden }
 
+/* A preview's banner stays on the screen, so whatever has the focus is scrolled clear of it. */
+:root:has(.preview) { scroll-padding-top: 13rem }
+
 /* Each standing and verdict has a tone. An icon and a word always go with it, so nothing on the
    page depends on telling colors apart. */
 [data-tone="good"] { --tone: var(--success); --tone-soft: var(--success-soft) }

@@ -1,5 +1,8 @@
 .frame { container-type: inline-size }
 
+/* The page is scrolled to a focused section at once, so the map can't still be gliding there. */
+.frame:has(.node:focus) :global(.zoomable-picture) { transition: none }
+
 /* A wide map is only a strip, so it's centered in a space that's tall enough to zoom in on. */
 .fitted {
   --fitted-height: calc(100cqw * var(--map-height) / var(--map-width));

@@ -1,10 +1,11 @@
 // The map of the game, colored by how far one setup gets. The sections are buttons that lie over a
 // drawing of the connections, and everything is sized in shares of the map's width.
 import icons { Icon }
-import extra/zoomable { Zoomable }
+import page
+import extra/zoomable { Zoom, Zoomable }
 import ../parts/marks { Pip, StandingMark, effect_tone, standing_tone }
 import ../rules/effects { crossing_of }
-import ../rules/register { Barrier, Register, Section, Spot }
+import ../rules/register { Barrier, Id, Register, Section, Spot }
 import ../viewing { Traced }
 import ./layout { Layout, Node, Point, Wire, box_height, box_width, halfway, lay_out }
 
@@ -17,17 +18,58 @@ const narrowest_frame = 250.0
 // than this is laid out larger than its frame, and then scaled down.
 const widest_unscaled = 800.0
 
+// How much of the frame a focused section may fill, which leaves room for its ring and its tokens.
+const most_of_frame = 0.8
+
 pub view GameMap(register: Register, traced: Traced) {
+  var zoom = Zoom.new()
+
   live layout = lay_out(register)
 
-  <Zoomable label="Map of the game" class="frame" most={max(8.0, @layout.width / narrowest_frame)}>
+  fn bring_into_view(section: Id) {
+    id = "section-{section}"
+
+    // A section that's being pressed has to stay under the pointer.
+    if page.exists("#{id}:active") { return }
+
+    // The browser can scroll the page to it, but can't pan the frame.
+    if @zoom.scale > 1.0
+        and page.rect("#{id}") is some(part)
+        and page.rect(".fitted") is some(picture) {
+      @zoom = centered_on(part, picture, @zoom.scale)
+    }
+
+    Window.scroll_into_view(id)
+  }
+
+  <Zoomable
+    label="Map of the game"
+    class="frame"
+    zoom={edit @zoom}
+    most={max(8.0, @layout.width / narrowest_frame)}
+  >
     <div class="fitted" style.--map-width={@layout.width} style.--map-height={@layout.height}>
-      <Drawing register={register} traced={traced} layout={@layout}/>
+      <Drawing
+        register={register}
+        traced={traced}
+        layout={@layout}
+        on.focus={bring_into_view(value)}
+      />
     </div>
   </Zoomable>
 }
 
-view Drawing(register: Register, traced: Traced, layout: Layout) {
+// Puts a part of the picture in the middle of the frame, and zooms out if it wouldn't fit there.
+fn centered_on(part: page.Rect, picture: page.Rect, scale: F64) -> Zoom {
+  fitting = most_of_frame * min(picture.width / part.width, picture.height / part.height)
+  Zoom.new(
+    scale: min(scale, fitting),
+    x: (part.x + part.width / 2.0 - picture.x) / picture.width,
+    y: (part.y + part.height / 2.0 - picture.y) / picture.height,
+  )
+}
+
+view Drawing(register: Register, traced: Traced, layout: Layout, on.focus: Id) {
   <div class="map" style.--oversize={max(1.0, layout.width / widest_unscaled)}>
     <svg viewBox="0 0 {layout.width} {layout.height}" aria-hidden="true">
       for wire in layout.wires {
@@ -42,7 +84,13 @@ view Drawing(register: Register, traced: Traced, layout: Layout) {
     </svg>
     for node in layout.nodes {
       section = register.section(node.section) else continue
-      <SectionNode register={register} traced={traced} section={section} node={node}/>
+      <SectionNode
+        register={register}
+        traced={traced}
+        section={section}
+        node={node}
+        on.focus={on.focus(section.id)}
+      />
     }
     for wire in layout.wires {
       if register.barriers.any(it => it.spot == :along(wire.link)) {
@@ -54,7 +102,7 @@ view Drawing(register: Register, traced: Traced, layout: Layout) {
   </div>
 }
 
-view SectionNode(register: Register, traced: Traced, section: Section, node: Node) {
+view SectionNode(register: Register, traced: Traced, section: Section, node: Node, on.focus) {
   standing = traced.progress.standing(register, section.id) else return
   is_open = viewing.section?.id == section.id
 
@@ -70,6 +118,7 @@ view SectionNode(register: Register, traced: Traced, section: Section, node: Nod
     style.--width={box_width}
     style.--height={box_height}
     on.click={viewing.choose_section(if is_open { none } else { section.id })}
+    on.focus={on.focus()}
   >
     <span class="name">
       if register.start == section.id { <Icon name={icons.play}/> }

@@ -58,8 +58,7 @@ test "however wide a map is, it can be zoomed until it's readable, even on a pho
     List.filled_by(levels, at => (1, at + 2)) + List.filled_by(leading_on, at => (at + 2, at + 200))
   tab = open_with(game(links, 2), "/")
   tab.resize(each(360, 1280), 800)
-  for _ in 0..9 { tab.press_in("Zoom in", "enter") }
-  wait(1s)
+  zoom_in(tab, 9)
   section = tab.bounding_box("S1: Passable")
   name = tab.bounding_box(css("#section-1 .name"))
   expect section.width > 120.0 and name.height > 12.0 and name.width > 24.0
@@ -151,4 +150,17 @@ test "a zoomed map doesn't move from under the pointer as a section is pressed" 
   expect tab.bounding_box("World 6: Passable") == before
   tab.pointer_up()
   expect tab.is_focused(css("h2", text: "World 6"))
+  tab.tap("World 11: Passable")
+  expect tab.is_focused(css("h2", text: "World 11"))
+}
+
+test "the page scrolls to where a section ends up, on a zoomed map that's many windows tall" {
+  set_time_limit(120s)
+  tab = open_with(game(List.filled_by(40, at => (at + 1, at + 2)), 41), "/")
+  tab.resize(1360, 900)
+  zoom_in(tab, 2)
+  for section in [1, 30, 41, 12] {
+    tab.focus(css("#section-{section}"))
+    expect_focus_in_view(tab, 900)
+  }
 }
