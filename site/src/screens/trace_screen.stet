@@ -10,7 +10,19 @@ import ./getting_started { FirstSteps, SampleNote }
 import ./section_panel { SectionPanel }
 import ./setup_list { SetupList }
 
+// Where trace_screen.css stacks the columns.
+const narrow_window = "(width < 800px)"
+
 pub view TraceScreen() {
+  var is_stacked = Window.matches_media(narrow_window)
+
+  task follow_window {
+    loop {
+      await Window.wait_for(["resize"])
+      @is_stacked = Window.matches_media(narrow_window)
+    }
+  }
+
   register = viewing.shown
 
   if viewing.current is some(traced) and not register.sections.is_empty() {
@@ -20,6 +32,11 @@ pub view TraceScreen() {
         <SetupList/>
         if register.game == sample.game { <SampleNote/> }
       </div>
+      // A long map would bury the findings. They move here, and not by a style, so that Tab and a
+      // screen reader come to them first as well.
+      if @is_stacked and viewing.section is none {
+        <FindingsPanel register={register} traced={traced}/>
+      }
       <section class="panel map-panel" aria-label="Map">
         <header>
           <h1>{register.game}</h1>
@@ -32,7 +49,7 @@ pub view TraceScreen() {
       </section>
       if viewing.section is some(section) {
         <SectionPanel key={section.id} register={register} traced={traced} section={section}/>
-      } else {
+      } else if not @is_stacked {
         <FindingsPanel register={register} traced={traced}/>
       }
     </div>

@@ -28,3 +28,13 @@ test "in any window, the findings are beside the map or before it, for a keyboar
     expect tab.count(css(".side-panel ~ .map-panel")) == if findings.y < map.y { 1 } else { 0 }
   }
 }
+
+test "on a phone, a section's panel is shown as it opens, and the findings come back after it" {
+  set_time_limit(120s)
+  tab = open_tab("/")
+  tab.resize(390, 800)
+  tab.click("Harbor town: Passable")
+  expect 50.0 < tab.bounding_box(css("h2", text: "Harbor town")).y < 740.0
+  tab.click("Close section")
+  expect 50.0 < tab.bounding_box("Harbor town: Passable").y < 740.0 and tab.is_visible("Stopped by")
+}
