@@ -1,5 +1,6 @@
 // Every way in which a register can be changed.
-import ./facts { Fact, is_grounded, is_meant, says }
+import ./facts { Fact, is_due_again, is_grounded, is_meant, says }
+import ./lemmas { differs_in_tests, tests_decide_no_retest }
 import ./register { Barrier, Demand, Id, Link, Register, Section, Setting, Setup, Workaround }
 import ./retests { Retest, retests }
 
@@ -37,28 +38,28 @@ spec fn is_about(change: Change, barrier: Barrier) -> Bool {
 
 // Makes the change, and returns the tests that it took away for a retest.
 pub fn apply(edit register: Register, change: Change) -> ignorable List<Retest> {
-  before = copy register
-  carry_out(edit register, change)
-  taken = retests(before, register)
-  take_away(edit register, taken)
-  taken
-}
-
-fn take_away(edit register: Register, taken: [Retest]) {
-  register.setups = register.setups.map(it => Setup {
-    ..it,
-    tested: it.tested.filter(section => not taken.has(Retest { setup: it.id, section })),
-  })
-}
-
-fn carry_out(edit register: Register, change: Change) {
   claim register.is_whole()
   claim if (old register).lists_each_once() { register.lists_each_once() }
 
-  // A change does what was meant, and drops nothing else but what has lost something it refers to.
+  // A change does what was meant. It drops nothing else but what has lost something it refers to,
+  // and the tests that it calls for again.
   claim if (old register).lists_each_once() {
     every fact: Fact {
-      says(register, fact) == (is_meant(old register, change, fact) and is_grounded(register, fact))
+      says(register, fact)
+        == (is_meant(old register, change, fact)
+          and is_grounded(register, fact)
+          and not is_due_again(old register, register, fact))
+    }
+  }
+
+  // It reports each test that it took for that reason, and no other.
+  claim if (old register).lists_each_once() {
+    every retest: Retest {
+      fact = Fact.test(retest.setup, retest.section)
+      result.has(retest)
+        == (is_meant(old register, change, fact)
+          and is_grounded(register, fact)
+          and not says(register, fact))
     }
   }
 
@@ -89,14 +90,37 @@ fn carry_out(edit register: Register, change: Change) {
     }
   }
 
+  before = copy register
   make(edit register, change)
   drop_loose_ends(edit register)
+  spec made = register
+  taken = retests(before, register)
+  take_away(edit register, taken)
+  proof tests_decide_no_retest(before, made, register)
 
   prove if (old register).is_sound() {
     every barrier in old register.barriers {
       says(register, :barrier(barrier)) or is_about(change, barrier)
     }
   }
+
+  taken
+}
+
+fn take_away(edit register: Register, taken: [Retest]) {
+  claim differs_in_tests(old register, register)
+  claim if (old register).is_whole() { register.is_whole() }
+  claim if (old register).lists_each_once() { register.lists_each_once() }
+  claim every fact: Fact {
+    says(register, fact)
+      == (says(old register, fact)
+        and not (fact is :test(setup, section) and taken.has(Retest { setup, section })))
+  }
+
+  register.setups = register.setups.map(it => Setup {
+    ..it,
+    tested: it.tested.filter(section => not taken.has(Retest { setup: it.id, section })),
+  })
 }
 
 // The change has been made, but may have left loose ends.

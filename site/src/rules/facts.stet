@@ -1,7 +1,9 @@
 // What each change does to a register, one fact at a time. These definitions never run. They're
-// what the code in changes.stet is proved to follow, so they have to stay apart from it.
+// what the code in changes.stet and retests.stet is proved to follow, so they have to stay apart
+// from it.
 import ./changes { Change }
-import ./register { Barrier, Demand, Id, Link, Register, Section, Workaround }
+import ./meaning { can_be_played }
+import ./register { Barrier, Demand, Id, Link, Register, Section, Setup, Workaround }
 
 // Everything that a register can say, apart from the order of its lists.
 pub type Fact =
@@ -99,4 +101,45 @@ pub spec fn is_grounded(register: Register, fact: Fact) -> Bool {
 
 spec fn lists_section(register: Register, id: Id) -> Bool {
   any it in register.sections { it.id == id }
+}
+
+// One of the barrier's settings is in a section that's Passable, Unconfirmed or Untested.
+pub spec fn has_setting_in_reach(register: Register, setup: Setup, barrier: Id) -> Bool {
+  any workaround in register.workarounds {
+    workaround.barrier == barrier and any setting in register.settings {
+      setting.id == workaround.setting
+        and any place in setting.places { can_be_played(register, setup, :untested_too, place) }
+    }
+  }
+}
+
+pub spec fn is_stopped_by(register: Register, setup: Setup, barrier: Id) -> Bool {
+  (any it in register.barriers {
+    it.id == barrier and not it.is_fixed and setup.limits.has(it.demand)
+  }) and not has_setting_in_reach(register, setup, barrier)
+}
+
+// A barrier of this section stopped the setup, which was then `earlier`, and is now fixed or has a
+// setting in reach.
+pub spec fn is_freed(
+  before: Register,
+  earlier: Setup,
+  after: Register,
+  setup: Setup,
+  section: Id,
+) -> Bool {
+  any barrier in after.barriers {
+    barrier.spot.section() == section
+      and is_stopped_by(before, earlier, barrier.id)
+      and (barrier.is_fixed or has_setting_in_reach(after, setup, barrier.id))
+  }
+}
+
+// The fact is a test that the edit from `before` to `after` calls for again.
+pub spec fn is_due_again(before: Register, after: Register, fact: Fact) -> Bool {
+  fact is :test(id, section) and any earlier in before.setups {
+    earlier.id == id and any setup in after.setups {
+      setup.id == id and is_freed(before, earlier, after, setup, section)
+    }
+  }
 }

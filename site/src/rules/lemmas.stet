@@ -1,7 +1,8 @@
 // Facts about meaning.stet's definitions, which the other proofs share. None of this runs.
+import ./facts { Fact, has_setting_in_reach, is_due_again, is_freed }
 import ./meaning {
-  Trust, can_be_played, is_full_trace, is_connected, is_detour, is_exhausted, is_path, is_playable,
-  is_reached_before, is_worked_around,
+  Trust, can_be_played, can_pass, is_full_trace, is_connected, is_detour, is_exhausted, is_path,
+  is_playable, is_reached_before, is_worked_around,
 }
 import ./register { Barrier, Id, Link, Register, Setup, Spot }
 
@@ -137,5 +138,59 @@ pub proof fn played_is_connected(register: Register, setup: Setup, trust: Trust,
 
   claim every at in 0..order.size { is_connected(register, order[at]) } by {
     has_path_back(register, setup, trust, order, at)
+  }
+}
+
+pub spec fn differs_in_tests(one: Register, other: Register) -> Bool {
+  identical(other, Register { ..one, setups: other.setups })
+    and other.setups.size == one.setups.size
+    and every at, setup in one.setups {
+      other.setups[at].id == setup.id and other.setups[at].limits == setup.limits
+    }
+}
+
+// Whatever lets the one player through a section lets the other through too, tests aside.
+pub spec fn is_no_harder(one: Register, setup: Setup, other: Register, other_setup: Setup) -> Bool {
+  every passed: List<Id> {
+    every section: Id {
+      if can_pass(one, setup, :untested_too, passed, section) {
+        can_pass(other, other_setup, :untested_too, passed, section)
+      }
+    }
+  }
+}
+
+pub proof fn reach_carries_over(one: Register, setup: Setup, other: Register, other_setup: Setup) {
+  require is_no_harder(one, setup, other, other_setup)
+
+  claim every id: Id {
+    if can_be_played(one, setup, :untested_too, id) {
+      can_be_played(other, other_setup, :untested_too, id)
+    }
+  }
+
+  prove every order: List<Id> {
+    if is_playable(one, setup, :untested_too, order) {
+      is_playable(other, other_setup, :untested_too, order)
+    }
+  }
+}
+
+// Taking tests away puts no setting out of reach, and none into it.
+pub proof fn tests_decide_no_retest(before: Register, one: Register, other: Register) {
+  require differs_in_tests(one, other)
+
+  claim every fact: Fact {
+    is_due_again(before, one, fact) == is_due_again(before, other, fact)
+  }
+
+  prove every at in 0..one.setups.size {
+    every barrier: Id {
+      has_setting_in_reach(one, one.setups[at], barrier)
+        == has_setting_in_reach(other, other.setups[at], barrier)
+    }
+  } by {
+    reach_carries_over(one, one.setups[at], other, other.setups[at])
+    reach_carries_over(other, other.setups[at], one, one.setups[at])
   }
 }
