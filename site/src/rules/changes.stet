@@ -93,17 +93,16 @@ pub fn apply(edit register: Register, change: Change) -> ignorable List<Retest> 
   before = copy register
   make(edit register, change)
   drop_loose_ends(edit register)
-  spec made = register
-  taken = retests(before, register)
-  take_away(edit register, taken)
-  proof tests_decide_no_retest(before, made, register)
-
   prove if (old register).is_sound() {
     every barrier in old register.barriers {
       says(register, :barrier(barrier)) or is_about(change, barrier)
     }
   }
 
+  spec made = register
+  taken = retests(before, register)
+  take_away(edit register, taken)
+  proof tests_decide_no_retest(before, made, register)
   taken
 }
 

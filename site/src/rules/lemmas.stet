@@ -168,12 +168,6 @@ pub proof fn reach_carries_over(one: Register, setup: Setup, other: Register, ot
       can_be_played(other, other_setup, :untested_too, id)
     }
   }
-
-  prove every order: List<Id> {
-    if is_playable(one, setup, :untested_too, order) {
-      is_playable(other, other_setup, :untested_too, order)
-    }
-  }
 }
 
 // Taking tests away puts no setting out of reach, and none into it.

@@ -8,7 +8,6 @@ import ./progress { assess }
 import ./ranking { with_fixed }
 import ./register { Barrier, Id, Register, Setup }
 import ./retests { Retest }
-import ./unlocking { is_with_fixed }
 
 part proofs/retest_promises
 
@@ -67,7 +66,6 @@ pub fn retested_fix_is_its_preview(before: Register, barrier: Id) -> ProofOnly<B
   var after = copy before
   taken = apply(edit after, :set_fixed(barrier, true))
   proof drops_only_tests(before, :set_fixed(barrier, true), after)
-  proof preview_is_meant(before, barrier, preview)
   for at, retest in taken {
     invariant after.is_sound()
     invariant every fact: Fact {
@@ -105,7 +103,6 @@ pub fn fix_never_ends_the_game(before: Register, barrier: Id) -> ProofOnly<Bool>
   apply(edit after, :set_fixed(barrier, true))
   proof drops_only_tests(before, :set_fixed(barrier, true), after)
   prove every it in after.barriers { says(after, :barrier(it)) }
-  prove has_only_fixes(before, after)
   prove every earlier in before.setups {
     every setup in after.setups {
       if earlier.id == setup.id { is_no_worse(before, earlier, after, setup) }

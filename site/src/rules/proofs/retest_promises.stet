@@ -78,7 +78,6 @@ proof fn a_test_frees_nothing(one: Register, other: Register) {
   claim every fact: Fact { not is_due_again(one, other, fact) }
 
   prove every it in one.barriers { says(one, :barrier(it)) and says(other, :barrier(it)) }
-  prove every it in other.barriers { says(other, :barrier(it)) and says(one, :barrier(it)) }
   prove every earlier in one.setups {
     every setup in other.setups {
       if earlier.id == setup.id {
@@ -146,14 +145,6 @@ proof fn drops_only_tests(before: Register, change: Change, after: Register) {
   }
 }
 
-proof fn preview_is_meant(before: Register, barrier: Id, preview: Register) {
-  require is_with_fixed(before, [barrier], preview)
-
-  claim every fact: Fact {
-    says(preview, fact) == is_meant(before, :set_fixed(barrier, true), fact)
-  }
-}
-
 proof fn a_test_is_added(before: Register, retest: Retest, after: Register) {
   require is_applied(before, :set_tested(retest.setup, retest.section, true), after)
   require before.has_section(retest.section) and any it in before.setups { it.id == retest.setup }
@@ -165,5 +156,4 @@ proof fn a_test_is_added(before: Register, retest: Retest, after: Register) {
   drops_only_tests(before, :set_tested(retest.setup, retest.section, true), after)
   a_test_frees_nothing(before, after)
   prove every it in before.sections { says(after, :section(it)) }
-  prove says(after, :test(retest.setup, retest.section))
 }
