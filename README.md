@@ -18,6 +18,7 @@ It opens on a made-up game, and **Start your own** begins an empty register.
 
 - **Trace** maps the game for one play setup. It says whether they can finish, whether they can use
   each settings menu, and what stops them. Choose a section to record a test or a barrier there.
+  In a narrow window, the findings come before the map.
 - **Fixes** ranks the open barriers. **Preview fix** shows the game as if one or several were fixed,
   without changing the register.
 - **Testing** lists what's untested, with the test that would confirm the most first.
@@ -31,6 +32,11 @@ It opens on a made-up game, and **Start your own** begins an empty register.
 | Untested | No known barrier is in the way, but it needs a test with this setup |
 | Blocked | No known barrier keeps the player out, but one inside stops them |
 | Cut off | Every way to it is closed, or no connection leads there |
+
+A map that would be too wide to read is folded: its long rows are split, and connections that leave
+or enter the same section run together and branch off. Where many connections have no end in common,
+it can still need zooming. On a zoomed map, the section that has the focus is brought into view, and
+the map zooms out only if that section wouldn't fit.
 
 ## What a test and a setting count for
 
@@ -61,10 +67,10 @@ added by mistake can give "Can finish".
 player started again and kept it. An item that's lost on a restart shouldn't be recorded as one.
 
 **A setting never counts inside the section that it helps with,** since a player has to get through
-a section to use its settings. To record a level's own pause menu, add it as a section of the kind
-"Settings menu" that's reached from the section *before* the level, and switch the setting on there.
-If the level is the start, make the menu the start, and have it lead to the level. A menu that's
-reached only from the level would leave the level Blocked.
+a section to use its settings. So a menu that's reached only from a level leaves that level Blocked.
+To record a level's own pause menu, split the level in two. Its opening, up to where a player can
+first pause, leads both to the menu, which has the setting, and to the rest of the level, which has
+the barrier.
 
 **Untested sections count in full in a fix's score,** so a fix that's mostly hope can outrank a sure
 one. Fixes shows the two kinds apart.
@@ -83,6 +89,14 @@ what it is to get through a section.
    nothing in the way, the verdict is "Can finish" or "Not confirmed", whatever is on other paths.
    If that route was tested, and its settings are in passable sections, it's "Can finish".
 
+These are proved of retests, in [retest_promises.stet](site/src/rules/retest_promises.stet):
+
+4. **Once a barrier that stopped a setup is fixed or worked around, by any edit, its section isn't
+   passable for that setup** until someone marks it as tested again.
+5. **Marking a fix, and then redoing the tests that it took, gives the register that its preview
+   showed,** but for the order of its lists. That's proved of one fix, and only tested of several.
+6. **No fix turns a verdict into "Can't finish".**
+
 ### What else is proved
 
 **Of a trace:**
@@ -94,6 +108,7 @@ what it is to get through a section.
 - The verdict is "No route mapped" just when no connections lead from the start to an ending. So
   "Can't finish" always means that barriers are the cause.
 - A barrier that affects a setup is listed as in its way just when none of its settings is in reach.
+  One on a connection is listed apart just when the setup has another way into the section beyond.
 - The settings and places that are picked as getting around a barrier can be reached without first
   getting past it. A barrier's note goes by tested sections alone, unless it's only a "may".
 - A trace always ends.
@@ -102,8 +117,8 @@ what it is to get through a section.
 
 - The ranking has each open barrier once, in order of its score and then of the endings that it
   opens. No fix takes a section away.
-- A fix's score, the setups that gain, "Passable once retested", "Open, pending tests" and whether it
-  ends a "Can't finish" are just what fixing that barrier alone would change.
+- A fix's score, the setups that gain, "Passable once retested", "Open, pending tests" and whether
+  it ends a "Can't finish" are just what fixing that barrier alone would change, if its retests pass.
 - The register that a preview shows has the chosen barriers fixed, and no other difference.
 - The list of what's untested has every untested section for every setup, and no tested one. Each
   has the right access, and the right count of what it would make passable, and is in that order.
@@ -111,7 +126,8 @@ what it is to get through a section.
 **Of edits** ([facts.stet](site/src/rules/facts.stet)) **and files:**
 
 - An edit makes the change that was asked for. It adds nothing else, and drops nothing else but what
-  referred to something that has gone.
+  referred to something that has gone, and the tests that it calls for again. It takes just those
+  that the rule above names, and reports each one. That the page shows them is only tested.
 - No edit makes a section tested, except marking it so. A setup that gains a limit loses its tests.
 - No edit and no opened file leaves a repeat, or a record that refers to something that isn't there.
   The sample and a new register have neither, and any such register reads back as it was written.
@@ -122,16 +138,18 @@ what it is to get through a section.
 
 - They're about the functions in rules/, and say nothing of what a view draws, or of whether it
   passes a function the register, the setup and the trace that belong together.
-- Those about scores, gains, a test's access and count, and what an edit does are for a register
-  with no repeats or loose ends. Edits, files and previews are proved to keep it so, but undo isn't.
+- Those about scores, gains, a test's access and count, retests and what an edit does are for a
+  register with no repeats or loose ends. Edits, files and previews are proved to keep it so, but
+  undo isn't.
 - They don't say that a call never panics, or that any call but a trace ends.
 
 **These are only tested:** the words of every sentence, and every figure and color that's drawn.
 Trace, Fixes, the testing grid and the report's verdicts and counts are compared on random games
 with a [slow model](site/src/rules/model.tests) of a player, as are the settings that the sentences
-name. Also only tested are the order of fixes that still tie, that an edit keeps the lists in order,
-the map's layout, the forms, choosing a preview, saving, undo, downloading and opening files, and the
-report's escaping. That saved work outlasts a killed browser was tried by hand, and has no test.
+name and their counts of closed and unconnected sections. Also only tested are the order of fixes
+that still tie, that an edit keeps the lists in order, the map's layout, keeping the focus in view,
+the forms, choosing a preview, saving, undo, downloading and opening files, and the report's
+escaping. That saved work outlasts a killed browser was tried by hand, and has no test.
 The largest game that's tested has 150 sections, 298 barriers and 10 setups.
 
 **These are checked at run time:** that a file or the saved text has no repeats or loose ends, or
@@ -155,7 +173,10 @@ checked.
 - A fix's score counts each section that becomes passable, or stops being blocked or cut off, once
   for each setup. "Opens an ending" means that "Can't finish" becomes "Can finish" once the fix's
   retests pass, and "May open an ending" that it becomes "Not confirmed" even then.
-- If no connections lead from a start to an ending, the verdict is "No route mapped".
+- If no connections lead from a start to an ending, the verdict is "No route mapped". Under
+  "Can finish", sections that no connections lead to are counted apart from those that are closed.
+- A barrier on a connection is listed under "Barred, but there's another way" if no known barrier
+  closes some other way into the section beyond, even an untested one, or if that's the start.
 - A browser keeps one register, which its tabs share. An open form follows their changes, and if two
   of them change the same field, the later save wins. Undo goes back 200 steps, and is cleared by a
   reload or by another tab's change.
@@ -166,7 +187,8 @@ checked.
 
 In site/src, rules/ has the register and all that's worked out from it, with no vars or views. Its
 meaning.stet, unlocking.stet and facts.stet define what's proved, and lemmas.stet and proofs/ have
-the steps. None of those runs. store.stet saves and undoes, and viewing.stet has what's chosen and
+the steps. None of those runs. Every edit goes through `apply` in changes.stet, which takes the tests
+that retests.stet picks. store.stet saves and undoes, and viewing.stet has what's chosen and
 previewed. The views are in screens/, map/, forms/ and parts/, and wording.stet has the sentences
 that explain a trace. A new field in a form needs a line from forms/follow.stet.
 

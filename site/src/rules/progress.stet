@@ -9,7 +9,7 @@ pub table Standing | label: Str {
   passable         | "Passable"
   // It was tested, but the way to it, or to a setting that it needs, hasn't been.
   unconfirmed      | "Unconfirmed"
-  // Nothing that's known keeps the player out or stops them, but nobody has tried it.
+  // Nothing that's known keeps the player out or stops them, but it still needs a test.
   untested         | "Untested"
   // The player can get in, but a barrier there stops them.
   blocked          | "Blocked"

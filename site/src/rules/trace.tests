@@ -27,6 +27,13 @@ test "a setting counts if its menu comes first, but not if it lies beyond the ba
   expect passed(register) == [1, 2, 3, 4]
 }
 
+test "a level's own pause menu counts if the level's opening is a section of its own" {
+  var register = game([(1, 2), (2, 3), (2, 4)], 4)
+  add_barrier(edit register, 10, :inside(4))
+  add_setting(edit register, 20, [3], [10])
+  expect passed(register) == [1, 2, 3, 4]
+}
+
 test "a setting can't open the menu that it's in" {
   var register = game([(1, 2)], 2)
   add_barrier(edit register, 10, :inside(2))
