@@ -21,6 +21,7 @@ It opens on a made-up game, and **Start your own** begins an empty register.
   In a narrow window, the findings come before the map.
 - **Fixes** ranks the open barriers. **Preview fix** shows the game as if one or several were fixed,
   without changing the register.
+- **Plans** gives the fewest fixes that let each setup finish, and all of them together.
 - **Testing** lists what's untested, with the test that would confirm the most first.
 - **Register** has every barrier, section, setting and setup, to search and edit.
 - **File** downloads and opens registers, and writes a report in Markdown. Ctrl+Z undoes a change.
@@ -74,6 +75,34 @@ the barrier.
 
 **Untested sections count in full in a fix's score,** so a fix that's mostly hope can outrank a sure
 one. Fixes shows the two kinds apart.
+
+## Plans
+
+A *plan* for some setups is a set of open barriers that, once all fixed, would leave none of them at
+"Can't finish". So one fix to a menu may stand in for many, and untested sections close no route.
+
+- Each setup that can't finish gets a plan with the fewest fixes. If two or more have one, so do all
+  of those together, and each fix there names the setups that would fail without it.
+- A plan is enough, and has nothing to spare. The same register always gives the same one.
+- Where the search would be too slow, a plan says that a shorter one may exist. That never happens
+  with 20 open barriers or fewer, or when every fix in it is essential.
+- Fixes are listed as they're met: once those above it are made, each is under "Stopped by" for one
+  of the plan's setups.
+- For each of its setups, a plan lists the tests that its fixes would take, and the verdict once
+  those are redone. A section that was never tested isn't a retest, so isn't listed.
+- **Preview plan** previews just those fixes. Plans, and what's essential, never follow a preview.
+
+A barrier is *essential* for a setup that has a plan if every plan for it, however long, includes
+that barrier. Plans and Fixes name all such setups, whichever one is being looked at.
+
+**Won't fix** marks an open barrier that no plan may use.
+
+- It still stops players, keeps its score and can be previewed. Marking it takes no test, and
+  marking it fixed clears the mark. Older registers open with none.
+- A setup is said to have no plan only if none exists. Plans then names marked barriers that would
+  give it one if their marks came off, with none to spare, and leaves it out of the plan for all.
+- In Register its status is "Won't fix" in place of "Open", but it counts as one of its section's
+  open barriers.
 
 ## The rules that it keeps
 
