@@ -5,7 +5,8 @@ import ./rules/progress { Progress, assess }
 import ./rules/ranking { Fix, rank }
 import ./rules/register { Barrier, Register, Setup }
 import ./wording {
-  bypassed_heading, effect_sentence, gain_sentence, listed, spot_name, verdict_sentence,
+  bypassed_heading, effect_sentence, gain_sentence, listed, mark_suffix, spot_name,
+  verdict_sentence,
 }
 
 pub fn report(register: Register) -> Text {
@@ -57,7 +58,7 @@ fn setup_blocks(register: Register, setup: Setup) -> List<Block> {
 
 fn barrier_point(register: Register, setup: Setup, progress: Progress, barrier: Barrier) -> Text {
   effect = effect_sentence(register, setup, progress, barrier)
-  "“{barrier.name}” ({spot_name(register, barrier.spot)}). {effect}"
+  "“{barrier.name}”{mark_suffix(barrier)} ({spot_name(register, barrier.spot)}). {effect}"
 }
 
 fn fix_blocks(register: Register, fix: Fix, place: Int) -> List<Block> {
@@ -66,6 +67,7 @@ fn fix_blocks(register: Register, fix: Fix, place: Int) -> List<Block> {
     "Where: {spot_name(register, barrier.spot)}",
     "Demands: {barrier.demand.label}",
   ]
+  if barrier.is_wont_fix { points.push("Marked “Won't fix”") }
   if not barrier.notes.is_empty() { points.push("Notes: {barrier.notes}") }
   for gain in fix.gains {
     setup = register.setup(gain.setup) else panic("a gain names a setup of the register")

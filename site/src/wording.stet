@@ -31,6 +31,11 @@ pub fn spot_name(register: Register, spot: Spot) -> Text {
   }
 }
 
+// Goes after a barrier's name, where there's only room for text.
+pub fn mark_suffix(barrier: Barrier) -> Str {
+  if barrier.is_wont_fix { " (Won't fix)" } else { "" }
+}
+
 pub fn verdict_sentence(register: Register, progress: Progress) -> Text {
   match progress.verdict {
     :finishable => finishable_sentence(register, progress)

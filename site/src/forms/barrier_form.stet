@@ -12,8 +12,10 @@ pub view BarrierForm(register: Register, id: Id, at: Id?) {
   var demand: Demand? = register.barrier(id)?.demand
   var settings = register.settings_for(id).map(setting => setting.id)
   var notes = register.barrier(id)?.notes else ""
+  var is_wont_fix = register.barrier(id)?.is_wont_fix else false
 
   live saved: Barrier? = register.barrier(id)
+  live is_fixed = @saved?.is_fixed else false
   live section: Id? = @spot?.section()
   live exit: Id? = if @spot is some(:along(link)) { link.to } else { none }
 
@@ -24,7 +26,8 @@ pub view BarrierForm(register: Register, id: Id, at: Id?) {
     spot: @spot else :inside(0),
     demand: @demand else :hearing,
     notes: unicode.trim(@notes),
-    is_fixed: @saved?.is_fixed else false,
+    is_fixed: @is_fixed,
+    is_wont_fix: @is_wont_fix and not @is_fixed,
   }
 
   if @saved is some(it) {
@@ -36,6 +39,7 @@ pub view BarrierForm(register: Register, id: Id, at: Id?) {
       saved={register.settings_for(id).map(setting => setting.id)}
     />
     <Follow field={edit @notes} saved={it.notes}/>
+    <Follow field={edit @is_wont_fix} saved={it.is_wont_fix}/>
   }
   <FormDialog
     title={if @saved is none { "New barrier" } else { "Edit barrier" }}
@@ -89,6 +93,15 @@ pub view BarrierForm(register: Register, id: Id, at: Id?) {
       />
     }
     <label>"Notes" <textarea value={edit @notes} rows="2"></textarea></label>
+    if not @is_fixed {
+      <div>
+        <label>
+          <input type="checkbox" aria-describedby="wont-fix-hint" checked={edit @is_wont_fix}/>
+          "Won't fix"
+        </label>
+        <small id="wont-fix-hint" class="muted">"It stays open, but no plan uses it."</small>
+      </div>
+    }
   </FormDialog>
 }
 

@@ -1,7 +1,7 @@
 import unicode
 import ../rules/register { Id, Kind, Link, Register, Section }
 import ../viewing
-import ../wording { listed, section_name }
+import ../wording { listed, mark_suffix, section_name }
 import ./follow { Follow, FollowPicks }
 import ./form_dialog { Choice, FormDialog, NameField, Picker, Removal, name_problem }
 
@@ -71,7 +71,7 @@ pub view SectionForm(register: Register, id: Id, after: Id?) {
     }
     if not @dropped.is_empty() {
       <p class="alert warning" role="status">
-        "Saving also deletes the barriers on the connections that you've removed: {listed(@dropped.map(it => "“{it.name}”"))}."
+        "Saving also deletes the barriers on the connections that you've removed: {listed(@dropped.map(it => "“{it.name}”{mark_suffix(it)}"))}."
       </p>
     }
   </FormDialog>

@@ -1,6 +1,6 @@
 import unicode
 import ../rules/register { Id, Register, Setting }
-import ../wording { spot_name }
+import ../wording { mark_suffix, spot_name }
 import ./follow { Follow, FollowPicks }
 import ./form_dialog { Choice, FormDialog, NameField, Picker, Removal, name_problem }
 
@@ -52,7 +52,7 @@ pub view SettingForm(register: Register, id: Id, at: Id?) {
       hint="It does nothing for a barrier that isn't listed here."
       choices={register.barriers.map(it => Choice {
         id: it.id,
-        label: "{it.name} ({spot_name(register, it.spot)})",
+        label: "{it.name} ({spot_name(register, it.spot)}){mark_suffix(it)}",
       })}
       ids={edit @barriers}
     />

@@ -7,6 +7,7 @@ import ../parts/marks { Pip, StandingMark, effect_tone, standing_tone }
 import ../rules/effects { crossing_of }
 import ../rules/register { Barrier, Id, Register, Section, Spot }
 import ../viewing { Traced }
+import ../wording { mark_suffix }
 import ./layout { Layout, Node, Point, Wire, box_height, box_width, halfway, lay_out }
 
 const most_pips = 4
@@ -146,7 +147,7 @@ view Pips(register: Register, traced: Traced, spot: Spot) {
     <Pip
       demand={barrier.demand}
       tone={effect_tone(traced.effect(register, barrier))}
-      data-tip={barrier.name}
+      data-tip="{barrier.name}{mark_suffix(barrier)}"
     />
   }
   if barriers.size > most_pips { <span class="more">"+{barriers.size - most_pips}"</span> }

@@ -1,6 +1,7 @@
 import ../rules/register { Barrier, Register }
 import ../viewing { Traced }
 import ../wording { effect_sentence, spot_name }
+import ./badges { WontFixBadge }
 import ./marks { Pip, effect_tone }
 
 // A barrier, and what it means for one setup. `children` goes underneath.
@@ -10,6 +11,7 @@ pub view BarrierNote(register: Register, traced: Traced, barrier: Barrier, child
     <div>
       <strong>{barrier.name}</strong>
       <small>"{spot_name(register, barrier.spot)} · {barrier.demand.label}"</small>
+      <WontFixBadge id={barrier.id}/>
       if viewing.is_previewed(barrier.id) {
         <p>"Fixed in this preview only."</p>
       } else {

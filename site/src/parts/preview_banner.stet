@@ -1,5 +1,6 @@
 import icons { Icon }
 import ../viewing
+import ../wording { mark_suffix }
 
 // Every screen that shows a preview says so, and names the fixes that haven't really been made.
 pub view PreviewBanner() {
@@ -9,10 +10,10 @@ pub view PreviewBanner() {
     for barrier in viewing.previewed {
       <button
         class="small"
-        aria-label="Stop previewing {barrier.name}"
+        aria-label="Stop previewing {barrier.name}{mark_suffix(barrier)}"
         on.click={viewing.set_previewed(barrier.id, false)}
       >
-        {barrier.name}
+        "{barrier.name}{mark_suffix(barrier)}"
         <Icon name={icons.x}/>
       </button>
     }

@@ -16,6 +16,7 @@ pub type Change =
   | remove_setting(Id)
   | remove_setup(Id)
   | set_fixed(barrier: Id, is_fixed: Bool)
+  | set_wont_fix(barrier: Id, is_wont_fix: Bool)
   | set_tested(setup: Id, section: Id, is_tested: Bool)
 
 spec fn is_tested(setups: [Setup], setup: Id, section: Id) -> Bool {
@@ -26,7 +27,7 @@ spec fn is_tested(setups: [Setup], setup: Id, section: Id) -> Bool {
 spec fn is_about(change: Change, barrier: Barrier) -> Bool {
   match (change, barrier.spot) {
     (:put_barrier(saved, _), _) => saved.id == barrier.id
-    (:remove_barrier(id) | :set_fixed(id, _), _) => id == barrier.id
+    (:remove_barrier(id) | :set_fixed(id, _) | :set_wont_fix(id, _), _) => id == barrier.id
     (:remove_section(id), :inside(section)) => id == section
     (:remove_section(id), :along(link)) => id == link.from or id == link.to
     (:put_section(section, entries, exits, _), :along(link)) => (section.id == link.to
@@ -152,6 +153,7 @@ fn make(edit register: Register, change: Change) {
     :remove_setting(id) => register.settings.retain(it => it.id != id)
     :remove_setup(id) => register.setups.retain(it => it.id != id)
     :set_fixed(id, is_fixed) => set_fixed(edit register, id, is_fixed)
+    :set_wont_fix(id, is_wont_fix) => set_wont_fix(edit register, id, is_wont_fix)
     :set_tested(setup, section, is_tested) => set_tested(edit register, setup, section, is_tested)
   }
 }
@@ -211,7 +213,14 @@ fn set_fixed(edit register: Register, id: Id, is_fixed: Bool) {
   claim is_made(old register, :set_fixed(id, is_fixed), register)
 
   edit barrier = register.barriers.first_where(it => it.id == id) else return
-  barrier.is_fixed = is_fixed
+  barrier = Barrier { ..barrier, is_fixed, is_wont_fix: barrier.is_wont_fix and not is_fixed }
+}
+
+fn set_wont_fix(edit register: Register, id: Id, is_wont_fix: Bool) {
+  claim is_made(old register, :set_wont_fix(id, is_wont_fix), register)
+
+  edit barrier = register.barriers.first_where(it => it.id == id) else return
+  if not barrier.is_fixed { barrier.is_wont_fix = is_wont_fix }
 }
 
 fn set_tested(edit register: Register, id: Id, section: Id, is_tested: Bool) {

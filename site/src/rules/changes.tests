@@ -41,3 +41,17 @@ test "a setup keeps its tests unless it gains a limit" {
   apply(edit register, :put_setup(1, "One hand", [:two_hands]))
   expect register.setups == [Setup { id: 1, name: "One hand", limits: [:two_hands], tested: [] }]
 }
+
+test "Won't fix changes nothing else, a fix clears it, and a fixed barrier can't be given it" {
+  var register = game([(1, 2), (2, 3)], 3)
+  add_barrier(edit register, 10, :inside(2))
+  var marked = copy register
+  marked.barriers[0].is_wont_fix = true
+  expect apply(edit register, :set_wont_fix(10, true)) == [] and register == marked
+
+  apply(edit register, :set_fixed(10, true))
+  apply(edit register, :set_wont_fix(10, true))
+  expect register.barriers[0].is_fixed and not register.barriers[0].is_wont_fix
+  apply(edit register, :set_fixed(10, false))
+  expect not register.barriers[0].is_fixed and not register.barriers[0].is_wont_fix
+}

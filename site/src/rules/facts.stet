@@ -71,8 +71,17 @@ pub spec fn is_meant(before: Register, change: Change, fact: Fact) -> Bool {
     (:remove_setup(id), :setup(it, _) | :limit(it, _) | :test(it, _)) if it == id => false
 
     (:set_fixed(id, is_fixed), :barrier(it)) if it.id == id => any earlier in before.barriers {
-      it == Barrier { ..earlier, is_fixed }
+      it
+        == if is_fixed {
+          Barrier { ..earlier, is_fixed: true, is_wont_fix: false }
+        } else {
+          Barrier { ..earlier, is_fixed: false }
+        }
     }
+    (:set_wont_fix(id, is_wont_fix), :barrier(it))
+      if it.id == id => any earlier in before.barriers {
+        it == Barrier { ..earlier, is_wont_fix: is_wont_fix and not earlier.is_fixed }
+      }
     (:set_tested(setup, section, is_tested), :test(it, its_section))
       if it == setup and its_section == section => is_tested
         and any earlier in before.setups { earlier.id == setup }

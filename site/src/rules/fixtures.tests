@@ -47,6 +47,10 @@ pub fn add_setting(edit register: Register, id: Id, places: [Id], barriers: [Id]
   register.setups = setups
 }
 
+pub fn wont_fix(edit register: Register, barrier: Id) {
+  changes.apply(edit register, :set_wont_fix(barrier, true))
+}
+
 pub fn untest(edit register: Register, section: Id) {
   changes.apply(edit register, :set_tested(1, section, false))
 }
@@ -61,6 +65,7 @@ pub type Step =
   | setting(id: Few, place: Place, barriers: List<Place>)
   | setup(id: Few, is_deaf: Bool, is_one_handed: Bool)
   | fix(barrier: Place, is_fixed: Bool)
+  | wont_fix(barrier: Place, is_wont_fix: Bool)
   | mark(setup: Few, section: Place, is_tested: Bool)
   | remove_section(Place)
   | remove_barrier(Place)
@@ -106,6 +111,7 @@ pub fn change_for(register: Register, step: Step) -> changes.Change {
       :put_setup(id, "P{id}", limits)
     }
     :fix(barrier, is_fixed) => :set_fixed(barrier, is_fixed)
+    :wont_fix(barrier, is_wont_fix) => :set_wont_fix(barrier, is_wont_fix)
     :mark(setup, section, is_tested) => :set_tested(setup, section, is_tested)
     :remove_section(id) => :remove_section(id)
     :remove_barrier(id) => :remove_barrier(id)

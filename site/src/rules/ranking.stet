@@ -39,7 +39,12 @@ pub fn with_fixed(register: Register, ids: [Id]) -> Register {
   claim is_with_fixed(register, ids, result)
   claim if register.is_sound() { result.is_sound() }
 
-  barriers = register.barriers.map(it => Barrier { ..it, is_fixed: it.is_fixed or ids.has(it.id) })
+  barriers = register.barriers.map(it => if ids.has(it.id) {
+    Barrier { ..it, is_fixed: true, is_wont_fix: false }
+  } else {
+    it
+  })
+
   Register { ..register, barriers }
 }
 

@@ -36,6 +36,7 @@ pub data Link { from: Id, to: Id }
 // A barrier blocks either a whole section or just one of its ways out.
 pub type Spot = inside(Id) | along(Link)
 
+// No plan uses a barrier that's marked "Won't fix". In every other way it's open.
 pub data Barrier {
   key id: Id,
   name: Text,
@@ -43,7 +44,8 @@ pub data Barrier {
   demand: Demand,
   notes: Text = "",
   is_fixed: Bool = false,
-}
+  is_wont_fix: Bool = false,
+} where not (is_fixed and is_wont_fix)
 
 // `places` has the sections where it can be switched on.
 pub data Setting { key id: Id, name: Text, places: List<Id> }

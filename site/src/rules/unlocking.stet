@@ -4,13 +4,17 @@ import ./meaning { can_be_played }
 import ./ranking { Fix, Gain }
 import ./register { Barrier, Id, Register, Setup }
 
-// `fixed` differs from `register` only in that these barriers are fixed.
+// `fixed` differs from `register` only in that these barriers are fixed, which clears any mark.
 pub spec fn is_with_fixed(register: Register, ids: [Id], fixed: Register) -> Bool {
   identical(fixed, Register { ..register, barriers: fixed.barriers })
     and fixed.barriers.size == register.barriers.size
     and every at, barrier in register.barriers {
       fixed.barriers[at]
-        == if ids.has(barrier.id) { Barrier { ..barrier, is_fixed: true } } else { barrier }
+        == if ids.has(barrier.id) {
+          Barrier { ..barrier, is_fixed: true, is_wont_fix: false }
+        } else {
+          barrier
+        }
     }
 }
 

@@ -2,7 +2,7 @@
 import fields
 import extra/data_table { Column, column }
 import ../rules/register { Id, Register }
-import ../wording { section_names, spot_name }
+import ../wording { mark_suffix, section_names, spot_name }
 
 pub data BarrierRow { id: Id, name: Text, spot: Text, demand: Text, settings: Text, status: Text }
 pub BarrierRow is fields.Fields
@@ -22,7 +22,13 @@ pub fn barrier_rows(register: Register) -> List<BarrierRow> {
     spot: spot_name(register, barrier.spot),
     demand: barrier.demand.label,
     settings: joined(register.settings_for(barrier.id).map(setting => setting.name)),
-    status: if barrier.is_fixed { "Fixed" } else { "Open" },
+    status: if barrier.is_fixed {
+      "Fixed"
+    } else if barrier.is_wont_fix {
+      "Won't fix"
+    } else {
+      "Open"
+    },
   })
 }
 
@@ -66,7 +72,7 @@ pub fn setting_rows(register: Register) -> List<SettingRow> {
     id: setting.id,
     name: setting.name,
     places: joined(section_names(register, setting.places)),
-    barriers: joined(register.barriers_for(setting.id).map(barrier => barrier.name)),
+    barriers: joined(register.barriers_for(setting.id).map(it => "{it.name}{mark_suffix(it)}")),
   })
 }
 

@@ -102,7 +102,12 @@ view Records<T: fields.Fields + Owned + Copy>(
       if field == "name" {
         <button class="link row-link" on.click={editing.open(tab.subject(id(row)))}>{text}</button>
       } else if field == "status" {
-        <span class="badge" class.success={text == "Fixed"} class.danger={text == "Open"}>
+        <span
+          class="badge"
+          class.success={text == "Fixed"}
+          class.danger={text == "Open"}
+          class.warning={text == "Won't fix"}
+        >
           {text}
         </span>
       } else {

@@ -138,7 +138,11 @@ proof fn drops_only_tests(before: Register, change: Change, after: Register) {
   prove every it in before.settings { says(after, :setting(it.id, it.name)) }
   prove every it in before.barriers {
     if change is :set_fixed(id, is_fixed) and id == it.id {
-      says(after, :barrier(Barrier { ..it, is_fixed }))
+      says(after, :barrier(Barrier {
+        ..it,
+        is_fixed,
+        is_wont_fix: it.is_wont_fix and not is_fixed,
+      }))
     } else {
       says(after, :barrier(it))
     }

@@ -1,0 +1,9 @@
+// What plans make of a barrier. These go by the register itself, and never by a preview.
+import ../rules/register { Id }
+import ../store
+
+pub view WontFixBadge(id: Id) {
+  if store.register.barrier(id)?.is_wont_fix == true {
+    <span class="badge warning wont-fix">"Won't fix"</span>
+  }
+}
