@@ -1,5 +1,6 @@
 // What the person has chosen to look at. None of it is saved.
 import ./rules/effects { Effect, effect_of }
+import ./rules/essentials
 import ./rules/progress { Progress, assess }
 import ./rules/ranking { with_fixed }
 import ./rules/register { Barrier, Id, Register, Section, Setup }
@@ -21,6 +22,9 @@ pub live previewed =
 
 pub live shown = with_fixed(store.register, @preview_ids)
 pub live traces = @shown.setups.map(setup => Traced { setup, progress: assess(@shown, setup) })
+
+// This is of the register itself, whatever is previewed.
+pub live essential_for = essentials.essential_for(store.register)
 
 pub live current: Traced? =
   @traces.first_where(it => it.setup.id == @chosen_setup) else @traces.first()

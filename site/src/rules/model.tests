@@ -104,3 +104,27 @@ pub fn due_again(before: Register, after: Register) -> List<(Id, Id)> {
 
   due
 }
+
+pub fn after_fixing(register: Register, fixes: [Id]) -> Register {
+  Register { ..register, barriers: register.barriers.filter(it => not fixes.has(it.id)) }
+}
+
+// Every plan for these setups, however long, found by trying every set of barriers.
+pub fn all_plans(register: Register, setups: [Setup]) -> List<List<Id>> {
+  var sets: List<List<Id>> = [[]]
+  for barrier in register.barriers {
+    if barrier.is_fixed or barrier.is_wont_fix { continue }
+    sets += sets.map(set => set + [barrier.id])
+  }
+
+  sets.filter(set => {
+    fixed = after_fixing(register, set)
+    setups.all(setup => verdict(fixed, setup) != "Can't finish")
+  })
+}
+
+pub fn in_every_plan(register: Register, setup: Setup) -> List<Id> {
+  plans = all_plans(register, [setup])
+  if plans.is_empty() { return [] }
+  register.barriers.map(it => it.id).filter(id => plans.all(plan => plan.has(id)))
+}

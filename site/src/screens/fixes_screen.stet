@@ -1,6 +1,6 @@
 // The open barriers, ranked by how many sections fixing each one would unlock.
 import icons { Icon }
-import ../parts/badges { WontFixBadge }
+import ../parts/badges { EssentialBadge, WontFixBadge }
 import ../parts/fix_buttons { FixButtons }
 import ../parts/marks { Pip }
 import ../parts/preview_banner { PreviewBanner }
@@ -118,6 +118,7 @@ view Heading(register: Register, fix: Fix) {
     <div class="title">
       <h3>{fix.barrier.name}</h3>
       <small>"{spot_name(register, fix.barrier.spot)} · {fix.barrier.demand.label}"</small>
+      <EssentialBadge id={fix.barrier.id}/>
       <WontFixBadge id={fix.barrier.id}/>
     </div>
     <div class="row"><FixButtons id={fix.barrier.id}/></div>

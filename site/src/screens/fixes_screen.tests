@@ -1,6 +1,8 @@
 import test_tabs { BrowserTab, css, open_tab }
 import ../helpers { drawn_as, open_section, open_with, verdicts }
 import ../rules/fixtures { add_barrier, add_setting, game, untest }
+import ../rules/planning_games { minigame_game, tower_game }
+import ../rules/register { Setup }
 
 with test_tabs
 
@@ -114,4 +116,21 @@ test "a fix isn't promised to open an ending that nobody has tested" {
   tab.click("Trace")
   expect tab.texts(css(".unlocks"))
     == ["A fix unlocks 1 section. Pending tests, it may unlock 1 more, including an ending."]
+}
+
+test "an essential barrier is marked even where it scores 0, and keeps its place" {
+  tab = open_with(minigame_game(), "/?screen=fixes")
+  expect ranking(tab) == ["+1 Rhythm"] and tab.texts(css("#idle h3")) == ["Roar", "Chant"]
+  expect tab.count(css("#ranked .essential")) == 0
+  expect tab.texts(css("#idle .essential")) == ["Essential for Deaf", "Essential for Deaf"]
+}
+
+test "what's essential names every setup, and follows neither a preview nor the ranking's setup" {
+  var register = tower_game()
+  register.setups.push(Setup { ..register.setups[0], id: 2, name: "Muted" })
+  tab = open_with(register, "/?screen=fixes")
+  tab.type("Rank for", "Muted")
+  tab.click("Preview fix: Beep")
+  expect tab.texts(css(".essential")) == ["Essential for Deaf and Muted"]
+  expect tab.has_text(css("li", showing: "Horn"), "Essential for")
 }
