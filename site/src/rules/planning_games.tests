@@ -2,7 +2,7 @@
 // every section, and each barrier demands hearing.
 import random
 import ./fixtures { game, random_games, wont_fix }
-import ./register { Barrier, Demand, Id, Register, Setting, Setup, Workaround }
+import ./register { Barrier, Demand, Id, Register, Setting, Setup, Spot, Workaround }
 
 // The first section is the start, and the last is the ending.
 fn named_game(names: [Text], links: [(Id, Id)]) -> Register {
@@ -119,4 +119,43 @@ pub fn blocked_games(seed: u64) -> List<Register> {
   }
 
   games
+}
+
+// A game with two barriers to a section, and ten setups whose limits overlap. Its sections are in
+// rows of up to `width`, with a few shortcuts and ways back. A third of the barriers have a setting.
+pub fn drawn_game(seed: u64, sections: Int, width: Int) -> Register {
+  var rng = random.new(seed), links = Set<(Id, Id)>()
+  var above: List<Id> = [1], next = 2
+  while next <= sections {
+    row = List.filled_by(min(1 + rng.below(width), max(1, sections - next)), at => next + at)
+    for from in above { links.add((from, row[rng.below(row.size)])) }
+    for to in row { links.add((above[rng.below(above.size)], to)) }
+    if rng.below(4) == 0 { links.add((next, 1 + rng.below(next - 1))) }
+    if rng.below(8) == 0 { links.add((max(1, next - 2 * width), next)) }
+    next += row.size
+    above = row
+  }
+
+  var register = game(links.keys(), sections)
+  for id in 0..max(3, sections / 15) {
+    register.settings.push(Setting { id, name: "W{id}", places: [2 + rng.below(sections - 2)] })
+  }
+
+  for id in 0..2 * sections {
+    spot: Spot = if rng.below(4) == 0 {
+      :along(register.links[rng.below(register.links.size)])
+    } else {
+      :inside(2 + rng.below(sections - 1))
+    }
+
+    register.barriers.push(Barrier { id, name: "B{id}", spot, demand: Demand.all[rng.below(6)] })
+    if rng.below(3) == 0 {
+      register.workarounds.push(Workaround { setting: rng.below(register.settings.size), barrier: id })
+    }
+  }
+
+  register.setups = List.filled_by(10, id => Setup {
+    ..register.setups[0], id, name: "P{id}", limits: rng.sample(Demand.all[..6], 2 + rng.below(3)),
+  })
+  register
 }
