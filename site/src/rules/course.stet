@@ -129,3 +129,11 @@ pub fn Course.is_finished(self, run: Run) -> Bool { @endings.any(point => run.re
 
 // Whether no known barrier would close every route to an ending, if these were fixed.
 pub fn Course.finishes_with(self, fixes: [Id]) -> Bool { @is_finished(@play(@flags(fixes))) }
+
+// The positions of the barriers that Trace lists under "Stopped by", once a run has gone as far as
+// it can.
+pub fn Course.stopping(self, is_fixed: [Bool], run: Run) -> List<Size> {
+  run.waiting.flat_map(
+    at => @steps[at].hurdles.filter(it => it.stops(is_fixed, run.reached)).map(it => it.barrier)
+  )
+}

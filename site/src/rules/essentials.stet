@@ -8,8 +8,7 @@ pub fn usable(register: Register) -> List<Id> {
 }
 
 // The barriers that every plan for this setup includes. There are none if it has no plan.
-pub fn essentials(register: Register, setup: Setup) -> List<Id> {
-  course = Course(register, setup)
+pub fn essentials(register: Register, setup: Setup, course: Course) -> List<Id> {
   all = usable(register)
   if course.finishes_with([]) or not course.finishes_with(all) { return [] }
 
@@ -29,7 +28,9 @@ pub fn essentials(register: Register, setup: Setup) -> List<Id> {
 pub fn essential_for(register: Register) -> Map<Id, List<Text>> {
   var names = Map<Id, List<Text>>()
   for setup in register.setups {
-    for barrier in essentials(register, setup) { names.get_or_insert(barrier, []).push(setup.name) }
+    for barrier in essentials(register, setup, Course(register, setup)) {
+      names.get_or_insert(barrier, []).push(setup.name)
+    }
   }
 
   names

@@ -29,6 +29,6 @@ test "what's essential is in every plan that the model finds" (seed: u64) {
   set_time_limit(120s)
   register = blocked_games(seed)[0]
   for setup in register.setups {
-    expect essentials(register, setup) == in_every_plan(register, setup)
+    expect essentials(register, setup, Course(register, setup)) == in_every_plan(register, setup)
   }
 }
