@@ -10,6 +10,7 @@ import ./file_menu { FileMenu }
 import ./forms/open_form { OpenForm }
 import ./parts/leave_guard { LeaveGuard }
 import ./screens/fixes_screen { FixesScreen }
+import ./screens/plans_screen { PlansScreen }
 import ./screens/register_screen { RegisterScreen }
 import ./screens/testing_screen { TestingScreen }
 import ./screens/trace_screen { TraceScreen }
@@ -21,6 +22,7 @@ const config = site.Config { base: "./" }
 table Screen | label: Str {
   trace      | "Trace"
   fixes      | "Fixes"
+  plans      | "Plans"
   testing    | "Testing"
   register   | "Register"
 }
@@ -31,6 +33,7 @@ fn Screen.icon(self) -> Drawing {
   match self {
     :trace => icons.waypoints
     :fixes => icons.wrench
+    :plans => icons.list_ordered
     :testing => icons.list_checks
     :register => icons.table_2
   }
@@ -92,6 +95,7 @@ view Page() {
       match @screen {
         :trace => <TraceScreen/>
         :fixes => <FixesScreen/>
+        :plans => <PlansScreen/>
         :testing => <TestingScreen/>
         :register => <RegisterScreen/>
       }

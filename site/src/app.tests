@@ -17,7 +17,7 @@ test "every screen fits a phone" {
   set_time_limit(120s)
   tab = open_tab("/")
   tab.resize(360, 740)
-  for screen in ["Trace", "Fixes", "Testing", "Register"] {
+  for screen in ["Trace", "Fixes", "Plans", "Testing", "Register"] {
     tab.click(role(:link, screen))
     expect not tab.overflows_horizontally(css("html"))
   }
@@ -35,6 +35,6 @@ test "another screen opens at its top, and Back returns to the last" {
 
 test "random clicks and keys never break the page" {
   set_time_limit(120s)
-  tab = open_tab("/?screen={each("trace", "register")}")
+  tab = open_tab("/?screen={each("trace", "plans", "register")}")
   tab.run_random_steps(60)
 }

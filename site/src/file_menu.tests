@@ -43,6 +43,8 @@ test "every screen has something to say about an empty register" {
   tab.click("Cancel")
   tab.click("Fixes")
   expect tab.is_visible("There are no open barriers to rank.")
+  tab.click("Plans")
+  expect tab.is_visible("There are no play setups to plan for.")
   tab.click("Testing")
   expect tab.is_visible("0 of 0 tested")
   tab.click("Register")

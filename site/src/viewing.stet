@@ -42,6 +42,8 @@ pub fn set_previewed(barrier: Id, is_on: Bool) {
   if is_on { @preview_ids.push(barrier) }
 }
 
+pub fn preview_only(barriers: [Id]) { @preview_ids = barriers }
+
 pub fn end_preview() { @preview_ids.clear() }
 
 // Another register may use the same ids for other things.

@@ -27,14 +27,14 @@ pub view FixButtons(id: Id) {
       <Icon name={icons.flask_conical}/>
       "Preview fix"
     </button>
-    <button
-      class="small"
-      aria-label="Mark fixed: {barrier.name}"
-      on.click={mark_fixed(id, barrier.name)}
-    >
-      "Mark fixed"
-    </button>
+    <MarkFixedButton id={id} name={barrier.name}/>
   }
+}
+
+pub view MarkFixedButton(id: Id, name: Str) {
+  <button class="small" aria-label="Mark fixed: {name}" on.click={mark_fixed(id, name)}>
+    "Mark fixed"
+  </button>
 }
 
 fn mark_fixed(id: Id, name: Str) {

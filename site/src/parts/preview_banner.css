@@ -13,5 +13,8 @@
   background: var(--selected);
 }
 
+/* A plan can have hundreds of fixes, which mustn't cover the screen. */
+.chips { display: flex; flex-wrap: wrap; gap: 0.5rem; max-height: 5.25rem; margin: -0.25rem; padding: 0.25rem; overflow-y: auto }
+
 strong { display: flex; align-items: center; gap: 0.4em; color: var(--primary-text) }
 button { max-width: 100%; white-space: normal }

@@ -7,16 +7,18 @@ pub view PreviewBanner() {
   if viewing.previewed.is_empty() { return }
   <section class="preview" aria-label="Preview">
     <strong><Icon name={icons.flask_conical}/>"Previewing as if fixed"</strong>
-    for barrier in viewing.previewed {
-      <button
-        class="small"
-        aria-label="Stop previewing {barrier.name}{mark_suffix(barrier)}"
-        on.click={viewing.set_previewed(barrier.id, false)}
-      >
-        "{barrier.name}{mark_suffix(barrier)}"
-        <Icon name={icons.x}/>
-      </button>
-    }
+    <div class="chips">
+      for barrier in viewing.previewed {
+        <button
+          class="small"
+          aria-label="Stop previewing {barrier.name}{mark_suffix(barrier)}"
+          on.click={viewing.set_previewed(barrier.id, false)}
+        >
+          "{barrier.name}{mark_suffix(barrier)}"
+          <Icon name={icons.x}/>
+        </button>
+      }
+    </div>
     <small>"This assumes that the retests pass."</small>
     <button class="small primary end" on.click={viewing.end_preview()}>"End preview"</button>
   </section>

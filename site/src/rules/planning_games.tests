@@ -69,7 +69,10 @@ pub fn ferry_game() -> Register {
   put_in(edit register, 3, numbered("Tunnel grip", 2), demand: :two_hands)
   put_in(edit register, 4, numbered("Oar", 3), demand: :mashing)
   deaf = Setup { ..register.setups[0], limits: [:hearing, :mashing] }
-  register.setups = [deaf, Setup { ..deaf, id: 2, name: "One-handed", limits: [:two_hands, :mashing] }]
+  register.setups = [
+    deaf,
+    Setup { ..deaf, id: 2, name: "One-handed", limits: [:two_hands, :mashing] },
+  ]
   register
 }
 
@@ -108,10 +111,16 @@ pub fn blocked_games(seed: u64) -> List<Register> {
   var rng = random.new(seed), games = random_games(seed)
   for edit register in games {
     for edit section in register.sections {
-      section.kind = if section.id == 7 or (section.id == 6 and rng.below(4) == 0) { :ending } else { :play }
+      section.kind = if section.id == 7 or (section.id == 6 and rng.below(4) == 0) {
+        :ending
+      } else {
+        :play
+      }
     }
 
-    register.links.retain(link => link.to - link.from <= 3 or register.barriers.any(it => it.spot == :along(link)))
+    register.links.retain(
+      link => link.to - link.from <= 3 or register.barriers.any(it => it.spot == :along(link))
+    )
     register.workarounds.retain(_ => rng.below(2) == 0)
     for edit barrier in register.barriers {
       if not barrier.is_fixed and rng.below(8) == 0 { barrier.is_wont_fix = true }
@@ -122,7 +131,8 @@ pub fn blocked_games(seed: u64) -> List<Register> {
 }
 
 // A game with two barriers to a section, and ten setups whose limits overlap. Its sections are in
-// rows of up to `width`, with a few shortcuts and ways back. A third of the barriers have a setting.
+// rows of up to `width`, with a few shortcuts and ways back. A third of the barriers have a
+// setting.
 pub fn drawn_game(seed: u64, sections: Int, width: Int) -> Register {
   var rng = random.new(seed), links = Set<(Id, Id)>()
   var above: List<Id> = [1], next = 2
@@ -150,12 +160,19 @@ pub fn drawn_game(seed: u64, sections: Int, width: Int) -> Register {
 
     register.barriers.push(Barrier { id, name: "B{id}", spot, demand: Demand.all[rng.below(6)] })
     if rng.below(3) == 0 {
-      register.workarounds.push(Workaround { setting: rng.below(register.settings.size), barrier: id })
+      register.workarounds.push(Workaround {
+        setting: rng.below(register.settings.size),
+        barrier: id,
+      })
     }
   }
 
   register.setups = List.filled_by(10, id => Setup {
-    ..register.setups[0], id, name: "P{id}", limits: rng.sample(Demand.all[..6], 2 + rng.below(3)),
+    ..register.setups[0],
+    id,
+    name: "P{id}",
+    limits: rng.sample(Demand.all[..6], 2 + rng.below(3)),
   })
+
   register
 }

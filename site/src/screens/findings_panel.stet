@@ -29,6 +29,9 @@ pub view FindingsPanel(register: Register, traced: Traced) {
       </div>
       <VerdictMark verdict={traced.progress.verdict}/>
       <p>{verdict_sentence(register, traced.progress)}</p>
+      if traced.progress.verdict is :impossible {
+        <a href="?screen=plans&setup={traced.setup.id}">"See what to fix, in Plans"</a>
+      }
     </header>
     <section id="menus">
       <h3 class="eyebrow">"Settings menus"</h3>
