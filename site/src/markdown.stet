@@ -1,6 +1,6 @@
 // Writes Markdown from plain text, so that nothing in a name or a note is taken for markup.
 
-pub type Block = heading(level: Size, text: Text) | paragraph(Text) | bullets(List<Text>)
+pub type Block = heading(level: Size, text: Text) | paragraph(Text) | bullets(List<Text>) | steps(List<Text>)
 
 pub fn write(blocks: [Block]) -> Text { blocks.map(written).join("\n\n") + "\n" }
 
@@ -9,6 +9,7 @@ fn written(block: Block) -> Text {
     :heading(level, text) => "{"#".repeat(level)} {escaped(text)}"
     :paragraph(text) => own_line(text)
     :bullets(points) => points.map(point => "- {own_line(point)}").join("\n")
+    :steps(steps) => List.filled_by(steps.size, at => "{at + 1}. {own_line(steps[at])}").join("\n")
   }
 }
 

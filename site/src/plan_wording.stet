@@ -1,12 +1,12 @@
 // The sentences that explain a plan. The Plans screen and the report share them.
-import ./rules/plans { Outcome, Outlook, Plan, Plans }
+import ./rules/plans { Outcome, Outlook, Plan, PlannedFix, Plans }
 import ./rules/register { Id, Register }
 import ./wording { listed, section_names }
 
 pub const together_heading = "All together"
 
 // The names of these setups, in the register's order.
-pub fn setup_names(register: Register, ids: [Id]) -> List<Text> {
+fn setup_names(register: Register, ids: [Id]) -> List<Text> {
   register.setups.filter(setup => ids.has(setup.id)).map(setup => setup.name)
 }
 
@@ -62,6 +62,12 @@ pub fn together_sentence(register: Register, plans: Plans, plan: Plan) -> Text {
 
   text
 }
+
+pub fn needed_sentence(register: Register, fix: PlannedFix) -> Text {
+  "Needed by {listed(setup_names(register, fix.needed_by))}"
+}
+
+pub fn essential_sentence(setups: [Text]) -> Text { "Essential for {listed(setups)}" }
 
 // The verdict goes after this.
 pub fn retests_sentence(register: Register, outcome: Outcome) -> Text {

@@ -1,9 +1,15 @@
 // A report in Markdown, for the people who will make the fixes.
 import ./markdown { Block }
+import ./plan_wording {
+  essential_sentence, needed_sentence, outlook_label, outlook_sentence, plan_size, retests_sentence,
+  together_heading, together_sentence,
+}
+import ./rules/essentials { essential_for }
 import ./rules/findings { findings_for }
+import ./rules/plans { Plan, plans_for }
 import ./rules/progress { Progress, assess }
 import ./rules/ranking { Fix, rank }
-import ./rules/register { Barrier, Register, Setup }
+import ./rules/register { Barrier, Id, Register, Setup }
 import ./wording {
   bypassed_heading, effect_sentence, gain_sentence, listed, mark_suffix, spot_name,
   verdict_sentence,
@@ -16,6 +22,9 @@ pub fn report(register: Register) -> Text {
   ]
   for setup in register.setups { blocks.extend(setup_blocks(register, setup)) }
 
+  essential = essential_for(register)
+  blocks.extend(plans_blocks(register, essential))
+
   fixes = rank(register, register.setups)
   blocks.push(:heading(2, "Open barriers, by the sections that a fix would unlock"))
   blocks.push(
@@ -25,7 +34,7 @@ pub fn report(register: Register) -> Text {
       :paragraph("A section counts once for each setup that gains it.")
     }
   )
-  for at, fix in fixes { blocks.extend(fix_blocks(register, fix, at + 1)) }
+  for at, fix in fixes { blocks.extend(fix_blocks(register, essential, fix, at + 1)) }
 
   markdown.write(blocks)
 }
@@ -58,15 +67,69 @@ fn setup_blocks(register: Register, setup: Setup) -> List<Block> {
 
 fn barrier_point(register: Register, setup: Setup, progress: Progress, barrier: Barrier) -> Text {
   effect = effect_sentence(register, setup, progress, barrier)
-  "“{barrier.name}”{mark_suffix(barrier)} ({spot_name(register, barrier.spot)}). {effect}"
+  "{named(register, barrier.id)}. {effect}"
 }
 
-fn fix_blocks(register: Register, fix: Fix, place: Int) -> List<Block> {
+fn plans_blocks(register: Register, essential: Map<Id, List<Text>>) -> List<Block> {
+  plans = plans_for(register)
+  var blocks: List<Block> = [:heading(2, "What to fix so that each setup can finish")]
+  if register.setups.is_empty() {
+    blocks.push(:paragraph("There are no play setups to plan for."))
+  }
+
+  if plans.together is some(plan) {
+    blocks.push(:heading(3, "{together_heading}: {plan_size(plan)}"))
+    blocks.push(:paragraph(together_sentence(register, plans, plan)))
+    blocks.extend(plan_blocks(register, essential, plan))
+  }
+
+  for at, setup in register.setups {
+    outlook = plans.outlooks[at]
+    blocks.push(:heading(3, "For {setup.name}: {outlook_label(outlook)}"))
+    blocks.push(:paragraph(outlook_sentence(outlook)))
+    match outlook {
+      :planned(plan) => blocks.extend(plan_blocks(register, essential, plan))
+      :no_plan(marks) => blocks.push(:bullets(marks.map(id => named(register, id))))
+      :needs_no_fixes | :unmapped => {}
+    }
+  }
+
+  blocks
+}
+
+fn plan_blocks(register: Register, essential: Map<Id, List<Text>>, plan: Plan) -> List<Block> {
+  steps = plan.fixes.map(fix => {
+    var text = "{named(register, fix.barrier)}."
+    if plan.outcomes.size > 1 { text.add(" {needed_sentence(register, fix)}.") }
+    if essential.get(fix.barrier) is some(setups) { text.add(" {essential_sentence(setups)}.") }
+    text
+  })
+
+  outcomes = plan.outcomes.map(outcome => {
+    setup = register.setup(outcome.setup) else panic("a plan is for setups of the register")
+    "{setup.name}: {retests_sentence(register, outcome)} {outcome.verdict.label}."
+  })
+
+  [:steps(steps), :bullets(outcomes)]
+}
+
+fn named(register: Register, id: Id) -> Text {
+  barrier = register.barrier(id) else panic("a plan names barriers of the register")
+  "“{barrier.name}”{mark_suffix(barrier)} ({spot_name(register, barrier.spot)})"
+}
+
+fn fix_blocks(
+  register: Register,
+  essential: Map<Id, List<Text>>,
+  fix: Fix,
+  place: Int,
+) -> List<Block> {
   barrier = fix.barrier
   var points: List<Text> = [
     "Where: {spot_name(register, barrier.spot)}",
     "Demands: {barrier.demand.label}",
   ]
+  if essential.get(barrier.id) is some(setups) { points.push(essential_sentence(setups)) }
   if barrier.is_wont_fix { points.push("Marked “Won't fix”") }
   if not barrier.notes.is_empty() { points.push("Notes: {barrier.notes}") }
   for gain in fix.gains {

@@ -1,5 +1,7 @@
 import ./rules/fixtures { add_barrier, add_setting, along, game, random_games, untest }
 import ./rules/model { verdict, walked }
+import ./rules/planning_games { marked }
+import ./sample { sample }
 
 test "the report has each setup's verdict, what's untested and the ranking" {
   var register = game([(1, 2), (2, 3), (3, 4)], 4)
@@ -21,6 +23,16 @@ test "the report has each setup's verdict, what's untested and the ranking" {
     - Stopped by “B10” (S2). “W20” would get around it, but it's switched on in S3, which this setup can't get through.
     - Untested: S3
 
+    ## What to fix so that each setup can finish
+
+    ### For No sound: 1 fix
+
+    No plan is shorter.
+
+    1. “B10” (S2). Essential for No sound.
+
+    - No sound: Retest S2. Once that passes: Not confirmed.
+
     ## Open barriers, by the sections that a fix would unlock
 
     A section counts once for each setup that gains it.
@@ -29,10 +41,45 @@ test "the report has each setup's verdict, what's untested and the ranking" {
 
     - Where: S2
     - Demands: Hearing
+    - Essential for No sound
     - Notes: Seen twice. Build 12.
     - No sound +3. Passable once retested: S2. Open, pending tests: S3 and S4.
 
     """
+}
+
+fn plans_part(register: Register) -> List<Text> {
+  after = report(register).cut_text("can finish\n").1 else panic("it has no plans")
+  after.cut_text("## Open").0.lines().filter(line => not line.is_empty()).map(line => "{line}")
+}
+
+test "the report has the sample's plans" {
+  expect plans_part(sample).filter(line => line.starts_with("#") or line.contains(". “")) == [
+    "### All together: 4 fixes",
+    "1. “Options aren't narrated” (Options menu). Needed by Without sight.",
+    "2. “Pause wheel needs two hands” (Pause menu). Needed by One-handed.",
+    "3. “Half a second to parry” (Keeper's duel). Needed by Low dexterity. Essential for Low dexterity.",
+    "4. “Gears give no audio cue” (Clockwork hall). Needed by Without sight. Essential for Without sight.",
+    "### For One-handed: 1 fix",
+    "1. “Pause wheel needs two hands” (Pause menu).",
+    "### For Without sound: Needs no fixes",
+    "### For Without sight: 2 fixes",
+    "1. “Options aren't narrated” (Options menu).",
+    "2. “Gears give no audio cue” (Clockwork hall). Essential for Without sight.",
+    "### For Color-blind: Needs no fixes",
+    "### For Low dexterity: 1 fix",
+    "1. “Half a second to parry” (Keeper's duel). Essential for Low dexterity.",
+  ]
+}
+
+test "the report says which marks leave a setup with no plan" {
+  lines = plans_part(marked(sample, ["Half a second to parry", "Mash to reel in"]))
+  expect lines[1].ends_with("It leaves out Low dexterity, which has no plan.")
+  expect lines[lines.size - 3..] == [
+    "### For Low dexterity: No plan",
+    "Barriers that are marked “Won't fix” close every route. It would have a plan if the mark came off this one:",
+    "- “Half a second to parry” (Won't fix) (Keeper's duel)",
+  ]
 }
 
 test "the report doesn't say that a barred way back stops anyone" {

@@ -6,14 +6,14 @@ import ../parts/fix_buttons { MarkFixedButton }
 import ../parts/marks { VerdictMark }
 import ../parts/preview_banner { PreviewBanner }
 import ../plan_wording {
-  outlook_label, outlook_sentence, plan_size, retests_sentence, setup_names, together_heading,
+  needed_sentence, outlook_label, outlook_sentence, plan_size, retests_sentence, together_heading,
   together_sentence,
 }
 import ../rules/plans { Plan, plans_for }
 import ../rules/register { Barrier, Id, Register }
 import ../store
 import ../viewing
-import ../wording { listed, spot_name }
+import ../wording { spot_name }
 
 pub view PlansScreen() {
   live plans = plans_for(store.register)
@@ -110,7 +110,7 @@ view PlanDetails(register: Register, plan: Plan, title: Str) {
         <div class="barrier">
           <Title register={register} barrier={barrier}/>
           if is_shared {
-            <small class="needed">"Needed by {listed(setup_names(register, fix.needed_by))}"</small>
+            <small class="needed">{needed_sentence(register, fix)}</small>
           }
           <EssentialBadge id={barrier.id}/>
         </div>
