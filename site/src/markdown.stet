@@ -1,6 +1,10 @@
 // Writes Markdown from plain text, so that nothing in a name or a note is taken for markup.
 
-pub type Block = heading(level: Size, text: Text) | paragraph(Text) | bullets(List<Text>) | steps(List<Text>)
+pub type Block =
+  | heading(level: Size, text: Text)
+  | paragraph(Text)
+  | bullets(List<Text>)
+  | steps(List<Text>)
 
 pub fn write(blocks: [Block]) -> Text { blocks.map(written).join("\n\n") + "\n" }
 

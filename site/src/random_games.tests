@@ -3,7 +3,7 @@ import test_tabs { css }
 import ./helpers { choose_setup, drawn_as, open_with, verdicts }
 import ./rules/fixtures { random_games }
 import ./rules/model { can_cross, can_finish, finds_setting, standings, verdict, walked }
-import ./rules/progress { assess }
+import ./rules/progress { assess, connected }
 import ./rules/register { Barrier, Id, Register, Setup }
 import ./wording { listed, no_gain_sentence }
 
@@ -181,7 +181,8 @@ test "Fixes shows what the model gains when each barrier is taken out" {
   // wording.tests checks these sentences, so this only asks that they're given the right traces.
   traces = register.setups.map(setup => (setup, assess(register, setup)))
   idle = register.barriers.filter(it => fixes.has((it.name, [])))
-  expect tab.texts(css(".reason")) == idle.map(it => no_gain_sentence(register, traces, it))
+  expect tab.texts(css(".reason"))
+    == idle.map(it => no_gain_sentence(register, connected(register), traces, it))
 }
 
 test "beside the map, a fix is said to unlock what the model gains for that setup alone" {

@@ -150,8 +150,14 @@ pub fn gain_sentence(register: Register, gain: Gain) -> Text {
   parts.join(" ")
 }
 
-// Why fixing this barrier alone would unlock nothing for these setups.
-pub fn no_gain_sentence(register: Register, traces: [(Setup, Progress)], barrier: Barrier) -> Text {
+// Why fixing this barrier alone would unlock nothing for these setups. `on_routes` is what
+// `connected` gives, which is too slow to ask for each barrier.
+pub fn no_gain_sentence(
+  register: Register,
+  on_routes: [Id],
+  traces: [(Setup, Progress)],
+  barrier: Barrier,
+) -> Text {
   affected = traces.filter(((setup, _)) => barrier.affects(setup))
   stopped = affected.filter(
     ((setup, progress)) => effect_of(register, setup, progress, barrier) is :in_the_way
@@ -163,7 +169,7 @@ pub fn no_gain_sentence(register: Register, traces: [(Setup, Progress)], barrier
   } else if barrier.spot is :along(link)
       and stopped.all(((setup, progress)) => arrives_at(register, setup, progress.hoped, link.to)) {
     "There's another way to {section_name(register, link.to)}."
-  } else if not connected(register).has(barrier.spot.section()) {
+  } else if not on_routes.has(barrier.spot.section()) {
     "No connections lead to it from the start."
   } else {
     "Another barrier is in the way too."

@@ -11,7 +11,7 @@ fn verdict_of(register: Register) -> Text {
 
 fn no_gain_of(register: Register, barrier: Barrier) -> Text {
   traces = register.setups.map(setup => (setup, assess(register, setup)))
-  no_gain_sentence(register, traces, barrier)
+  no_gain_sentence(register, connected(register), traces, barrier)
 }
 
 fn effect_of_first(register: Register) -> Text {

@@ -1,11 +1,12 @@
 // What has to be fixed for each setup to finish, and for all of them together.
 import ./course { Course }
 import ./essentials { essentials, usable }
-import ./progress { Verdict, assess }
+import ./progress { Verdict, includes_ending }
 import ./ranking { with_fixed }
 import ./register { Id, Register, Setup }
 import ./retests { retests }
 import ./search { Choice, positions, search }
+import ./trace { trace }
 
 // With this many open barriers or fewer, the search always runs to its end.
 pub const most_always_searched = 20
@@ -154,6 +155,7 @@ fn merged(earlier: [Size], now: [Size]) -> List<Size> {
   Set.of(earlier.filter(it => still.has(it)) + now.sorted()).keys()
 }
 
+// The fixes are enough, so all that's left to ask is whether a tested route would finish.
 fn outcomes(register: Register, setups: [Setup], fixes: [Id]) -> List<Outcome> {
   before = Register { ..register, setups }
   after = with_fixed(before, fixes)
@@ -161,6 +163,10 @@ fn outcomes(register: Register, setups: [Setup], fixes: [Id]) -> List<Outcome> {
   setups.map(setup => Outcome {
     setup: setup.id,
     retests: taken.filter(it => it.setup == setup.id).map(it => it.section),
-    verdict: assess(after, setup).verdict,
+    verdict: if includes_ending(after, trace(after, setup, :tested_only)) {
+      :finishable
+    } else {
+      :unconfirmed
+    },
   })
 }

@@ -5,6 +5,7 @@ import ./model { after_fixing, all_plans, verdict }
 import ./planning_games {
   blocked_games, drawn_game, ferry_game, marked, minigame_game, names_of, pause_game, tower_game,
 }
+import ./progress { assess }
 import ./register { Barrier }
 
 fn own_plan(register: Register, setup: Size = 0) -> Plan {

@@ -17,6 +17,7 @@ pub data Found { fixes: List<Size>, is_shortest: Bool }
 type Search {
   courses: List<Course>,
   meets: List<List<Bool>>,
+  efforts: List<Int>,
   ways_in: List<List<Size>>,
   best: List<Size>,
   work: Int = 0,
@@ -49,7 +50,7 @@ fn Search.new(all: [Course], barriers: Size, known: [Size]) -> Search {
 
   // Whatever lets a setup finish lets through one that meets only some of its barriers. So the
   // hardest come first, and those that add nothing are left out.
-  var state = Search { courses: [], meets: [], ways_in, best: known }
+  var state = Search { courses: [], meets: [], efforts: [], ways_in, best: known }
   for course in all.sorted_by(it => -it.steps.sum(step => step.hurdles.size)) {
     met = course.steps.flat_map(step => step.hurdles.map(it => it.barrier))
     if state.meets.any(harder => met.all(barrier => harder[barrier])) { continue }
@@ -57,9 +58,16 @@ fn Search.new(all: [Course], barriers: Size, known: [Size]) -> Search {
     for barrier in met { meets[barrier] = true }
     state.courses.push(course)
     state.meets.push(meets)
+    state.efforts.push(effort(course))
   }
 
   state
+}
+
+// The work of going over a course once. Looking in a place for a setting is far quicker than a
+// step.
+fn effort(course: Course) -> Int {
+  course.steps.size + course.steps.sum(step => step.hurdles.sum(it => it.places.size)) / 8
 }
 
 // Makes a plan that keeps to these choices, and keeps it if it's the best yet. Returns a barrier to
@@ -72,11 +80,11 @@ fn Search.try_branch(edit self, choices: [Choice]) -> Size? {
   // Each cut is fixed whole before the next is found, so no two share a barrier.
   for at in 0..@courses.size {
     var run = @courses[at].play(is_fixed)
-    @work += @courses[at].steps.size
+    @work += @efforts[at]
     while not @courses[at].is_finished(run) {
       is_beyond = end_zone(@courses[at], @ways_in, choices, is_fixed, run.reached)
       cut = cut_before(@courses[at], is_beyond, choices, is_fixed, run)
-      @work += @courses[at].steps.size
+      @work += @efforts[at]
       fewest += 1
       if cut.is_empty() or fewest >= @best.size { return none }
       for barrier in cut { is_fixed[barrier] = true }
@@ -103,7 +111,7 @@ fn Search.drop_if_spare(edit self, edit is_fixed: List<Bool>, barrier: Size) {
   is_fixed[barrier] = false
   for at in 0..@courses.size {
     if not @meets[at][barrier] { continue }
-    @work += @courses[at].steps.size
+    @work += @efforts[at]
     if not @courses[at].is_finished(@courses[at].play(is_fixed)) {
       is_fixed[barrier] = true
       return

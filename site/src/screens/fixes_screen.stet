@@ -4,6 +4,7 @@ import ../parts/badges { EssentialBadge, WontFixBadge }
 import ../parts/fix_buttons { FixButtons }
 import ../parts/marks { Pip }
 import ../parts/preview_banner { PreviewBanner }
+import ../rules/progress { connected }
 import ../rules/ranking { Fix, rank }
 import ../rules/register { Id, Register }
 import ../viewing
@@ -17,6 +18,7 @@ pub view FixesScreen() {
   live counted = viewing.traces.filter(it => @only is none or it.setup.id == @only)
   live fixes = rank(viewing.shown, @counted.map(it => it.setup))
   live idle = @fixes.filter(fix => fix.unlocked() == 0)
+  live on_routes = connected(viewing.shown)
 
   <PreviewBanner/>
   <div class="with-aside">
@@ -60,6 +62,7 @@ pub view FixesScreen() {
               <p class="muted reason">
                 {no_gain_sentence(
                   viewing.shown,
+                  @on_routes,
                   @counted.map(it => (it.setup, it.progress)),
                   fix.barrier,
                 )}

@@ -9,6 +9,7 @@
 .fixes { margin: 0; padding: 0; list-style: none; counter-reset: fix }
 .fixes > li { display: flex; flex-wrap: wrap; justify-content: end; align-items: start; gap: 0.375rem; margin: 0; padding-block: 0.5rem; border-top: 1px solid var(--border) }
 ol.fixes > li::before { counter-increment: fix; content: counter(fix) "."; min-width: 1.75rem; color: var(--muted-foreground); font-weight: 600 }
+.long { content-visibility: auto; contain-intrinsic-height: auto 400rem; margin-inline: -0.25rem; padding-inline: 0.25rem }
 .barrier { flex: 1 1 14rem; min-width: 0 }
 .barrier small { display: block; color: var(--muted-foreground) }
 

@@ -15,6 +15,10 @@ import ../store
 import ../viewing
 import ../wording { spot_name }
 
+// A plan with more fixes is laid out only as it nears the window, since all of them together can
+// have thousands of rows.
+const most_laid_out = 100
+
 pub view PlansScreen() {
   live plans = plans_for(store.register)
 
@@ -103,7 +107,7 @@ view PlanDetails(register: Register, plan: Plan, title: Str) {
       <a href="?screen=trace" on.click={preview(plan)}>"See the preview on the map"</a>
     }
   </div>
-  <ol class="fixes">
+  <ol class="fixes" class.long={ids.size > most_laid_out}>
     for fix in plan.fixes {
       barrier = register.barrier(fix.barrier) else continue
       <li>
