@@ -1,27 +1,26 @@
 // The fixes that a setup can't finish without.
 import ./course { Course }
+import ./planning { all_usable_decide, is_essential, is_plan, is_usable, lets_finish }
 import ./register { Id, Register, Setup }
 
 // The barriers that a plan may use.
 pub fn usable(register: Register) -> List<Id> {
+  claim every id: Id { result.has(id) == is_usable(register, id) }
+
   register.barriers.filter(it => not it.is_fixed and not it.is_wont_fix).map(it => it.id)
 }
 
 // The barriers that every plan for this setup includes. There are none if it has no plan.
 pub fn essentials(register: Register, setup: Setup, course: Course) -> List<Id> {
-  all = usable(register)
-  if course.finishes_with([]) or not course.finishes_with(all) { return [] }
-
-  // A fix never shuts a way, so a barrier is essential just if all the others aren't enough.
-  var is_fixed = course.flags(all), found = List<Id>()
-  for at, barrier in register.barriers {
-    if not is_fixed[at] or not barrier.affects(setup) { continue }
-    is_fixed[at] = false
-    if not course.is_finished(course.play(is_fixed)) { found.push(barrier.id) }
-    is_fixed[at] = true
+  claim if course.is_of(register, setup) {
+    every id: Id { result.has(id) == is_essential(register, setup, id) }
   }
 
-  found
+  all = usable(register)
+  proof all_usable_decide(register, setup, all)
+  prove if lets_finish(register, setup, []) { is_plan(register, setup, []) }
+  if course.finishes_with([]) or not course.finishes_with(all) { return [] }
+  course.needed_of(all)
 }
 
 // Each essential barrier, with the names of the setups that it's essential for.
