@@ -6,6 +6,7 @@ import ./register { Id, Register, Setup }
 // The barriers that a plan may use.
 pub fn usable(register: Register) -> List<Id> {
   claim every id: Id { result.has(id) == is_usable(register, id) }
+  claim result.size + register.barriers.count(it => it.is_wont_fix) <= register.barriers.size
 
   register.barriers.filter(it => not it.is_fixed and not it.is_wont_fix).map(it => it.id)
 }

@@ -1,12 +1,19 @@
 // What has to be fixed for each setup to finish, and for all of them together.
 import ./course { Course }
 import ./essentials { essentials, usable }
-import ./progress { Verdict, includes_ending }
+import ./meaning { has_ending, has_route, is_path }
+import ./planning {
+  all_usable_decide, are_marks_to_lift, has_plan, has_plan_lifting, is_enough, is_essential,
+  is_lean_plan, is_plan, is_stuck, is_usable, lets_finish, more_fixes_finish, without,
+}
+import ./progress { Verdict, connected, includes_ending }
 import ./ranking { with_fixed }
-import ./register { Id, Register, Setup }
+import ./register { Id, Link, Register, Setup }
 import ./retests { retests }
 import ./search { Choice, positions, search }
 import ./trace { trace }
+
+part proofs/plans
 
 // With this many open barriers or fewer, the search always runs to its end.
 pub const most_always_searched = 20
@@ -34,9 +41,64 @@ pub data Plans { outlooks: List<Outlook>, together: Plan? }
 
 data Player { setup: Setup, course: Course, essentials: List<Id> }
 
+// The plan is enough for these setups, has nothing to spare, and says truly who needs each fix.
+pub spec fn is_plan_for(register: Register, setups: [Setup], plan: Plan) -> Bool {
+  fixes = plan.fixes.map(it => it.barrier)
+  is_lean_plan(register, setups, fixes) and every fix in plan.fixes {
+    every id: Id {
+      fix.needed_by.has(id) == any setup in setups {
+        setup.id == id and not lets_finish(register, setup, without(fixes, fix.barrier))
+      }
+    }
+  }
+}
+
+pub spec fn needs_its_plan(register: Register, setup: Setup) -> Bool {
+  has_route(register) and has_plan(register, setup) and not lets_finish(register, setup, [])
+}
+
+pub spec fn is_outlook_for(register: Register, setup: Setup, outlook: Outlook) -> Bool {
+  (outlook is :unmapped) == not has_route(register) and match outlook {
+    :needs_no_fixes => lets_finish(register, setup, [])
+    :unmapped => true
+    :planned(plan) => needs_its_plan(register, setup) and is_plan_for(register, [setup], plan)
+    :no_plan(marks) => not has_plan(register, setup) and are_marks_to_lift(register, setup, marks)
+  }
+}
+
 pub fn plans_for(register: Register) -> Plans {
+  claim result.outlooks.size == register.setups.size
+  claim if register.is_sound() {
+    every at, setup in register.setups { is_outlook_for(register, setup, result.outlooks[at]) }
+  }
+
+  claim if register.is_sound() {
+    setups = register.setups.filter(it => needs_its_plan(register, it))
+    match result.together {
+      some(plan) => setups.size >= 2 and is_plan_for(register, setups, plan)
+      none => setups.size < 2
+    }
+  }
+
+  if not includes_ending(register, connected(register)) {
+    return Plans { outlooks: register.setups.map(_ => Outlook.unmapped), together: none }
+  }
+
   var outlooks = List<Outlook>(), planned = List<Player>(), combined = List<Id>()
-  for setup in register.setups {
+  for at, setup in register.setups {
+    invariant outlooks.size == at
+    invariant if register.is_sound() { are_players(register, planned) }
+    invariant if register.is_sound() {
+      every place in 0..at {
+        is_outlook_for(register, register.setups[place], outlooks[place])
+      }
+    }
+
+    invariant if register.is_sound() {
+      planned.map(it => it.setup)
+        == register.setups[..at].filter(it => needs_its_plan(register, it))
+    }
+
     course = Course(register, setup)
     player = Player { setup, essentials: essentials(register, setup, course), course }
     outlook = outlook_for(register, player)
@@ -51,34 +113,70 @@ pub fn plans_for(register: Register) -> Plans {
   if planned.size < 2 { return Plans { outlooks, together: none } }
 
   // Starting from their own plans, the one for all is never longer than those combined.
-  known = trimmed(planned, Set.of(combined).keys())
+  known = trimmed(register, planned, Set.of(combined).keys())
   Plans { outlooks, together: plan_for(register, planned, known, most_work_together) }
 }
 
 fn outlook_for(register: Register, player: Player) -> Outlook {
+  proved require has_route(register)
+  claim if player.course.is_of(register, player.setup) {
+    is_outlook_for(register, player.setup, result)
+      and (result is :planned(_)) == needs_its_plan(register, player.setup)
+  }
+
   if player.course.finishes_with([]) { return :needs_no_fixes }
   unmarked = usable(register)
+  proof all_usable_decide(register, player.setup, unmarked)
   if player.course.finishes_with(unmarked) {
     return :planned(plan_for(register, [player], unmarked, most_work_alone))
   }
 
   marks = register.barriers.filter(it => it.is_wont_fix).map(it => it.id)
-  if not player.course.finishes_with(unmarked + marks) { return :unmapped }
-  :no_plan(trimmed([player], marks, along_with: unmarked))
+  proof fixing_all_opens_a_route(register, player.setup, unmarked + marks)
+  lifted = trimmed(register, [player], marks, along_with: unmarked)
+  proof if player.course.is_of(register, player.setup) {
+    trimmed_marks_are_to_lift(register, player.setup, unmarked, lifted)
+  }
+
+  :no_plan(lifted)
 }
 
 // `known` is some plan for these players.
 fn plan_for(register: Register, players: [Player], known: [Id], most_work: Int) -> Plan {
+  claim if are_players(register, players) {
+    is_plan_for(register, players.map(it => it.setup), result)
+  }
+
   (proposed, is_shortest) = proposal(register, players, known, most_work)
+  ids = checked(register, players, Set.of(proposed).keys())
+  Plan {
+    fixes: with_needs(register, players, ids),
+    outcomes: outcomes(register, players.map(it => it.setup), ids),
+    is_shortest,
+  }
+}
+
+// Checks what the search proposed, leaves out anything that's spare, and puts the rest in order.
+fn checked(register: Register, players: [Player], proposed: [Id]) -> List<Id> {
+  proved require proposed.all_distinct(id => id)
+  claim if are_players(register, players) {
+    is_lean_plan(register, players.map(it => it.setup), result)
+  }
+
   allowed = Set.of(usable(register))
-  if not proposed.all(id => allowed.has(id)) or not all_finish(players, proposed) {
+  if not proposed.all(id => allowed.has(id)) or not all_finish(register, players, proposed) {
     panic("the search finds a plan")
   }
 
-  ids = in_order_met(register, players, trimmed(players, Set.of(proposed).keys()))
-  fixes =
-    ids.map(barrier => PlannedFix { barrier, needed_by: failing_without(players, ids, barrier) })
-  Plan { fixes, outcomes: outcomes(register, players.map(it => it.setup), ids), is_shortest }
+  lean = trimmed(register, players, proposed)
+  turns = turns_met(register, players, lean)
+  spec unordered = lean
+  ordered = lean.sorted_by(id => turns[id])
+  proof if are_players(register, players) {
+    trimmed_plan_is_lean(register, players.map(it => it.setup), unordered, ordered)
+  }
+
+  ordered
 }
 
 fn proposal(
@@ -106,33 +204,76 @@ fn proposal(
   (found.fixes.map(at => register.barriers[at].id), found.is_shortest)
 }
 
-fn all_finish(players: [Player], fixes: [Id]) -> Bool {
+fn all_finish(register: Register, players: [Player], fixes: [Id]) -> Bool {
+  claim if are_players(register, players) {
+    result == is_enough(register, players.map(it => it.setup), fixes)
+  }
+
   players.all(it => it.course.finishes_with(fixes))
 }
 
 // Leaves out each of the fixes that the players can all do without.
-fn trimmed(players: [Player], fixes: [Id], along_with: [Id] = []) -> List<Id> {
+fn trimmed(register: Register, players: [Player], fixes: [Id], along_with: [Id] = []) -> List<Id> {
+  spec setups = players.map(it => it.setup)
+  spec is_given = are_players(register, players) and is_enough(register, setups, along_with + fixes)
+  claim result.size <= fixes.size and every id in result { fixes.has(id) }
+  claim if fixes.all_distinct(id => id) { result.all_distinct(id => id) }
+  claim if is_given { is_enough(register, setups, along_with + result) }
+  claim if is_given {
+    every id in result { is_needed(register, setups, along_with, result, id) }
+  }
+
   var kept: List<Id> = fixes
-  for fix in reverse fixes {
+  for at, fix in fixes {
+    invariant kept.size <= fixes.size and every id in kept { fixes.has(id) }
+    invariant if fixes.all_distinct(id => id) { kept.all_distinct(id => id) }
+    invariant if is_given { is_enough(register, setups, along_with + kept) }
+    invariant if is_given {
+      every id in fixes[..at] {
+        if kept.has(id) { is_needed(register, setups, along_with, kept, id) }
+      }
+    }
+
     others = kept.filter(it => it != fix)
-    if all_finish(players, others + along_with) { kept = others }
+    if all_finish(register, players, along_with + others) {
+      kept = others
+    } else {
+      proof if is_given {
+        too_few_shows_need(register, setups, along_with, kept, fix, along_with + others)
+      }
+    }
   }
 
   kept
 }
 
-fn failing_without(players: [Player], fixes: [Id], fix: Id) -> List<Id> {
-  others = fixes.filter(it => it != fix)
-  players.filter(it => not it.course.finishes_with(others)).map(it => it.setup.id)
+fn with_needs(register: Register, players: [Player], fixes: [Id]) -> List<PlannedFix> {
+  claim result.map(it => it.barrier) == fixes
+  claim if are_players(register, players) {
+    every fix in result {
+      every id: Id {
+        fix.needed_by.has(id) == any it in players {
+          it.setup.id == id and not lets_finish(register, it.setup, without(fixes, fix.barrier))
+        }
+      }
+    }
+  }
+
+  needs = players.map(it => (it.setup.id, it.course.needed_of(fixes)))
+  fixes.map(barrier => PlannedFix {
+    barrier,
+    needed_by: needs.filter(it => it.1.has(barrier)).map(it => it.0),
+  })
 }
 
-// Each fix stops some player once those before it are made. Of several that do, the one that has
-// been in the way the longest comes first, and then the one that was recorded first.
-fn in_order_met(register: Register, players: [Player], fixes: [Id]) -> List<Id> {
+// Numbers the fixes so that each stops some player once those before it are made. Of several that
+// do, the one that has been in the way the longest comes first, and then the one that was recorded
+// first.
+fn turns_met(register: Register, players: [Player], fixes: [Id]) -> Map<Id, Int> {
   is_planned = players[0].course.flags(fixes)
   var is_fixed = players[0].course.flags([]), met = List<Size>()
-  var runs = players.map(it => it.course.play(is_fixed)), order = List<Id>()
-  for _ in fixes {
+  var runs = players.map(it => it.course.play(is_fixed)), turns = Map<Id, Int>()
+  for turn in 0..fixes.size {
     var stopping = List<Size>()
     for at, player in players {
       player.course.play_on(is_fixed, edit runs[at])
@@ -144,10 +285,10 @@ fn in_order_met(register: Register, players: [Player], fixes: [Id]) -> List<Id> 
     // Until all the fixes are made some player fails, and a fix that's left has to be the reason.
     next = met.first() else panic("a plan with nothing to spare is met to its end")
     is_fixed[next] = true
-    order.push(register.barriers[next].id)
+    turns[register.barriers[next].id] = turn
   }
 
-  order
+  turns
 }
 
 fn merged(earlier: [Size], now: [Size]) -> List<Size> {
