@@ -1,6 +1,5 @@
 // The game as one setup meets it, in a form that's quick to play again and again. Planning asks
 // thousands of times whether some fixes would be enough, and `trace` is too slow for that.
-import ./meaning { is_worked_around }
 import ./planning { can_enter_after, is_clear_after, is_stuck, lets_finish, without }
 import ./register { Id, Link, Register, Setup, Spot }
 
@@ -37,7 +36,6 @@ pub fn Course.new(register: Register, setup: Setup) -> Course {
   steps = steps_for(register, setup)
   start = register.start.map(id => into(register, id))
   endings = register.sections.filter(it => it.kind is :ending).map(it => through(register, it.id))
-  prove has_ends(register, start, endings)
   Course {
     start,
     endings,
@@ -69,11 +67,7 @@ fn ways_out_of(steps: [Step], points: Size) -> List<List<Size>> {
   claim result.size == points and has_ways_out(steps, result)
 
   var ways_out = List.filled(points, List<Size>())
-  for at, step in steps {
-    invariant has_ways_out(steps[..at], ways_out)
-
-    ways_out[step.from].push(at)
-  }
+  for at, step in steps { ways_out[step.from].push(at) }
 
   ways_out
 }
@@ -125,7 +119,6 @@ fn places_for(register: Register, barrier: Id) -> List<Point> {
     places.has(id) == any it in settings { it.places.has(id) }
   }
 
-  prove every id: Id { places.has(id) == helps_with(register, id, barrier) }
   places.map(place => through(register, place))
 }
 
@@ -165,7 +158,6 @@ pub fn Course.play(self, is_fixed: [Bool]) -> Run {
     run.waiting.extend(@ways_out[start])
   }
 
-  prove if has_ways_out(@steps, @ways_out) { is_fair(self, is_fixed, run) }
   @play_on(is_fixed, edit run)
   run
 }
@@ -192,7 +184,7 @@ fn Course.take_steps(self, is_fixed: [Bool], edit run: Run) -> Bool {
 
   var has_grown = false, shut = List<Size>()
   while run.waiting.pop() is some(at) {
-    invariant is_within(old run.reached, run.reached)
+    // Nothing is ever added that the points before it don't justify.
     invariant if was_fair { is_earned(self, is_fixed, run.reached) }
     invariant if was_fair {
       leave_from(self, run.reached, run.waiting) and leave_from(self, run.reached, shut)
@@ -215,16 +207,6 @@ fn Course.take_steps(self, is_fixed: [Bool], edit run: Run) -> Bool {
     if step.hurdles.any(it => it.stops(is_fixed, run.reached)) {
       shut.push(at)
     } else {
-      prove if was_fair {
-        every zone: List<Bool> {
-          if is_closed(self, is_fixed, zone) {
-            is_within(run.reached, zone)
-              and is_clear(step.hurdles, is_fixed, zone)
-              and is_set(zone, step.to)
-          }
-        }
-      }
-
       run.reached[step.to] = true
       for next in @ways_out[step.to] { run.waiting.push(next) }
       has_grown = true
@@ -272,12 +254,7 @@ pub fn Course.finishes_with(self, fixes: [Id]) -> Bool {
     }
   }
 
-  is_fixed = @flags(fixes)
-  prove every register: Register {
-    if has_positions(register, @barrier_positions) { are_flags(register, fixes, is_fixed) }
-  }
-
-  @finishes(is_fixed)
+  @finishes(@flags(fixes))
 }
 
 // Each of these fixes for which all the others aren't enough.

@@ -1,6 +1,6 @@
 // The fixes that a setup can't finish without.
 import ./course { Course }
-import ./planning { all_usable_decide, is_essential, is_plan, is_usable, lets_finish }
+import ./planning { all_usable_decide, is_essential, is_usable }
 import ./register { Id, Register, Setup }
 
 // The barriers that a plan may use.
@@ -19,7 +19,6 @@ pub fn essentials(register: Register, setup: Setup, course: Course) -> List<Id> 
 
   all = usable(register)
   proof all_usable_decide(register, setup, all)
-  prove if lets_finish(register, setup, []) { is_plan(register, setup, []) }
   if course.finishes_with([]) or not course.finishes_with(all) { return [] }
   course.needed_of(all)
 }

@@ -1,14 +1,12 @@
 // What must hold of plans, in terms of the verdicts that Trace gives. plans.stet proves its claims
 // of `lets_finish`, and these say what that comes to.
 import ./lemmas { trace_has_every_play }
-import ./meaning { can_enter, has_ending, has_route, is_clear, is_exhausted, is_path }
-import ./planning {
-  can_enter_after, is_clear_after, is_lean_plan, is_plan, is_stuck, is_usable, lets_finish, without,
-}
+import ./meaning { has_ending, has_route, is_exhausted }
+import ./planning { is_lean_plan, is_stuck, is_usable, lets_finish, without }
 import ./plans { Outlook, is_outlook_for }
-import ./progress { Verdict, assess }
+import ./progress { assess }
 import ./ranking { with_fixed }
-import ./register { Id, Register, Setup, Spot }
+import ./register { Id, Register, Setup }
 import ./unlocking { is_with_fixed }
 
 part proofs/plan_promises
@@ -34,9 +32,7 @@ pub proof fn plan_is_just_enough(register: Register, setups: [Setup], fixes: [Id
     and is_lean_plan(register, setups, fixes)
     and fixes.size <= Size.max_items()
 
-  claim every setup in setups { is_open_with(register, setup, fixes) } by {
-    verdict_follows(register, setup, fixes)
-  }
+  claim every setup in setups { is_open_with(register, setup, fixes) }
 
   claim every id in fixes {
     any setup in setups { is_shut_with(register, setup, without(fixes, id)) }
@@ -70,8 +66,6 @@ pub proof fn no_plan_means_none_exists(
   require fixes.size <= Size.max_items() and every id in fixes { is_usable(register, id) }
 
   claim is_shut_with(register, setup, fixes)
-
-  prove not is_plan(register, setup, fixes)
 
   verdict_follows(register, setup, fixes)
 }

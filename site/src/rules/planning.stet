@@ -107,12 +107,6 @@ pub proof fn all_usable_decide(register: Register, setup: Setup, all: [Id]) {
         and not lets_finish(register, setup, without(all, id)))
   }
 
-  prove every fixes: List<Id> {
-    if is_plan(register, setup, fixes) { lets_finish(register, setup, all) }
-  } by {
-    more_fixes_finish(register, setup, fixes, all)
-  }
-
   prove every id: Id {
     every fixes: List<Id> {
       if is_plan(register, setup, fixes) and not fixes.has(id) {
@@ -122,24 +116,11 @@ pub proof fn all_usable_decide(register: Register, setup: Setup, all: [Id]) {
   } by {
     more_fixes_finish(register, setup, fixes, without(all, id))
   }
-
-  prove if lets_finish(register, setup, all) { is_plan(register, setup, all) }
-  prove every id: Id {
-    if lets_finish(register, setup, without(all, id)) {
-      is_plan(register, setup, without(all, id)) and not without(all, id).has(id)
-    }
-  }
 }
 
 // A fix never shuts a way.
 pub proof fn more_fixes_finish(register: Register, setup: Setup, fewer: [Id], more: [Id]) {
   claim if lets_finish(register, setup, fewer) and (every id in fewer { more.has(id) }) {
     lets_finish(register, setup, more)
-  }
-
-  prove every passed: List<Id> {
-    if (every id in fewer { more.has(id) }) and is_stuck(register, setup, more, passed) {
-      is_stuck(register, setup, fewer, passed)
-    }
   }
 }

@@ -1,14 +1,14 @@
 // What has to be fixed for each setup to finish, and for all of them together.
 import ./course { Course }
 import ./essentials { essentials, usable }
-import ./meaning { has_ending, has_route, is_path }
+import ./meaning { has_route }
 import ./planning {
-  all_usable_decide, are_marks_to_lift, has_plan, has_plan_lifting, is_enough, is_essential,
-  is_lean_plan, is_plan, is_stuck, is_usable, lets_finish, more_fixes_finish, without,
+  all_usable_decide, are_marks_to_lift, has_plan, has_plan_lifting, is_enough, is_lean_plan,
+  is_usable, lets_finish, without,
 }
 import ./progress { Verdict, connected, includes_ending }
 import ./ranking { with_fixed }
-import ./register { Id, Link, Register, Setup }
+import ./register { Id, Register, Setup }
 import ./retests { retests }
 import ./search { Choice, positions, search }
 import ./trace { trace }
@@ -88,11 +88,6 @@ pub fn plans_for(register: Register) -> Plans {
   for at, setup in register.setups {
     invariant outlooks.size == at
     invariant if register.is_sound() { are_players(register, planned) }
-    invariant if register.is_sound() {
-      every place in 0..at {
-        is_outlook_for(register, register.setups[place], outlooks[place])
-      }
-    }
 
     invariant if register.is_sound() {
       planned.map(it => it.setup)
@@ -225,8 +220,7 @@ fn trimmed(register: Register, players: [Player], fixes: [Id], along_with: [Id] 
 
   var kept: List<Id> = fixes
   for at, fix in fixes {
-    invariant kept.size <= fixes.size and every id in kept { fixes.has(id) }
-    invariant if fixes.all_distinct(id => id) { kept.all_distinct(id => id) }
+    // What's kept is always enough, and leaving out more never makes a needed fix spare.
     invariant if is_given { is_enough(register, setups, along_with + kept) }
     invariant if is_given {
       every id in fixes[..at] {

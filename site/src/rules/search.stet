@@ -5,7 +5,7 @@
 // one, so cuts that share no barrier call for a fix each.
 //
 // Nothing here is proved, and plans.stet checks what it finds. Barriers go by their positions.
-import ./course { Course, Hurdle, Point, Run }
+import ./course { Course, Hurdle, Run }
 
 pub type Choice = undecided | chosen | ruled_out
 

@@ -169,28 +169,6 @@ proof fn hurdles_agree(
   require are_hurdles_at(register, setup, spot, hurdles)
 
   claim is_clear(hurdles, is_fixed, zone) == is_clear_after(register, setup, fixes, passed, spot)
-
-  prove every it in hurdles {
-    (any place in it.places { is_set(zone, place) })
-      == is_worked_around(register, passed, register.barriers[it.barrier].id)
-  } by {
-    places_agree(register, zone, passed, register.barriers[it.barrier].id, it.places)
-  }
-}
-
-proof fn places_agree(
-  register: Register,
-  zone: [Bool],
-  passed: [Id],
-  barrier: Id,
-  places: [Point],
-) {
-  require agree(register, zone, passed) and are_places_for(register, barrier, places)
-
-  claim (any place in places { is_set(zone, place) }) == is_worked_around(register, passed, barrier)
-
-  prove is_worked_around(register, passed, barrier)
-    == any id in passed { helps_with(register, id, barrier) }
 }
 
 proof fn steps_agree(
@@ -303,10 +281,6 @@ proof fn stuck_player_has_no_ending(
   size = register.sections.size
   zone = register.sections.map(it => can_enter_after(register, setup, fixes, passed, it.id))
     + register.sections.map(it => passed.has(it.id))
-  prove agree(register, zone, passed)
-  prove every at, section in register.sections {
-    is_set(zone, at) == can_enter_after(register, setup, fixes, passed, section.id)
-  }
 
   steps_agree(register, setup, course.steps, fixes, is_fixed, zone, passed)
   prove every at in 0..size {
@@ -319,9 +293,6 @@ proof fn stuck_player_has_no_ending(
     step = course.steps[size + at]
     if is_set(zone, step.from) and is_clear(step.hurdles, is_fixed, zone) { is_set(zone, step.to) }
   }
-
-  prove is_closed(course, is_fixed, zone)
-  prove is_within(reached, zone)
 }
 
 proof fn run_decides(

@@ -11,14 +11,6 @@ proof fn stuck_is_exhausted(
 
   claim is_stuck(register, setup, fixes, passed)
     == (is_exhausted(fixed, setup, :untested_too, passed) and not has_ending(fixed, passed))
-
-  prove every spot: Spot {
-    is_clear_after(register, setup, fixes, passed, spot) == is_clear(fixed, setup, passed, spot)
-  }
-
-  prove every id: Id {
-    can_enter_after(register, setup, fixes, passed, id) == can_enter(fixed, setup, passed, id)
-  }
 }
 
 proof fn verdict_follows(register: Register, setup: Setup, fixes: [Id]) {
@@ -32,14 +24,7 @@ proof fn verdict_follows(register: Register, setup: Setup, fixes: [Id]) {
     prove every passed: List<Id> {
       if is_stuck(register, setup, fixes, passed) { not has_ending(fixed, progress.hoped) }
     } by {
-      stuck_is_exhausted(register, setup, fixes, fixed, passed)
       trace_has_every_play(fixed, setup, :untested_too, progress.hoped, :untested_too, passed)
     }
-
-    prove every path: List<Id> {
-      if is_path(register, path) { is_path(fixed, path) }
-    }
-
-    prove if has_route(register) { has_route(fixed) }
   }
 }

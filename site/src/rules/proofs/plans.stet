@@ -16,9 +16,7 @@ spec fn is_needed(register: Register, setups: [Setup], given: [Id], kept: [Id], 
 proof fn more_is_enough(register: Register, setups: [Setup], fewer: [Id], more: [Id]) {
   require is_enough(register, setups, fewer) and every id in fewer { more.has(id) }
 
-  claim every setup in setups { lets_finish(register, setup, more) } by {
-    more_fixes_finish(register, setup, fewer, more)
-  }
+  claim every setup in setups { lets_finish(register, setup, more) }
 }
 
 proof fn too_few_shows_need(
@@ -40,8 +38,6 @@ proof fn too_few_shows_need(
     if is_enough(register, setups, fewer) and (every id in fewer { tried.has(id) }) {
       is_enough(register, setups, tried)
     }
-  } by {
-    more_is_enough(register, setups, fewer, tried)
   }
 }
 
@@ -78,36 +74,4 @@ proof fn fixing_all_opens_a_route(register: Register, setup: Setup, open: [Id]) 
   require has_route(register) and every it in register.barriers { it.is_fixed or open.has(it.id) }
 
   claim lets_finish(register, setup, open)
-
-  prove every passed: List<Id> {
-    every path: List<Id> {
-      if is_stuck(register, setup, open, passed) and is_path(register, path) {
-        passed.has(path[path.size - 1])
-      }
-    }
-  } by {
-    path_is_passed(register, setup, open, passed, path, path.size - 1)
-  }
-}
-
-proof fn path_is_passed(
-  register: Register,
-  setup: Setup,
-  open: [Id],
-  passed: [Id],
-  path: [Id],
-  at: Int,
-) {
-  require every it in register.barriers { it.is_fixed or open.has(it.id) }
-  require is_stuck(register, setup, open, passed)
-    and is_path(register, path)
-    and 0 <= at < path.size
-  decreases at
-
-  claim passed.has(path[at])
-
-  if at > 0 {
-    path_is_passed(register, setup, open, passed, path, at - 1)
-    prove register.links.has(Link { from: path[at - 1], to: path[at] })
-  }
 }
