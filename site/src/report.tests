@@ -1,6 +1,6 @@
 import ./rules/fixtures { add_barrier, add_setting, along, game, random_games, untest }
 import ./rules/model { verdict, walked }
-import ./rules/planning_games { marked }
+import ./rules/planning_games { drawn_game, marked }
 import ./sample { sample }
 
 test "the report has each setup's verdict, what's untested and the ranking" {
@@ -80,6 +80,14 @@ test "the report says which marks leave a setup with no plan" {
     "Barriers that are marked “Won't fix” close every route. It would have a plan if the mark came off this one:",
     "- “Half a second to parry” (Won't fix) (Keeper's duel)",
   ]
+}
+
+test "a plan whose search was cut short says that a shorter one may exist, and no other does" {
+  set_time_limit(120s)
+  lines = plans_part(drawn_game(0, 150, 8))
+  expect lines[0].starts_with("### All together") and lines[1].contains("A shorter plan may exist")
+  expect lines.count(line => line.contains("may exist")) == 1
+  expect lines.count(line => line == "No plan is shorter.") == 10
 }
 
 test "the report doesn't say that a barred way back stops anyone" {
