@@ -8,7 +8,7 @@ It's written in Stet, whose pages are experimental. It has been tried only in Ch
 a real screen reader.
 
     stet run --watch    # serves it at http://127.0.0.1:8080, and needs Node 22.15 or later
-    stet test
+    stet test           # with --scripts, it also times Plans and Fixes in Chromium
     stet prove
     stet release        # writes the site to site/dist, which works from any folder of any host
 
@@ -84,13 +84,18 @@ A *plan* for some setups is a set of open barriers that, once all fixed, would l
 - Each setup that can't finish gets a plan with the fewest fixes. If two or more have one, so do all
   of those together, and each fix there names the setups that would fail without it.
 - A plan is enough, and has nothing to spare. The same register always gives the same one.
-- Where the search would be too slow, a plan says that a shorter one may exist. That never happens
-  with 20 open barriers or fewer, or when every fix in it is essential.
+- **The search has a limit,** of about 1 million steps for one setup and 5 million for all together,
+  where a step is one look at a section or a connection. In a game of 150 sections, that's playing
+  it through some 3,000 or 15,000 times. A plan whose search reached the limit says that a shorter
+  one may exist. With 20 open barriers or fewer there's no limit, and a plan whose fixes are all
+  essential needs no search. In random games of 36 sections no plan reached it. At 150 sections and
+  10 setups, a setup's own plan hardly ever did, and the plan for all did about half the time.
 - Fixes are listed as they're met: once those above it are made, each is under "Stopped by" for one
   of the plan's setups.
 - For each of its setups, a plan lists the tests that its fixes would take, and the verdict once
   those are redone. A section that was never tested isn't a retest, so isn't listed.
-- **Preview plan** previews just those fixes. Plans, and what's essential, never follow a preview.
+- **Preview plan** previews just those fixes, in place of any others. Plans, and what's essential,
+  never follow a preview.
 
 A barrier is *essential* for a setup that has a plan if every plan for it, however long, includes
 that barrier. Plans and Fixes name all such setups, whichever one is being looked at.
@@ -98,7 +103,10 @@ that barrier. Plans and Fixes name all such setups, whichever one is being looke
 **Won't fix** marks an open barrier that no plan may use.
 
 - It still stops players, keeps its score and can be previewed. Marking it takes no test, and
-  marking it fixed clears the mark. Older registers open with none.
+  marking it fixed clears the mark. Older registers open with none, and a file in which a barrier
+  is both fixed and marked is refused.
+- The mark goes on from a plan or from the barrier's form. It comes off in that form, or at the foot
+  of Plans, which lists every marked barrier.
 - A setup is said to have no plan only if none exists. Plans then names marked barriers that would
   give it one if their marks came off, with none to spare, and leaves it out of the plan for all.
 - In Register its status is "Won't fix" in place of "Open", but it counts as one of its section's
@@ -126,6 +134,20 @@ These are proved of retests, in [retest_promises.stet](site/src/rules/retest_pro
    showed,** but for the order of its lists. That's proved of one fix, and only tested of several.
 6. **No fix turns a verdict into "Can't finish".**
 
+These are proved of plans, in [plans.stet](site/src/rules/plans.stet) and
+[plan_promises.stet](site/src/rules/plan_promises.stet).
+[planning.stet](site/src/rules/planning.stet) defines what a plan is.
+
+7. **A plan is enough and has nothing to spare.** With all its fixes, none of its setups is at
+   "Can't finish", and without any one, some setup is.
+8. **No plan includes a fixed or "Won't fix" barrier.**
+9. **A setup is said to have no plan only if none exists.** The marks that are then named would give
+   it one, and none of them is spare.
+
+The search itself isn't proved. That what it finds is enough, and uses no fixed or marked barrier, is
+checked on every call by proved code, which panics otherwise. **That a plan is the shortest is only
+tested,** against trying every set of barriers in small games.
+
 ### What else is proved
 
 **Of a trace:**
@@ -148,9 +170,19 @@ These are proved of retests, in [retest_promises.stet](site/src/rules/retest_pro
   opens. No fix takes a section away.
 - A fix's score, the setups that gain, "Passable once retested", "Open, pending tests" and whether
   it ends a "Can't finish" are just what fixing that barrier alone would change, if its retests pass.
-- The register that a preview shows has the chosen barriers fixed, and no other difference.
+- The register that a preview shows has the chosen barriers fixed and unmarked, and no other
+  difference.
 - The list of what's untested has every untested section for every setup, and no tested one. Each
   has the right access, and the right count of what it would make passable, and is in that order.
+
+**Of plans:**
+
+- A setup gets a plan just when it can't finish and a plan exists, and is said to need no fixes or to
+  have no route mapped just when that's so.
+- There's a plan for all together just when two or more setups have their own, and it's for just
+  those. Each fix's "Needed by" has just the setups that would fail without it.
+- The barriers that are found essential for a setup are just those in every plan for it. Gathering
+  those setups' names for each barrier is only tested.
 
 **Of edits** ([facts.stet](site/src/rules/facts.stet)) **and files:**
 
@@ -167,8 +199,8 @@ These are proved of retests, in [retest_promises.stet](site/src/rules/retest_pro
 
 - They're about the functions in rules/, and say nothing of what a view draws, or of whether it
   passes a function the register, the setup and the trace that belong together.
-- Those about scores, gains, a test's access and count, retests and what an edit does are for a
-  register with no repeats or loose ends. Edits, files and previews are proved to keep it so, but
+- Those about scores, gains, plans, a test's access and count, retests and what an edit does are for
+  a register with no repeats or loose ends. Edits, files and previews are proved to keep it so, but
   undo isn't.
 - They don't say that a call never panics, or that any call but a trace ends.
 
@@ -178,8 +210,13 @@ with a [slow model](site/src/rules/model.tests) of a player, as are the settings
 name and their counts of closed and unconnected sections. Also only tested are the order of fixes
 that still tie, that an edit keeps the lists in order, the map's layout, keeping the focus in view,
 the forms, choosing a preview, saving, undo, downloading and opening files, and the report's
-escaping. That saved work outlasts a killed browser was tried by hand, and has no test.
-The largest game that's tested has 150 sections, 298 barriers and 10 setups.
+escaping. So are the order of a plan's fixes, its retests and the verdict after them, when it says
+that a shorter one may exist, and that "Won't fix" takes no test. That saved work outlasts a killed
+browser was tried by hand, and has no test.
+
+The largest games that are tested have 150 sections, 300 barriers and 10 setups.
+[test/speed.mjs](test/speed.mjs) times four of them in Chromium, and fails if Plans takes over
+2 seconds, or Fixes about three times as long as it does now. Plans takes 0.4 to 0.9 seconds.
 
 **These are checked at run time:** that a file or the saved text has no repeats or loose ends, or
 else it's refused, and that a form is filled in, with a name that isn't taken. A file's names aren't
@@ -215,13 +252,16 @@ checked.
 ## The code
 
 In site/src, rules/ has the register and all that's worked out from it, with no vars or views. Its
-meaning.stet, unlocking.stet and facts.stet define what's proved, and lemmas.stet and proofs/ have
-the steps. None of those runs. Every edit goes through `apply` in changes.stet, which takes the tests
-that retests.stet picks. store.stet saves and undoes, and viewing.stet has what's chosen and
-previewed. The views are in screens/, map/, forms/ and parts/, and wording.stet has the sentences
-that explain a trace. A new field in a form needs a line from forms/follow.stet.
+meaning.stet, unlocking.stet, planning.stet and facts.stet define what's proved, and lemmas.stet and
+proofs/ have the steps. None of those runs. Every edit goes through `apply` in changes.stet, which
+takes the tests that retests.stet picks. plans.stet checks and orders what search.stet finds, and
+both play on the quick form of the game in course.stet, which is proved to agree with a trace.
+store.stet saves and undoes, and viewing.stet has what's chosen and previewed. The views are in
+screens/, map/, forms/ and parts/, and wording.stet and plan_wording.stet have the sentences that
+explain a trace and a plan. A new field in a form needs a line from forms/follow.stet.
 
 It uses Stet's look, data tables, zoomable frame, undo, uploads, icons, dialogs, toasts, tabs, menus,
 tooltips, shortcuts and MultiSelect. It leaves out extra/panes, since the map scales to its column
 and the columns stack on a phone, and extra/sortable, since every order here is worked out. The
-ranking is a list and not a data table, since its order is the point and its rows are paragraphs.
+ranking and the plans are lists and not data tables, since their order is the point and their rows
+are paragraphs.
