@@ -87,6 +87,11 @@ pub fn rank(register: Register, setups: [Setup]) -> List<Fix> {
   var fixes =
     register.barriers.filter(it => not it.is_fixed).map(it => fix_for(register, baselines, it))
   fixes.sort_by(fix => (-fix.unlocked(), -fix.endings()))
+  prove every at in 1..fixes.size {
+    fixes[at - 1].unlocked() != fixes[at].unlocked()
+      or fixes[at - 1].endings() >= fixes[at].endings()
+  }
+
   fixes
 }
 
