@@ -76,6 +76,21 @@ the barrier.
 **Untested sections count in full in a fix's score,** so a fix that's mostly hope can outrank a sure
 one. Fixes shows the two kinds apart.
 
+## Duplicating a setup
+
+**Duplicate** is above the list of setups on Trace, for the chosen one, and in each setup's row in
+Register. It opens the form for a new setup, with the original's limits, and its name followed by
+"copy", or else by the first of "copy 2", "copy 3" and so on that's free. Saving adds the copy last,
+chooses it on Trace, and says how many tested sections it starts with. From then on, nothing ties
+the two together.
+
+- **The copy starts with the tests that the original would keep if it were given the copy's limits.**
+  With the same limits, that's all of them. With a limit that the original lacks, it's none, and the
+  form warns of that. If taking a limit off brings a setting into reach for a barrier that stopped
+  the original, the copy needs its own test of that barrier's section, and the page names it.
+- It's made from the original as that is when the form is saved, and never from a preview. If the
+  original has been deleted by then, the form says so, and the copy starts with no tests.
+
 ## Plans
 
 A *plan* for some setups is a set of open barriers that, once all fixed, would leave none of them at
@@ -93,7 +108,8 @@ A *plan* for some setups is a set of open barriers that, once all fixed, would l
 - Fixes are listed as they're met: once those above it are made, each is under "Stopped by" for one
   of the plan's setups.
 - For each of its setups, a plan lists the tests that its fixes would take, and the verdict once
-  those are redone. A section that was never tested isn't a retest, so isn't listed.
+  those are redone. A section that was never tested isn't a retest, so isn't listed. If that verdict
+  is "Not confirmed", the plan says that it's because other sections are still untested.
 - **Preview plan** previews just those fixes, in place of any others. Plans, and what's essential,
   never follow a preview.
 
@@ -246,6 +262,8 @@ checked.
 - A browser keeps one register, which its tabs share. An open form follows their changes, and if two
   of them change the same field, the later save wins. Undo goes back 200 steps, and is cleared by a
   reload or by another tab's change.
+- A form's Save and Cancel stay in view, along with any reason why it can't be saved, and its fields
+  scroll above them.
 - The browser asks before a reload or a closed tab loses a half-filled form, or changes that it had
   no room to save.
 
