@@ -4,13 +4,14 @@ import ./lemmas { differs_in_tests, tests_decide_no_retest }
 import ./register { Barrier, Demand, Id, Link, Register, Section, Setting, Setup, Workaround }
 import ./retests { Retest, retests }
 
-// A `put` adds a record, or replaces the one that has its id.
+// A `put` adds a record, or replaces the one that has its id. A `copy` only ever adds one.
 pub type Change =
   | rename_game(Text)
   | put_section(section: Section, entries: List<Id>, exits: List<Id>, is_start: Bool)
   | put_barrier(barrier: Barrier, settings: List<Id>)
   | put_setting(setting: Setting, barriers: List<Id>)
   | put_setup(id: Id, name: Text, limits: List<Demand>)
+  | copy_setup(original: Id, id: Id, name: Text, limits: List<Demand>)
   | remove_section(Id)
   | remove_barrier(Id)
   | remove_setting(Id)
@@ -21,6 +22,20 @@ pub type Change =
 
 spec fn is_tested(setups: [Setup], setup: Id, section: Id) -> Bool {
   any it in setups { it.id == setup and it.tested.has(section) }
+}
+
+// The setup that the change makes a copy of.
+pub fn Change.original(self) -> Id? {
+  if self is :copy_setup(original, _, _, _) { original } else { none }
+}
+
+// Someone has said that this setup was tested here, or that its original was.
+spec fn is_vouched_for(setups: [Setup], change: Change, setup: Id, section: Id) -> Bool {
+  is_tested(setups, setup, section)
+    or change == :set_tested(setup, section, true)
+    or (change is :copy_setup(original, id, _, _)
+      and id == setup
+      and is_tested(setups, original, section))
 }
 
 // The change names the barrier, or takes away the section or the connection that it's on.
@@ -49,7 +64,7 @@ pub fn apply(edit register: Register, change: Change) -> ignorable List<Retest> 
       says(register, fact)
         == (is_meant(old register, change, fact)
           and is_grounded(register, fact)
-          and not is_due_again(old register, register, fact))
+          and not is_due_again(old register, register, change.original(), fact))
     }
   }
 
@@ -86,8 +101,7 @@ pub fn apply(edit register: Register, change: Change) -> ignorable List<Retest> 
   // A section only becomes tested when someone says that it was.
   claim every setup in register.setups {
     every section in setup.tested {
-      is_tested(old register.setups, setup.id, section)
-        or change == :set_tested(setup.id, section, true)
+      is_vouched_for(old register.setups, change, setup.id, section)
     }
   }
 
@@ -101,9 +115,9 @@ pub fn apply(edit register: Register, change: Change) -> ignorable List<Retest> 
   }
 
   spec made = register
-  taken = retests(before, register)
+  taken = retests(before, register, original: change.original())
   take_away(edit register, taken)
-  proof tests_decide_no_retest(before, made, register)
+  proof tests_decide_no_retest(before, change.original(), made, register)
   taken
 }
 
@@ -130,10 +144,7 @@ spec fn is_made(before: Register, change: Change, after: Register) -> Bool {
       and every fact: Fact { says(after, fact) == is_meant(before, change, fact) }
   })
     and every setup in after.setups {
-      every section in setup.tested {
-        is_tested(before.setups, setup.id, section)
-          or change == :set_tested(setup.id, section, true)
-      }
+      every section in setup.tested { is_vouched_for(before.setups, change, setup.id, section) }
     }
 }
 
@@ -148,6 +159,7 @@ fn make(edit register: Register, change: Change) {
     :put_barrier(barrier, settings) => put_barrier(edit register, barrier, settings)
     :put_setting(setting, barriers) => put_setting(edit register, setting, barriers)
     :put_setup(id, name, limits) => put_setup(edit register, id, name, limits)
+    :copy_setup(original, id, name, limits) => copy_setup(edit register, original, id, name, limits)
     :remove_section(id) => register.sections.retain(it => it.id != id)
     :remove_barrier(id) => register.barriers.retain(it => it.id != id)
     :remove_setting(id) => register.settings.retain(it => it.id != id)
@@ -207,6 +219,15 @@ fn put_setup(edit register: Register, id: Id, name: Str, chosen: [Demand]) {
   } else {
     register.setups.push(Setup { id, name, limits, tested: [] })
   }
+}
+
+// An exact copy is then edited, so that changing its limits costs the tests that it always does.
+fn copy_setup(edit register: Register, original: Id, id: Id, name: Str, chosen: [Demand]) {
+  claim is_made(old register, :copy_setup(original, id, name, chosen), register)
+
+  if register.setup(id) is not none { return }
+  if register.setup(original) is some(setup) { register.setups.push(Setup { ..setup, id }) }
+  put_setup(edit register, id, name, chosen)
 }
 
 fn set_fixed(edit register: Register, id: Id, is_fixed: Bool) {

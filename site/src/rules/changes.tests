@@ -42,6 +42,32 @@ test "a setup keeps its tests unless it gains a limit" {
   expect register.setups == [Setup { id: 1, name: "One hand", limits: [:two_hands], tested: [] }]
 }
 
+test "a copy comes last, and has its original's tests unless it gains a limit" {
+  before = game([(1, 2)], 2)
+  var register = copy before
+  apply(edit register, :copy_setup(1, 2, "Same", [:hearing]))
+  apply(edit register, :copy_setup(1, 3, "Fewer", []))
+  apply(edit register, :copy_setup(1, 4, "More", [:speech, :hearing]))
+  expect register == Register {
+    ..before,
+    setups: [
+      before.setups[0],
+      Setup { id: 2, name: "Same", limits: [:hearing], tested: [1, 2] },
+      Setup { id: 3, name: "Fewer", limits: [], tested: [1, 2] },
+      Setup { id: 4, name: "More", limits: [:hearing, :speech], tested: [] },
+    ],
+  }
+}
+
+test "a copy of a setup that has gone has no tests, and a copy never replaces a setup" {
+  var register = game([(1, 2)], 2)
+  apply(edit register, :copy_setup(9, 2, "Orphan", [:hearing]))
+  expect register.setups[1] == Setup { id: 2, name: "Orphan", limits: [:hearing], tested: [] }
+  before = copy register
+  apply(edit register, :copy_setup(1, each(1, 2), "Again", []))
+  expect register == before
+}
+
 test "Won't fix changes nothing else, a fix clears it, and a fixed barrier can't be given it" {
   var register = game([(1, 2), (2, 3)], 3)
   add_barrier(edit register, 10, :inside(2))

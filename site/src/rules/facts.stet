@@ -65,6 +65,13 @@ pub spec fn is_meant(before: Register, change: Change, fact: Fact) -> Bool {
     (:put_setup(id, _, limits), :test(it, _)) if it == id => says(before, fact)
       and every demand in limits { says(before, :limit(id, demand)) }
 
+    (:copy_setup(_, id, _, _), _) if lists_setup(before, id) => says(before, fact)
+    (:copy_setup(_, id, name, _), :setup(it, its_name)) if it == id => its_name == name
+    (:copy_setup(_, id, _, limits), :limit(it, demand)) if it == id => limits.has(demand)
+    (:copy_setup(original, id, _, limits), :test(it, section)) if it == id =>
+      says(before, :test(original, section))
+        and every demand in limits { says(before, :limit(original, demand)) }
+
     (:remove_section(id), :section(it)) if it.id == id => false
     (:remove_barrier(id), :barrier(it)) if it.id == id => false
     (:remove_setting(id), :setting(it, _) | :place(it, _)) if it == id => false
@@ -112,6 +119,10 @@ spec fn lists_section(register: Register, id: Id) -> Bool {
   any it in register.sections { it.id == id }
 }
 
+pub spec fn lists_setup(register: Register, id: Id) -> Bool {
+  any it in register.setups { it.id == id }
+}
+
 // One of the barrier's settings is in a section that's Passable, Unconfirmed or Untested.
 pub spec fn has_setting_in_reach(register: Register, setup: Setup, barrier: Id) -> Bool {
   any workaround in register.workarounds {
@@ -144,10 +155,16 @@ pub spec fn is_freed(
   }
 }
 
+// The tests of the setup `id` were played as `earlier`. That's the same setup, or for a new one,
+// the `original` that an edit has copied.
+pub spec fn has_tests_of(before: Register, original: Id?, id: Id, earlier: Setup) -> Bool {
+  earlier.id == id or (original == earlier.id and not lists_setup(before, id))
+}
+
 // The fact is a test that the edit from `before` to `after` calls for again.
-pub spec fn is_due_again(before: Register, after: Register, fact: Fact) -> Bool {
+pub spec fn is_due_again(before: Register, after: Register, original: Id?, fact: Fact) -> Bool {
   fact is :test(id, section) and any earlier in before.setups {
-    earlier.id == id and any setup in after.setups {
+    has_tests_of(before, original, id, earlier) and any setup in after.setups {
       setup.id == id and is_freed(before, earlier, after, setup, section)
     }
   }

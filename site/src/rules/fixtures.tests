@@ -64,6 +64,7 @@ pub type Step =
   | barrier(id: Place, section: Place, is_on_exit: Bool, is_sound: Bool, settings: List<Few>)
   | setting(id: Few, place: Place, barriers: List<Place>)
   | setup(id: Few, is_deaf: Bool, is_one_handed: Bool)
+  | duplicate(original: Few, id: Few, is_deaf: Bool, is_one_handed: Bool)
   | fix(barrier: Place, is_fixed: Bool)
   | wont_fix(barrier: Place, is_wont_fix: Bool)
   | mark(setup: Few, section: Place, is_tested: Bool)
@@ -104,12 +105,9 @@ pub fn change_for(register: Register, step: Step) -> changes.Change {
     }
     :setting(id, place, barriers) =>
       :put_setting(Setting { id, name: "W{id}", places: [place] }, ids(barriers))
-    :setup(id, is_deaf, is_one_handed) => {
-      var limits = List<Demand>()
-      if is_deaf { limits.push(:hearing) }
-      if is_one_handed { limits.push(:two_hands) }
-      :put_setup(id, "P{id}", limits)
-    }
+    :setup(id, is_deaf, is_one_handed) => :put_setup(id, "P{id}", limits(is_deaf, is_one_handed))
+    :duplicate(original, id, is_deaf, is_one_handed) =>
+      :copy_setup(original, id, "P{id}", limits(is_deaf, is_one_handed))
     :fix(barrier, is_fixed) => :set_fixed(barrier, is_fixed)
     :wont_fix(barrier, is_wont_fix) => :set_wont_fix(barrier, is_wont_fix)
     :mark(setup, section, is_tested) => :set_tested(setup, section, is_tested)
@@ -118,6 +116,10 @@ pub fn change_for(register: Register, step: Step) -> changes.Change {
     :remove_setting(id) => :remove_setting(id)
     :remove_setup(id) => :remove_setup(id)
   }
+}
+
+fn limits(is_deaf: Bool, is_one_handed: Bool) -> List<Demand> {
+  Demand.all.filter(it => (it is :hearing and is_deaf) or (it is :two_hands and is_one_handed))
 }
 
 fn ids(places: [Place]) -> List<Id> { places.map(place => Int(place)) }

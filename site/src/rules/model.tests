@@ -1,6 +1,6 @@
 // A slow, plain account of the rules, for tests to compare with.
 import ./meaning { Trust }
-import ./register { Id, Link, Register, Setup, Spot }
+import ./register { Demand, Id, Link, Register, Setup, Spot }
 
 // The model is a player who walks one step at a time, switches on what they find, and may go back
 // to the start. It shares no code with `trace`.
@@ -103,6 +103,31 @@ pub fn due_again(before: Register, after: Register) -> List<(Id, Id)> {
   }
 
   due
+}
+
+// The register once `original` has been duplicated, and the tests that the copy has to do again. It
+// has the original's tests, but for those that a setup loses when its limits change.
+pub fn after_copying(
+  before: Register,
+  original: Id,
+  id: Id,
+  name: Str,
+  chosen: [Demand],
+) -> (Register, List<(Id, Id)>) {
+  if before.setup(id) is not none { return (before, []) }
+  var added = Setup { id, name, limits: Demand.all.filter(it => chosen.has(it)), tested: [] }
+  var due = List<(Id, Id)>()
+  if before.setup(original) is some(source) and chosen.all(it => source.limits.has(it)) {
+    freed = due_again(
+      Register { ..before, setups: [Setup { ..source, id }] },
+      Register { ..before, setups: [added] },
+    )
+    for section in source.tested {
+      if freed.has((id, section)) { due.push((id, section)) } else { added.tested.push(section) }
+    }
+  }
+
+  (Register { ..before, setups: before.setups + [added] }, due)
 }
 
 pub fn after_fixing(register: Register, fixes: [Id]) -> Register {

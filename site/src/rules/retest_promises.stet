@@ -42,7 +42,7 @@ pub fn freed_section_is_not_passable(before: Register, change: Change) -> ProofO
   } by {
     prove every section in setup.tested {
       says(after, :test(setup.id, section))
-        and not is_due_again(before, after, :test(setup.id, section))
+        and not is_due_again(before, after, change.original(), :test(setup.id, section))
     }
 
     stopper_is_freed(before, earlier, after, setup)

@@ -1,6 +1,6 @@
 // A tester who was stopped never played the rest of that section. So an edit that fixes the
 // barrier, or brings a setting for it into reach, takes their test away.
-import ./facts { has_setting_in_reach, is_due_again, is_freed, is_stopped_by, says }
+import ./facts { has_setting_in_reach, has_tests_of, is_due_again, is_freed, is_stopped_by, says }
 import ./lemmas { trace_is_what_can_be_played }
 import ./register { Id, Register, Setup }
 import ./trace { has_setting, stops, trace }
@@ -8,13 +8,14 @@ import ./trace { has_setting, stops, trace }
 // A test that has to be done again.
 pub data Retest { setup: Id, section: Id }
 
-// The tests in `after` that no longer count, now that an edit has made it out of `before`.
-pub fn retests(before: Register, after: Register) -> List<Retest> {
+// The tests in `after` that no longer count, now that an edit has made it out of `before`. If it
+// made a copy of `original`, whatever stopped that setup counts as having stopped the copy.
+pub fn retests(before: Register, after: Register, original: Id? = none) -> List<Retest> {
   claim if before.lists_each_once() and after.lists_each_once() {
     every retest: Retest {
       result.has(retest)
         == (says(after, :test(retest.setup, retest.section))
-          and is_due_again(before, after, :test(retest.setup, retest.section)))
+          and is_due_again(before, after, original, :test(retest.setup, retest.section)))
     }
   }
 
@@ -22,11 +23,13 @@ pub fn retests(before: Register, after: Register) -> List<Retest> {
   for at, setup in after.setups {
     invariant if before.lists_each_once() {
       every retest: Retest {
-        found.has(retest) == any it in after.setups[..at] { is_taken(before, after, it, retest) }
+        found.has(retest)
+          == any it in after.setups[..at] { is_taken(before, after, original, it, retest) }
       }
     }
 
-    earlier = before.setup(setup.id) else continue
+    earlier =
+      before.setup(setup.id) else before.setups.first_where(it => original == it.id) else continue
     freed = freed_sections(before, earlier, after, setup)
     for section in setup.tested {
       if freed.has(section) { found.push(Retest { setup: setup.id, section }) }
@@ -36,9 +39,16 @@ pub fn retests(before: Register, after: Register) -> List<Retest> {
   found
 }
 
-spec fn is_taken(before: Register, after: Register, setup: Setup, retest: Retest) -> Bool {
+spec fn is_taken(
+  before: Register,
+  after: Register,
+  original: Id?,
+  setup: Setup,
+  retest: Retest,
+) -> Bool {
   setup.id == retest.setup and setup.tested.has(retest.section) and any earlier in before.setups {
-    earlier.id == setup.id and is_freed(before, earlier, after, setup, retest.section)
+    has_tests_of(before, original, setup.id, earlier)
+      and is_freed(before, earlier, after, setup, retest.section)
   }
 }
 

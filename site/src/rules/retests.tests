@@ -3,7 +3,7 @@ import ./changes { Change, apply }
 import ./fixtures {
   Step, add_barrier, add_setting, along, change_for, game, generated, random_games, untest,
 }
-import ./model { due_again, standings, verdict }
+import ./model { after_copying, due_again, standings, verdict }
 import ./ranking { with_fixed }
 import ./register { Barrier, Setting }
 
@@ -76,6 +76,17 @@ test "whatever brings a setting into reach takes the test of the section that it
   expect lost(register, :put_setup(2, "Bo", [:hearing])) == [3]
 }
 
+test "a copy isn't credited with a section where its original was stopped for want of a setting" {
+  var register = boss_game()
+  register.setups[0].limits = [:hearing, :sight]
+  add_barrier(edit register, 11, :inside(2), demand: :sight)
+  add_setting(edit register, 20, [2], [10])
+  expect lost(register, :copy_setup(1, 2, "Same", [:hearing, :sight])).is_empty()
+  expect apply(edit register, :copy_setup(1, 2, "Sighted", [:hearing]))
+    == [Retest { setup: 2, section: 3 }]
+  expect register.setups.map(it => it.tested) == [[1, 2, 3, 4], [1, 2, 4]]
+}
+
 test "a correction keeps its section's tests, unless it frees another barrier there" {
   var register = game([(1, 2), (2, 3), (2, 4)], 4)
   add_barrier(edit register, 10, along(2, 3))
@@ -101,6 +112,11 @@ fn tests_in(register: Register) -> List<(Id, Id)> {
 fn compare_with_model(before: Register, change: Change) {
   var after = copy before
   taken = apply(edit after, change).map(it => (it.setup, it.section))
+  if change is :copy_setup(original, id, name, limits) {
+    expect (after, taken) == after_copying(before, original, id, name, limits)
+    return
+  }
+
   due = due_again(before, after)
   expect tests_in(after).all(it => not due.has(it))
   expect taken.all(it => due.has(it) and tests_in(before).has(it))
@@ -131,6 +147,9 @@ test "it does so on games that are crowded with barriers and settings" (seed: u6
       :put_setting(Setting { ..setting, places: [section.id] }, [barrier.id, other.id]),
       :put_section(section, [1], register.exits(section.id), section.id == 1),
       :put_setup(1, "P1", [:sight]),
+      :copy_setup(1, 4, "P4", register.setups[0].limits),
+      :copy_setup(1, 4, "P4", [:sight]),
+      :copy_setup(2, 4, "P4", [barrier.demand]),
     ]
     for change in edits { compare_with_model(register, change) }
   }

@@ -75,7 +75,7 @@ proof fn a_test_frees_nothing(one: Register, other: Register) {
   require one.lists_each_once() and other.lists_each_once()
   require every fact: Fact { fact is :test(_, _) or says(one, fact) == says(other, fact) }
 
-  claim every fact: Fact { not is_due_again(one, other, fact) }
+  claim every fact: Fact { not is_due_again(one, other, none, fact) }
 
   prove every it in one.barriers { says(one, :barrier(it)) and says(other, :barrier(it)) }
   prove every earlier in one.setups {
@@ -117,7 +117,7 @@ spec fn is_applied(before: Register, change: Change, after: Register) -> Bool {
     says(after, fact)
       == (is_meant(before, change, fact)
         and is_grounded(after, fact)
-        and not is_due_again(before, after, fact))
+        and not is_due_again(before, after, change.original(), fact))
   }
 }
 
