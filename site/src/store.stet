@@ -7,7 +7,7 @@ import ./rules/changes { Change }
 import ./rules/file_format
 import ./rules/register { Register }
 import ./sample { sample }
-import ./wording { retest_sentence }
+import ./wording { copy_sentence, retest_sentence }
 
 const most_undo_steps = 200
 
@@ -37,7 +37,7 @@ fn choose_area() -> page.StorageArea {
   if Storage.set(:unsent, "register", text) { :unsent } else { :local }
 }
 
-// Says nothing, unless the change takes tests away.
+// Says nothing, unless the change makes a copy or takes tests away.
 pub fn change(wanted: Change) { change_and_say(wanted, "") }
 
 // Makes a change whose subject then leaves the screen, so it says what happened.
@@ -47,7 +47,8 @@ pub fn change_and_say(wanted: Change, message: Str) {
     (earlier, changes.apply(edit register, wanted))
   })
 
-  news = "{message} {retest_sentence(@register, taken)}".trim()
+  said = if wanted is :copy_setup(_, id, _, _) and @register.setup(id) is some(added) { copy_sentence(added) } else { message }
+  news = "{said} {retest_sentence(@register, taken)}".trim()
   if remember(before) and not news.is_empty() { offer_undo(news, retests: taken.size) }
 }
 

@@ -8,11 +8,14 @@ pub type Subject =
   | barrier(id: Id, at: Id?)
   | setting(id: Id, at: Id?)
   | setup(Id)
+  | setup_copy(id: Id, original: Id)
   | game
 
 pub var subject: Subject? = none
 
 pub fn open(wanted: Subject) { @subject = wanted }
+
+pub fn duplicate(setup: Id) { open(:setup_copy(new_id(), setup)) }
 
 pub fn close() { @subject = none }
 

@@ -16,5 +16,11 @@ pub view OpenForm() {
     :setting(id, at) => <SettingForm key={id} register={store.register} id={id} at={at}/>
     :game => <GameForm current={store.register.game}/>
     :setup(id) => <SetupForm key={id} register={store.register} id={id}/>
+    :setup_copy(id, original) => <SetupForm
+      key={id}
+      register={store.register}
+      id={id}
+      original={original}
+    />
   }
 }

@@ -6,11 +6,13 @@ import ./demand_choice { DemandChoice }
 import ./follow { Follow, FollowPicks }
 import ./form_dialog { FormDialog, NameField, Removal, name_problem }
 
-pub view SetupForm(register: Register, id: Id) {
-  var name = register.setup(id)?.name else ""
-  var limits: List<Demand> = register.setup(id)?.limits else []
+// A new setup is a copy of `original`, if that's given.
+pub view SetupForm(register: Register, id: Id, original: Id? = none) {
+  var name = first_fields(register, id, original)?.name else ""
+  var limits: List<Demand> = first_fields(register, id, original)?.limits else []
 
   live saved: Setup? = register.setup(id)
+  live source: Setup? = first_fields(register, id, original)
   live other_names = register.setups.filter(setup => setup.id != id).map(setup => setup.name)
 
   fn toggle(demand: Demand) {
@@ -21,13 +23,19 @@ pub view SetupForm(register: Register, id: Id) {
     }
   }
 
-  if @saved is some(setup) {
+  if @source is some(setup) {
     <Follow field={edit @name} saved={setup.name}/>
     <FollowPicks picks={edit @limits} saved={setup.limits}/>
   }
   <FormDialog
     title={if @saved is none { "New play setup" } else { "Edit play setup" }}
-    change={:put_setup(id, unicode.trim(@name), @limits)}
+    change={
+      if original is some(from) {
+        :copy_setup(from, id, unicode.trim(@name), @limits)
+      } else {
+        :put_setup(id, unicode.trim(@name), @limits)
+      }
+    }
     problem={name_problem(@name, "setup", others: @other_names)}
     removal={@saved.map(it => Removal {
       change: :remove_setup(id),
@@ -44,10 +52,37 @@ pub view SetupForm(register: Register, id: Id) {
     >
       "Any barrier that demands one of these is in this setup's way."
     </DemandChoice>
-    if @saved is some(setup) and voids_tests(setup, @limits) and not setup.tested.is_empty() {
+    if @source is some(setup) and voids_tests(setup, @limits) and not setup.tested.is_empty() {
       <p class="alert warning" role="status">
-        "Nobody has played with the new limit, so saving marks {setup.tested.size.with_noun("section", "sections")} as untested again."
+        if original is none {
+          "Nobody has played with the new limit, so saving marks {setup.tested.size.with_noun("section", "sections")} as untested again."
+        } else {
+          "Nobody has played with the new limit, so the copy starts with no tested sections."
+        }
+      </p>
+    } else if original is not none and @source is none {
+      <p class="alert warning" role="status">
+        "The original has been deleted, so the copy starts with no tested sections."
       </p>
     }
   </FormDialog>
+}
+
+// What the fields start out as, and then follow.
+fn first_fields(register: Register, id: Id, original: Id?) -> Setup? {
+  from = original else return register.setup(id)
+  setup = try register.setup(from)
+  Setup { ..setup, name: copy_name(setup.name, register.setups.map(it => it.name)) }
+}
+
+// The first of "… copy", "… copy 2" and so on that the form would accept.
+fn copy_name(name: Str, taken: [Text]) -> Text {
+  first = "{unicode.trim(name)} copy"
+  var wanted = copy first, number = 1
+  while name_problem(wanted, "setup", others: taken) is not none {
+    number += 1
+    wanted = "{first} {number}"
+  }
+
+  wanted
 }

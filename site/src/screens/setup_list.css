@@ -1,4 +1,5 @@
 .setups { display: grid; gap: 0.625rem; min-width: 0 }
+.setups > header { flex-wrap: wrap; gap: 0.25rem }
 
 .setup {
   display: flex;

@@ -1,6 +1,7 @@
 // Every setup with how far it gets.
 import icons { Icon }
 import ../forms/editing
+import ../parts/duplicate_button { DuplicateButton }
 import ../parts/marks { VerdictMark, standing_tone }
 import ../rules/progress { Standing }
 import ../viewing { Traced }
@@ -10,9 +11,12 @@ pub view SetupList() {
   <section class="setups" aria-labelledby="setups-title">
     <header class="spread">
       <h2 id="setups-title" class="eyebrow">"Play setups"</h2>
-      <button class="ghost small" on.click={editing.open(:setup(editing.new_id()))}>
-        <Icon name={icons.plus}/>"Add setup"
-      </button>
+      <div class="row tools">
+        <button class="ghost small" on.click={editing.open(:setup(editing.new_id()))}>
+          <Icon name={icons.plus}/>"Add setup"
+        </button>
+        if viewing.current is some(traced) { <DuplicateButton id={traced.setup.id} name={traced.setup.name}/> }
+      </div>
     </header>
     <ul class="bare-list">
       for traced in viewing.traces key traced.setup.id {
