@@ -81,6 +81,37 @@ test "testing the copy, or deleting the original, leaves the other alone" {
   expect counts(tab).size == 5 and counts(tab)[4] == "9 of 13 passable"
 }
 
+test "Register offers the next free name, refuses a taken one, and adds nothing on Cancel" {
+  set_time_limit(120s)
+  tab = open_tab("/")
+  copy_one_handed(tab)
+  go_to(tab, "Register")
+  tab.click("Play setups (6)")
+  tab.click("Duplicate: One-handed")
+  expect tab.value("Name") == "One-handed copy 2"
+  tab.type("Name", "Color-blind")
+  tab.click("Save")
+  expect tab.texts(css("dialog .alert")) == ["There's already a setup called “Color-blind”."]
+  tab.click("Cancel")
+  expect tab.is_visible("Play setups (6)") and is_sample_with_copy(saved(tab))
+}
+
+test "each row of Register duplicates its own setup, by pointer or keyboard, at any width" {
+  set_time_limit(120s)
+  tab = open_tab("/?screen=register")
+  tab.resize(each(1280, 390), 800)
+  tab.click("Play setups (5)")
+  expect not tab.overflows_horizontally(css("html"))
+  tab.click("Duplicate: Without sound")
+  tab.click("Save")
+  tab.focus(css(".row-link", text: "Color-blind"))
+  for key in ["tab", "enter", "enter"] { tab.press(key) }
+  expect tab.is_focused("Duplicate: Color-blind")
+  expect tab.texts(css("tbody .row-link"))[5..] == ["Without sound copy", "Color-blind copy"]
+  go_to(tab, "Trace")
+  expect chosen(tab) == ["Color-blind copy"]
+}
+
 test "a copy can be renamed and lose a limit before it's saved" {
   set_time_limit(120s)
   tab = open_tab("/")

@@ -1,6 +1,6 @@
 // The register's records as rows of text, for its tables.
 import fields
-import extra/data_table { Column, column }
+import extra/data_table { Column, actions_column, column }
 import ../rules/register { Id, Register }
 import ../wording { mark_suffix, section_names, spot_name }
 
@@ -83,6 +83,7 @@ pub const setup_columns: List<Column> = [
   column("name", "Play setup", cell_class: "wrap"),
   column("limits", "Has to do without", cell_class: "wrap"),
   column("tested", "Sections tested"),
+  actions_column("Actions", width: 140),
 ]
 
 pub fn setup_rows(register: Register) -> List<SetupRow> {

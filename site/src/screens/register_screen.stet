@@ -4,6 +4,7 @@ import icons { Icon }
 import extra/data_table { Column, DataTable }
 import widgets/tabs
 import ../forms/editing { Subject }
+import ../parts/duplicate_button { DuplicateButton }
 import ../rules/register { Id, Register }
 import ../store
 import ./record_rows
@@ -101,6 +102,8 @@ view Records<T: fields.Fields + Owned + Copy>(
       text = @table.cell_text(row, field)
       if field == "name" {
         <button class="link row-link" on.click={editing.open(tab.subject(id(row)))}>{text}</button>
+      } else if field == "actions" {
+        <DuplicateButton id={id(row)} name={@table.cell_text(row, "name")}/>
       } else if field == "status" {
         <span
           class="badge"

@@ -24,7 +24,7 @@ test "each table shows what was recorded" {
   expect row(tab, "Sound captions")
     == ["Sound captions Options menu, Pause menu Bell order is a sound-only clue"]
   tab.click("Play setups (5)")
-  expect row(tab, "One-handed") == ["One-handed Two hands, Motion controls 11"]
+  expect row(tab, "One-handed") == ["One-handed Two hands, Motion controls 11 Duplicate"]
 }
 
 test "offering a setting in a menu that can be reached makes it count" {
