@@ -262,8 +262,8 @@ checked.
 - A browser keeps one register, which its tabs share. An open form follows their changes, and if two
   of them change the same field, the later save wins. Undo goes back 200 steps, and is cleared by a
   reload or by another tab's change.
-- A form's Save and Cancel stay in view, along with any reason why it can't be saved, and its fields
-  scroll above them.
+- A form's Save and Cancel stay in view, along with any warning or reason why it can't be saved, and
+  its fields scroll above them. While a form is open, a toast moves to the top of the window.
 - The browser asks before a reload or a closed tab loses a half-filled form, or changes that it had
   no room to save.
 

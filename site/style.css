@@ -96,6 +96,11 @@ button.link { text-align: start; white-space: normal }
 /* One edit can call for hundreds of retests, and its toast names them all. */
 .toast > :not(button) { max-height: 30dvh; overflow-y: auto }
 
+/* A toast would cover a form's buttons, so it goes above the form, which makes room for it. */
+.shell:has(.record-form) .toasts { --toasts-inset: 0.5rem 0.75rem auto auto }
+.shell:has(.record-form) .toast > :not(button) { max-height: 3lh }
+.shell:has(.toast) .record-form { top: 5.5rem; max-height: calc(100dvh - 7.5rem) }
+
 [tabindex="-1"]:focus { outline: none }
 
 .reading-width { max-width: 72rem; margin-inline: auto }

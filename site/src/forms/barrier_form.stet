@@ -96,7 +96,12 @@ pub view BarrierForm(register: Register, id: Id, at: Id?) {
     if not @is_fixed {
       <div>
         <label>
-          <input type="checkbox" aria-describedby="wont-fix-hint" checked={edit @is_wont_fix}/>
+          <input
+            id="wont-fix"
+            type="checkbox"
+            aria-describedby="wont-fix-hint"
+            checked={edit @is_wont_fix}
+          />
           "Won't fix"
         </label>
         <small id="wont-fix-hint" class="muted">"It stays open, but no plan uses it."</small>

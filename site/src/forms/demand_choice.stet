@@ -17,13 +17,14 @@ pub view DemandChoice(
         <label>
           if is_single {
             <input
+              id="demand-{demand.name}"
               type="radio"
               name="demand"
               checked={chosen.has(demand)}
               on.change={on.pick(demand)}
             />
           } else {
-            <input type="checkbox" checked={chosen.has(demand)} on.change={on.pick(demand)}/>
+            <input id="demand-{demand.name}" type="checkbox" checked={chosen.has(demand)} on.change={on.pick(demand)}/>
           }
           <Icon name={demand_icon(demand)}/>
           {demand.label}

@@ -12,17 +12,30 @@ import ./editing
 // How to delete the record, and what to say once it has gone.
 pub data Removal { change: Change, message: Text }
 
-// `change` is what saving would do now, and `problem` is why that would be refused.
+// `change` is what saving would do now, and `problem` is why that would be refused. `warning` says
+// what saving would cost. Those two stay in view with the buttons, while the fields scroll.
 pub view FormDialog(
   title: Str,
   change: Change,
   problem: Text?,
+  warning: Text? = none,
   removal: Removal? = none,
   on.saved,
   children: view(),
 ) {
   var untouched = change
   var has_tried = false
+
+  live refusal: Text? = if @has_tried { problem } else { none }
+
+  // A notice takes its room from the fields, which could hide the one that has the focus. So each
+  // field that can bring one up, by a tick or by Enter, has an id.
+  task keep_focus_in_view {
+    restart on warning, @refusal
+
+    if warning is none and @refusal is none { return }
+    for (id, _) in Window.find(".fields [id]:focus", "id") { Window.scroll_into_view(id) }
+  }
 
   fn save() {
     @has_tried = true
@@ -50,11 +63,12 @@ pub view FormDialog(
   <LeaveGuard is_on={change != @untouched}/>
   <dialog.AlertDialog class="record-form" aria-label={title} on.close={dismiss()}>
     <form on.submit={save()}>
-      <h2>{title}</h2>
-      children()
-      if @has_tried and problem is some(message) {
-        <p class="alert danger" role="alert">{message}</p>
-      }
+      <div class="fields">
+        <h2>{title}</h2>
+        children()
+      </div>
+      if warning is some(message) { <p class="alert warning" role="status">{message}</p> }
+      if @refusal is some(message) { <p class="alert danger" role="alert">{message}</p> }
       <footer>
         if removal is some(it) {
           <button
@@ -78,6 +92,7 @@ pub view FormDialog(
 pub view NameField(edit name: Text, placeholder: Str, label: Str = "Name") {
   <label>
     {label} <input
+      id="record-name"
       value={edit @name}
       placeholder={placeholder}
       maxlength="100"

@@ -35,6 +35,13 @@ pub view SectionForm(register: Register, id: Id, after: Id?) {
       @is_start,
     )}
     problem={name_problem(@name, "section", others: @others.map(section => section.name))}
+    warning={
+      if @dropped.is_empty() {
+        none
+      } else {
+        "Saving also deletes the barriers on the connections that you've removed: {listed(@dropped.map(it => "“{it.name}”{mark_suffix(it)}"))}."
+      }
+    }
     removal={register.section(id).map(section => removal_of(register, section))}
     on.saved={viewing.choose_section(id)}
   >
@@ -46,7 +53,7 @@ pub view SectionForm(register: Register, id: Id, after: Id?) {
       </select>
     </label>
     <label>
-      <input type="checkbox" checked={edit @is_start}/>
+      <input id="is-start" type="checkbox" checked={edit @is_start}/>
       if register.start is some(start) and start != id {
         "The game starts here, and not at {section_name(register, start)}"
       } else {
@@ -68,11 +75,6 @@ pub view SectionForm(register: Register, id: Id, after: Id?) {
         choices={@choices}
         ids={edit @exits}
       />
-    }
-    if not @dropped.is_empty() {
-      <p class="alert warning" role="status">
-        "Saving also deletes the barriers on the connections that you've removed: {listed(@dropped.map(it => "“{it.name}”{mark_suffix(it)}"))}."
-      </p>
     }
   </FormDialog>
 }

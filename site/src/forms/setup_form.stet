@@ -37,6 +37,7 @@ pub view SetupForm(register: Register, id: Id, original: Id? = none) {
       }
     }
     problem={name_problem(@name, "setup", others: @other_names)}
+    warning={lost_tests(@source, @limits, original is not none)}
     removal={@saved.map(it => Removal {
       change: :remove_setup(id),
       message: "Deleted “{it.name}”.",
@@ -52,20 +53,21 @@ pub view SetupForm(register: Register, id: Id, original: Id? = none) {
     >
       "Any barrier that demands one of these is in this setup's way."
     </DemandChoice>
-    if @source is some(setup) and voids_tests(setup, @limits) and not setup.tested.is_empty() {
-      <p class="alert warning" role="status">
-        if original is none {
-          "Nobody has played with the new limit, so saving marks {setup.tested.size.with_noun("section", "sections")} as untested again."
-        } else {
-          "Nobody has played with the new limit, so the copy starts with no tested sections."
-        }
-      </p>
-    } else if original is not none and @source is none {
-      <p class="alert warning" role="status">
-        "The original has been deleted, so the copy starts with no tested sections."
-      </p>
-    }
   </FormDialog>
+}
+
+fn lost_tests(source: Setup?, limits: [Demand], is_copy: Bool) -> Text? {
+  setup = source else {
+    if not is_copy { return none }
+    return "The original has been deleted, so the copy starts with no tested sections."
+  }
+
+  if setup.tested.is_empty() or not voids_tests(setup, limits) { return none }
+  if is_copy {
+    "Nobody has played with the new limit, so the copy starts with no tested sections."
+  } else {
+    "Nobody has played with the new limit, so saving marks {setup.tested.size.with_noun("section", "sections")} as untested again."
+  }
 }
 
 // What the fields start out as, and then follow.
