@@ -75,3 +75,8 @@ pub fn retests_sentence(register: Register, outcome: Outcome) -> Text {
   those = if outcome.retests.size == 1 { "that passes" } else { "those pass" }
   "Retest {listed(section_names(register, outcome.retests))}. Once {those}:"
 }
+
+// Goes after the verdict, so that "Not confirmed" doesn't read as if the plan had failed.
+pub fn verdict_suffix(outcome: Outcome) -> Str {
+  if outcome.verdict is :unconfirmed { ", because other sections are still untested" } else { "" }
+}

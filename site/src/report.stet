@@ -2,7 +2,7 @@
 import ./markdown { Block }
 import ./plan_wording {
   essential_sentence, needed_sentence, outlook_label, outlook_sentence, plan_size, retests_sentence,
-  together_heading, together_sentence,
+  together_heading, together_sentence, verdict_suffix,
 }
 import ./rules/essentials { essential_for }
 import ./rules/findings { findings_for }
@@ -107,7 +107,7 @@ fn plan_blocks(register: Register, essential: Map<Id, List<Text>>, plan: Plan) -
 
   outcomes = plan.outcomes.map(outcome => {
     setup = register.setup(outcome.setup) else panic("a plan is for setups of the register")
-    "{setup.name}: {retests_sentence(register, outcome)} {outcome.verdict.label}."
+    "{setup.name}: {retests_sentence(register, outcome)} {outcome.verdict.label}{verdict_suffix(outcome)}."
   })
 
   [:steps(steps), :bullets(outcomes)]

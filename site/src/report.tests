@@ -31,7 +31,7 @@ test "the report has each setup's verdict, what's untested and the ranking" {
 
     1. “B10” (S2). Essential for No sound.
 
-    - No sound: Retest S2. Once that passes: Not confirmed.
+    - No sound: Retest S2. Once that passes: Not confirmed, because other sections are still untested.
 
     ## Open barriers, by the sections that a fix would unlock
 

@@ -7,7 +7,7 @@ import ../parts/marks { VerdictMark }
 import ../parts/preview_banner { PreviewBanner }
 import ../plan_wording {
   needed_sentence, outlook_label, outlook_sentence, plan_size, retests_sentence, together_heading,
-  together_sentence,
+  together_sentence, verdict_suffix,
 }
 import ../rules/plans { Plan, plans_for }
 import ../rules/register { Barrier, Id, Register }
@@ -139,6 +139,7 @@ view PlanDetails(register: Register, plan: Plan, title: Str) {
         if is_shared { <strong>"{setup.name}: "</strong> }
         "{retests_sentence(register, outcome)} "
         <VerdictMark verdict={outcome.verdict}/>
+        {verdict_suffix(outcome)}
       </li>
     }
   </ul>

@@ -1,10 +1,12 @@
 import test_tabs { BrowserTab, css, open_tab, role }
 import ../helpers { choose_setup, open_section, open_with, save_elsewhere, saved, verdicts }
+import ../report { report }
 import ../rules/file_format
 import ../rules/planning_games {
   ferry_game, marked, minigame_game, pause_game, roads_game, tower_game,
 }
 import ../rules/register { Register }
+import ../sample { sample }
 
 with test_tabs
 
@@ -124,6 +126,22 @@ test "the sample's plans" {
   expect tab.texts(css("[id^=plan-] .essential"))
     == ["Essential for Without sight", "Essential for Low dexterity"]
   expect tab.texts(css(".outcomes .mark")) == List.filled_by(6, _ => Text("Not confirmed"))
+}
+
+test "a plan that ends at Not confirmed says why, as does the report, until the rest is tested" {
+  set_time_limit(120s)
+  retest = "Retest Keeper's duel. Once that passes:"
+  unconfirmed = "{retest} Not confirmed, because other sections are still untested"
+  tab = open_tab("/?screen=plans")
+  expect outcomes(tab, card: "plan-55") == [unconfirmed]
+  expect outcomes(tab, card: "together")[2] == "Low dexterity: {unconfirmed}"
+  expect report(sample).lines().count(line => line == "- Low dexterity: {unconfirmed}.") == 2
+  go_to(tab, "Testing")
+  tab.click("Mark tested: First light, Low dexterity")
+  go_to(tab, "Plans")
+  expect outcomes(tab, card: "plan-55") == ["{retest} Can finish"]
+  expect report(saved(tab)).lines().count(line => line == "- Low dexterity: {retest} Can finish.")
+    == 2
 }
 
 test "the plan for all leaves out a setup that has none, and goes if only one is left" {
