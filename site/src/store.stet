@@ -47,7 +47,12 @@ pub fn change_and_say(wanted: Change, message: Str) {
     (earlier, changes.apply(edit register, wanted))
   })
 
-  said = if wanted is :copy_setup(_, id, _, _) and @register.setup(id) is some(added) { copy_sentence(added) } else { message }
+  said = if wanted is :copy_setup(_, id, _, _) and @register.setup(id) is some(added) {
+    copy_sentence(added)
+  } else {
+    message
+  }
+
   news = "{said} {retest_sentence(@register, taken)}".trim()
   if remember(before) and not news.is_empty() { offer_undo(news, retests: taken.size) }
 }

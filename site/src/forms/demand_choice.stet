@@ -24,7 +24,12 @@ pub view DemandChoice(
               on.change={on.pick(demand)}
             />
           } else {
-            <input id="demand-{demand.name}" type="checkbox" checked={chosen.has(demand)} on.change={on.pick(demand)}/>
+            <input
+              id="demand-{demand.name}"
+              type="checkbox"
+              checked={chosen.has(demand)}
+              on.change={on.pick(demand)}
+            />
           }
           <Icon name={demand_icon(demand)}/>
           {demand.label}

@@ -68,9 +68,10 @@ pub spec fn is_meant(before: Register, change: Change, fact: Fact) -> Bool {
     (:copy_setup(_, id, _, _), _) if lists_setup(before, id) => says(before, fact)
     (:copy_setup(_, id, name, _), :setup(it, its_name)) if it == id => its_name == name
     (:copy_setup(_, id, _, limits), :limit(it, demand)) if it == id => limits.has(demand)
-    (:copy_setup(original, id, _, limits), :test(it, section)) if it == id =>
-      says(before, :test(original, section))
-        and every demand in limits { says(before, :limit(original, demand)) }
+    (:copy_setup(original, id, _, limits), :test(it, section)) if it == id => says(
+      before,
+      :test(original, section),
+    ) and every demand in limits { says(before, :limit(original, demand)) }
 
     (:remove_section(id), :section(it)) if it.id == id => false
     (:remove_barrier(id), :barrier(it)) if it.id == id => false

@@ -171,7 +171,12 @@ pub proof fn reach_carries_over(one: Register, setup: Setup, other: Register, ot
 }
 
 // Taking tests away puts no setting out of reach, and none into it.
-pub proof fn tests_decide_no_retest(before: Register, original: Id?, one: Register, other: Register) {
+pub proof fn tests_decide_no_retest(
+  before: Register,
+  original: Id?,
+  one: Register,
+  other: Register,
+) {
   require differs_in_tests(one, other)
 
   claim every fact: Fact {

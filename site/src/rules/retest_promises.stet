@@ -1,7 +1,9 @@
 // What must hold of retests, each worded as the harm that it rules out. A claim can't make an edit,
 // so these are functions that make one and return whether the rule held. Nothing calls them.
 import ./changes { Change, apply }
-import ./facts { Fact, has_setting_in_reach, is_due_again, is_freed, is_grounded, is_meant, says }
+import ./facts {
+  Fact, has_setting_in_reach, has_tests_of, is_due_again, is_freed, is_grounded, is_meant, says,
+}
 import ./lemmas { reach_carries_over, trace_is_what_can_be_played }
 import ./meaning { can_be_played, has_route, is_in_the_way, is_path, is_worked_around }
 import ./progress { assess }
@@ -27,8 +29,8 @@ spec fn awaits_retests(before: Register, earlier: Setup, after: Register, setup:
   }
 }
 
-// That's so after any edit. By the claims of `apply`, the section then stays untested until someone
-// marks it.
+// That's so after any edit, and for a copy of the setup too. By the claims of `apply`, the section
+// then stays untested until someone marks it.
 pub fn freed_section_is_not_passable(before: Register, change: Change) -> ProofOnly<Bool> {
   proved require before.is_sound()
   claim result
@@ -37,7 +39,9 @@ pub fn freed_section_is_not_passable(before: Register, change: Change) -> ProofO
   apply(edit after, change)
   prove every earlier in before.setups {
     every setup in after.setups {
-      if earlier.id == setup.id { awaits_retests(before, earlier, after, setup) }
+      if has_tests_of(before, change.original(), setup.id, earlier) {
+        awaits_retests(before, earlier, after, setup)
+      }
     }
   } by {
     prove every section in setup.tested {
@@ -51,7 +55,9 @@ pub fn freed_section_is_not_passable(before: Register, change: Change) -> ProofO
   proof_only(
     every earlier in before.setups {
       every setup in after.setups {
-        if earlier.id == setup.id { awaits_retests(before, earlier, after, setup) }
+        if has_tests_of(before, change.original(), setup.id, earlier) {
+          awaits_retests(before, earlier, after, setup)
+        }
       }
     }
   )

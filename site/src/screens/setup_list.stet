@@ -15,7 +15,9 @@ pub view SetupList() {
         <button class="ghost small" on.click={editing.open(:setup(editing.new_id()))}>
           <Icon name={icons.plus}/>"Add setup"
         </button>
-        if viewing.current is some(traced) { <DuplicateButton id={traced.setup.id} name={traced.setup.name}/> }
+        if viewing.current is some(traced) {
+          <DuplicateButton id={traced.setup.id} name={traced.setup.name}/>
+        }
       </div>
     </header>
     <ul class="bare-list">
