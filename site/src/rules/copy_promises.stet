@@ -1,9 +1,7 @@
 // What must hold of duplicating a setup. As in retest_promises.stet, these are functions that make
 // the edit and return whether the rule held. Nothing calls them.
 import ./changes { apply }
-import ./facts {
-  Fact, has_setting_in_reach, is_due_again, is_freed, is_grounded, is_meant, lists_setup, says,
-}
+import ./facts { Fact, is_due_again, is_freed, is_grounded, is_meant, lists_setup, says }
 import ./lemmas { reach_carries_over }
 import ./meaning { is_worked_around }
 import ./register { Demand, Id, Register, Setup }

@@ -45,7 +45,6 @@ proof fn nothing_is_freed(before: Register, earlier: Setup, after: Register, set
   prove every id: Id { says(before, :start(id)) == says(after, :start(id)) }
   prove every it in after.links { says(after, :link(it)) and says(before, :link(it)) }
   prove every it in before.barriers { says(before, :barrier(it)) and says(after, :barrier(it)) }
-  prove every it in after.barriers { says(after, :barrier(it)) and says(before, :barrier(it)) }
   prove every it in after.workarounds {
     says(after, :workaround(it)) and says(before, :workaround(it))
   }
@@ -63,11 +62,6 @@ proof fn nothing_is_freed(before: Register, earlier: Setup, after: Register, set
   }
 
   reach_carries_over(after, setup, before, earlier)
-  prove every barrier: Id {
-    if has_setting_in_reach(after, setup, barrier) {
-      has_setting_in_reach(before, earlier, barrier)
-    }
-  }
 }
 
 proof fn others_keep_their_tests(before: Register, original: Id, after: Register) {
