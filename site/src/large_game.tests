@@ -59,6 +59,15 @@ test "a game of 150 sections, 298 barriers and 10 setups is traced and ranked" {
   expect tab.has_text(css("tbody tr"), "50 sections")
 }
 
+test "a setup of that game is duplicated with all of its 150 tests" {
+  set_time_limit(120s)
+  tab = open_with(large_game(), "/")
+  tab.click("Duplicate: Setup 0")
+  tab.click("Save")
+  expect tab.is_visible("Added “Setup 0 copy”. It starts with 150 tested sections.")
+  expect tab.texts(css(".setup small"))[10] == "99 of 150 passable"
+}
+
 test "news of hundreds of retests fits a phone" {
   set_time_limit(120s)
   var register = large_game()
