@@ -145,7 +145,8 @@ what it is to get through a section.
 These are proved of retests, in [retest_promises.stet](site/src/rules/retest_promises.stet):
 
 4. **Once a barrier that stopped a setup is fixed or worked around, by any edit, its section isn't
-   passable for that setup** until someone marks it as tested again.
+   passable for that setup** until someone marks it as tested again. That goes for a copy too, if
+   the barrier stopped its original.
 5. **Marking a fix, and then redoing the tests that it took, gives the register that its preview
    showed,** but for the order of its lists. That's proved of one fix, and only tested of several.
 6. **No fix turns a verdict into "Can't finish".**
@@ -163,6 +164,16 @@ These are proved of plans, in [plans.stet](site/src/rules/plans.stet) and
 The search itself isn't proved. That what it finds is enough, and uses no fixed or marked barrier, is
 checked on every call by proved code, which panics otherwise. **That a plan is the shortest is only
 tested,** against trying every set of barriers in small games.
+
+These are proved of duplicating, in [copy_promises.stet](site/src/rules/copy_promises.stet):
+
+10. **Duplicating adds one setup, and changes nothing else in the register.** That the copy comes
+    last, and the other lists keep their order, is only tested.
+11. **A copy has no test that its original lacks,** and none at all if it has a limit that the
+    original lacks. With the same limits, it has them all.
+
+**That one Undo takes the whole copy away is only tested,** as are the name that's offered and the
+count that the page gives.
 
 ### What else is proved
 
@@ -205,7 +216,8 @@ tested,** against trying every set of barriers in small games.
 - An edit makes the change that was asked for. It adds nothing else, and drops nothing else but what
   referred to something that has gone, and the tests that it calls for again. It takes just those
   that the rule above names, and reports each one. That the page shows them is only tested.
-- No edit makes a section tested, except marking it so. A setup that gains a limit loses its tests.
+- No edit makes a section tested, except marking it so, or copying a setup that it was tested with.
+  A setup that gains a limit loses its tests.
 - No edit and no opened file leaves a repeat, or a record that refers to something that isn't there.
   The sample and a new register have neither, and any such register reads back as it was written.
 - When a form's list is merged with a change from elsewhere, what the person added or took out stays
@@ -224,11 +236,11 @@ tested,** against trying every set of barriers in small games.
 Trace, Fixes, the testing grid and the report's verdicts and counts are compared on random games
 with a [slow model](site/src/rules/model.tests) of a player, as are the settings that the sentences
 name and their counts of closed and unconnected sections. Also only tested are the order of fixes
-that still tie, that an edit keeps the lists in order, the map's layout, keeping the focus in view,
-the forms, choosing a preview, saving, undo, downloading and opening files, and the report's
-escaping. So are the order of a plan's fixes, its retests and the verdict after them, when it says
-that a shorter one may exist, and that "Won't fix" takes no test. That saved work outlasts a killed
-browser was tried by hand, and has no test.
+that still tie, that an edit keeps the lists in order, the map's layout, keeping the focus and a
+form's buttons in view, the forms, choosing a preview, saving, undo, downloading and opening files,
+and the report's escaping. So are the order of a plan's fixes, its retests and the verdict after
+them, when it says that a shorter one may exist, and that "Won't fix" takes no test. That saved work
+outlasts a killed browser was tried by hand, and has no test.
 
 The largest games that are tested have 150 sections, 300 barriers and 10 setups.
 [test/speed.mjs](test/speed.mjs) times four of them in Chromium, and fails if Plans takes over
