@@ -26,6 +26,9 @@ spec fn is_tested(setups: [Setup], setup: Id, section: Id) -> Bool {
 
 // The setup that the change makes a copy of.
 pub fn Change.original(self) -> Id? {
+  // The claims about retests use this too, and would say nothing of a copy that it missed.
+  claim if self is :copy_setup(original, _, _, _) { result == original } else { result is none }
+
   if self is :copy_setup(original, _, _, _) { original } else { none }
 }
 
