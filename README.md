@@ -144,12 +144,14 @@ what it is to get through a section.
 
 These are proved of retests, in [retest_promises.stet](site/src/rules/retest_promises.stet):
 
-4. **Once a barrier that stopped a setup is fixed or worked around, by any edit, its section isn't
-   passable for that setup** until someone marks it as tested again. That goes for a copy too, if
-   the barrier stopped its original.
+4. **When an edit fixes or works around a barrier that [stops](#what-a-test-and-a-setting-count-for)
+   a setup, its section isn't passable for that setup** until someone marks it as tested again. That
+   goes for a copy too, if the barrier stops its original.
 5. **Marking a fix, and then redoing the tests that it took, gives the register that its preview
-   showed,** but for the order of its lists. That's proved of one fix, and only tested of several.
-6. **No fix turns a verdict into "Can't finish".**
+   showed,** though its lists may be in another order. That's proved of one fix, and only tested of
+   several.
+6. **No fix turns a verdict into "Can't finish".** It can turn "Can finish" into "Not confirmed",
+   until its retests are done.
 
 These are proved of plans, in [plans.stet](site/src/rules/plans.stet) and
 [plan_promises.stet](site/src/rules/plan_promises.stet).
@@ -161,9 +163,9 @@ These are proved of plans, in [plans.stet](site/src/rules/plans.stet) and
 9. **A setup is said to have no plan only if none exists.** The marks that are then named would give
    it one, and none of them is spare.
 
-The search itself isn't proved. That what it finds is enough, and uses no fixed or marked barrier, is
-checked on every call by proved code, which panics otherwise. **That a plan is the shortest is only
-tested,** against trying every set of barriers in small games.
+The search for a plan isn't proved. Rules 7 and 8 hold because proved code checks its answer on every
+call: it drops any spare fix, and panics if the plan isn't enough or uses a fixed or marked barrier.
+**That a plan is the shortest is only tested,** by trying every set of barriers in small games.
 
 These are proved of duplicating, in [copy_promises.stet](site/src/rules/copy_promises.stet):
 
@@ -175,32 +177,40 @@ These are proved of duplicating, in [copy_promises.stet](site/src/rules/copy_pro
 **That one Undo takes the whole copy away is only tested,** as are the name that's offered and the
 count that the page gives.
 
+**In all these rules, "tested" means marked as tested,** and not that anyone played the section to
+its end. If you take off the limit that stopped a setup or its copy, or delete the barrier, move it
+or change its demand, the section can become passable with no retest. Untick its test yourself.
+
 ### What else is proved
 
 **Of a trace:**
 
-- The standing that the map, the grid and the list of menus look up for a section is the one in the
-  table above, and each count is of the sections that stand like that.
+- Each section is Passable, Unconfirmed, Untested, Blocked or Cut off just as the table above says,
+  and each count of those is right.
 - A connection is open only if it leaves a passable section, and each barrier on it that affects the
   setup has a setting in a passable section.
 - The verdict is "No route mapped" just when no connections lead from the start to an ending. So
   "Can't finish" always means that barriers are the cause.
-- A barrier that affects a setup is listed as in its way just when none of its settings is in reach.
-  One on a connection is listed apart just when the setup has another way into the section beyond.
-- The settings and places that are picked as getting around a barrier can be reached without first
-  getting past it. A barrier's note goes by tested sections alone, unless it's only a "may".
+- A barrier that affects a setup is listed as in its way just when none of its settings is in reach,
+  even through untested sections. One on a connection goes under "Barred, but there's another way"
+  just when the setup has another way into the section beyond.
+- A setting that's picked as a barrier's workaround can be reached without first getting past that
+  barrier. Where Trace says that it "gets around it", and not that it "may", the way there is tested.
 - A trace always ends.
 
 **Of the ranking** ([unlocking.stet](site/src/rules/unlocking.stet)) **and of what's untested:**
 
 - The ranking has each open barrier once, in order of its score and then of the endings that it
-  opens. No fix takes a section away.
+  opens.
+- No fix takes a section away from a setup, once its retests pass. Until then, fewer sections may be
+  passable than before.
 - A fix's score, the setups that gain, "Passable once retested", "Open, pending tests" and whether
   it ends a "Can't finish" are just what fixing that barrier alone would change, if its retests pass.
+  The choice between "Opens an ending" and "May open an ending" is only tested.
 - The register that a preview shows has the chosen barriers fixed and unmarked, and no other
   difference.
-- The list of what's untested has every untested section for every setup, and no tested one. Each
-  has the right access, and the right count of what it would make passable, and is in that order.
+- "Still to test" has every untested section for every setup, and no tested one. Each row's "Access"
+  and "Would make passable" are right, and the rows are in order of those two.
 
 **Of plans:**
 
@@ -213,23 +223,24 @@ count that the page gives.
 
 **Of edits** ([facts.stet](site/src/rules/facts.stet)) **and files:**
 
-- An edit makes the change that was asked for. It adds nothing else, and drops nothing else but what
-  referred to something that has gone, and the tests that it calls for again. It takes just those
-  that the rule above names, and reports each one. That the page shows them is only tested.
+- An edit makes the change that was asked for, and adds nothing else. All that it drops besides is
+  what depended on something that it removed, and the tests that have to be redone.
+- An edit calls for just the retests that rule 4 needs, and reports each one. That the page shows
+  them is only tested.
 - No edit makes a section tested, except marking it so, or copying a setup that it was tested with.
   A setup that gains a limit loses its tests.
-- No edit and no opened file leaves a repeat, or a record that refers to something that isn't there.
-  The sample and a new register have neither, and any such register reads back as it was written.
+- No edit and no opened file leaves a *repeat*, which is one record listed twice, or a *loose end*,
+  which is a mention of a record that isn't there. The sample and a new register have neither.
+- A register with no repeats or loose ends reads back from its saved text unchanged.
 - When a form's list is merged with a change from elsewhere, what the person added or took out stays
   so, and the rest follows that change. That each form does this is only tested.
 
 ### Where the proofs stop
 
-- They're about the functions in rules/, and say nothing of what a view draws, or of whether it
-  passes a function the register, the setup and the trace that belong together.
-- Those about scores, gains, plans, a test's access and count, retests and what an edit does are for
-  a register with no repeats or loose ends. Edits, files and previews are proved to keep it so, but
-  undo isn't.
+- They're about the answers that the code in rules/ works out. They don't say that a screen asks
+  about the right register and setup, or that it draws the answer correctly.
+- Those about the ranking, plans, "Still to test", retests, copies and edits assume a register with
+  no repeats or loose ends. Edits, files and previews are proved to keep it so, but Undo isn't.
 - They don't say that a call never panics, or that any call but a trace ends.
 
 **These are only tested:** the words of every sentence, and every figure and color that's drawn.
