@@ -51,3 +51,63 @@ You've already ruled on these two, and they're as README.md says:
 Seen only when a script makes the clicks, by `element.click()`: choosing a file to open over one's
 own register fails with "This page changed before you could answer". Nothing is lost. It's worth
 trying with a real screen reader or voice control, which this review didn't have.
+
+## 2027-01-09, at 16f1d32
+
+**Three bugs were found,** all in how things are shown. No verdict, score or plan was wrong, and no
+data was lost. This looked where the review above didn't, on the released site, in Chromium.
+
+- 1,100 random games of 18 to 45 sections and 21 to 60 barriers. Their 4,200 plans were all enough,
+  and the shortest by an exact solver written for this review. None reached the search's limit.
+- 850 random edits and deletions through the four kinds of record's forms, against a model, with
+  their retests. Each was then undone and redone, and 300 screens were compared with a fresh tab's.
+- The tables' search, sorting, pages and filters, with odd names, and as their rows went away.
+- Pickers, an input method, a held Enter, Ctrl+Z inside a form, 200 undos, Back with a form open,
+  blocked storage, the site in a subfolder, and odd names for downloads.
+- Where the map's tokens land, forced colors, tiny windows, and the report in Markdown renderers.
+- Games with 2,450 connections, 1,000 barriers or 50 setups. No press took over 2.3 seconds.
+
+### Bugs
+
+1. **The report breaks web addresses in notes.** In the sample, set the notes of "Half a second to
+   parry" to `Clip: https://example.com/clips/duel_parry?v=2&t=30#end`, and download a report.
+   - It should give that address, since the report is how a tester's evidence reaches whoever makes
+     the fix. Its own test says that a viewer shows notes as they were typed.
+   - The file has `https://example.com/clips/duel\_parry?v=2\&t=30\#end`, so the address can't be
+     copied from the text. Both renderers that were tried link to somewhere else. `marked` shows the
+     backslashes, and links to `…/clips/duel%5C_parry?v=2%5C&t=30%5C#end`. `rsc.io/markdown`, with
+     GitHub's autolinks on, links to just `…/clips/duel`. With them off, its text is right.
+2. **The map can show "Worked around" on a connection that's barred.** Title leads to Forest and to
+   Desert, each of those leads to Castle and to Mine, and both of those lead to End. Add them in
+   that order. Forest → Mine has the Hearing barrier "Echo door", with no setting. Desert → Castle
+   has the Hearing barrier "Spoken password", with a setting in Title. The one setup can't meet
+   Hearing, and has tested everything.
+   - The map should show two tokens: "Barrier in the way" for Echo door, as the findings beside it
+     say, and "Worked around" for Spoken password.
+   - Both are drawn at just the same point, where the wires cross. So the barred wire carries a
+     green "Worked around" token, with only the red one's corners showing behind it, and the pointer
+     finds only Spoken password. The wire's color and the findings are right.
+   - In 38 of the 1,100 random games, one token all but covered another.
+3. **At high zoom, a preview covers the page.** Use a window of 320 by 256, which is 1280 by 1024 at
+   400%. In the sample, press "Preview plan" under "All together", and go to Trace.
+   - The previewed map and verdicts should be readable, as they are at that size with no preview.
+   - The banner fills all the room between the header and the bottom bar, and stays there as the
+     page scrolls. Tab moves through the setups and the sections unseen, and "End preview" is under
+     the bottom bar until the page's very end. Previewing just one fix leaves a strip of 11 pixels.
+
+### For the owner to decide
+
+1. **Save can be out of sight in a very short window.** At 320 by 200, which is 1280 by 800 at 400%,
+   duplicate One-handed and tick Hearing. The warning pushes Save and Cancel out of view until the
+   dialog is scrolled. README.md says that they stay in view, and they do at 320 by 256.
+2. **The testing grid loses its section names.** With 12 setups at 1280 by 800, scroll to the last
+   one. The names scroll away too, so it's easy to tick the wrong section as tested.
+3. **One Backspace too many in a picker removes its last pick.** In Harbor town's "Leads to", type
+   two letters and press Backspace three times: Sea caves goes. That shows in the field, but the
+   form warns only if the connection has a barrier.
+4. **A game with a very long name can't be downloaded.** With 80 Chinese or Japanese characters,
+   which the form allows, neither download gives a file on Linux, and the page says nothing. With 76,
+   only the report fails.
+
+Not tried: other browsers, a real phone, a screen reader, or GitHub's own renderer. Zoom was tried by
+making the window smaller.
