@@ -158,3 +158,81 @@ test "opening a file in which the barrier is fixed takes no test" {
   tab.click("Replace")
   expect saved(tab) == fixed and verdicts(tab) == ["Can finish"]
 }
+
+fn counts(tab: BrowserTab) -> List<Text> { tab.texts(css(".setup small")) }
+
+fn take_off(tab: BrowserTab, setup: Str, limit: Str) {
+  choose_setup(tab, setup)
+  tab.click("Edit setup")
+  tab.click(limit)
+  tab.click("Save")
+}
+
+test "a copy without the limit that stopped its original can't finish until that's retested" {
+  set_time_limit(120s)
+  tab = open_tab("/")
+  choose_setup(tab, "Low dexterity")
+  tab.click("Duplicate: Low dexterity")
+  tab.click("Quick reactions")
+  tab.click("Save")
+  expect tab.is_visible("Keeper's duel: Untested")
+  expect says(
+    tab,
+    "Added “Low dexterity copy”. It starts with 11 tested sections. Test again with “Low dexterity copy”: Keeper's duel.",
+  )
+  expect verdicts(tab)[5] == "Not confirmed" and counts(tab)[5] == "10 of 13 passable"
+
+  open_section(tab, "First light")
+  tab.click("Tested with “Low dexterity copy”")
+  expect verdicts(tab)[5] == "Not confirmed"
+  open_section(tab, "Keeper's duel")
+  tab.click("Tested with “Low dexterity copy”")
+  expect verdicts(tab)[5] == "Can finish" and counts(tab)[5] == "12 of 13 passable"
+  expect saved(tab).setups[..5] == sample.setups
+}
+
+test "taking a limit off takes the tests where it stopped the setup, and one Undo restores both" {
+  set_time_limit(120s)
+  tab = open_tab("/")
+  take_off(tab, "One-handed", "Two hands")
+  expect says(tab, "Test again with “One-handed”: Pause menu and Clockwork hall.")
+  expect tests_lost(saved(tab)) == ["One-handed: Pause menu", "One-handed: Clockwork hall"]
+  expect verdicts(tab)[0] == "Not confirmed" and counts(tab)[0] == "7 of 13 passable"
+  kept = saved(tab).setups[0].tested
+  tab.click("Undo")
+  expect saved(tab) == sample and verdicts(tab)[0] == "Can't finish"
+
+  tab.click("Duplicate: One-handed")
+  tab.click("Two hands")
+  tab.click("Save")
+  expect kept.size == 9 and saved(tab).setups[5].tested == kept
+}
+
+test "a limit that barred a connection takes the test of the section that it leaves" {
+  tab = open_tab("/")
+  take_off(tab, "Without sound", "Hearing")
+  expect tests_lost(saved(tab)) == ["Without sound: Sea caves"]
+  expect verdicts(tab)[1] == "Can finish" and counts(tab)[1] == "11 of 13 passable"
+}
+
+test "a limit takes its test even if another barrier still blocks the section" {
+  tab = open_tab("/")
+  take_off(tab, "Without sight", "Color vision")
+  expect tests_lost(saved(tab)) == ["Without sight: Clockwork hall"]
+}
+
+test "a limit whose barrier was worked around takes no test" {
+  tab = open_tab("/")
+  take_off(tab, "Low dexterity", "Long holds")
+  expect saved(tab).setups[4].limits == [:mashing, :reflexes] and tests_lost(saved(tab)).is_empty()
+}
+
+test "changing a barrier's demand is a correction, and takes no test" {
+  tab = open_tab("/")
+  choose_setup(tab, "Low dexterity")
+  open_section(tab, "Keeper's duel")
+  tab.click("Edit Half a second to parry")
+  tab.click("Speech")
+  tab.click("Save")
+  expect tests_lost(saved(tab)).is_empty() and counts(tab)[4] == "11 of 13 passable"
+}
