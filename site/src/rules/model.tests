@@ -93,7 +93,10 @@ pub fn due_again(before: Register, after: Register) -> List<(Id, Id)> {
       if barrier.is_fixed or not earlier.limits.has(barrier.demand) { continue }
       if finds_setting(before, earlier, :untested_too, barrier.id) { continue }
       edited = after.barrier(barrier.id) else continue
-      if edited.is_fixed or finds_setting(after, setup, :untested_too, barrier.id) {
+      is_taken_off = not setup.limits.has(barrier.demand)
+      if is_taken_off
+          or edited.is_fixed
+          or finds_setting(after, setup, :untested_too, barrier.id) {
         due.push(match edited.spot {
           :inside(section) => (setup.id, section)
           :along(link) => (setup.id, link.from)

@@ -13,15 +13,19 @@ import ./retests { Retest }
 
 part proofs/retest_promises
 
-// If a barrier stopped the setup and is now fixed or worked around, its section is neither passable
-// nor tested.
+// If a barrier stopped the setup and no longer does, for whatever reason, its section is neither
+// passable nor tested. The one exception is a barrier whose demand has only been corrected.
 spec fn awaits_retests(before: Register, earlier: Setup, after: Register, setup: Setup) -> Bool {
   if assess(before, earlier) returns was and assess(after, setup) returns now {
     every stopper in before.barriers {
       every barrier in after.barriers {
+        is_corrected = barrier.demand != stopper.demand
+          and not barrier.is_fixed
+          and not is_worked_around(after, now.hoped, barrier.id)
         if barrier.id == stopper.id
             and is_in_the_way(before, earlier, was.hoped, stopper)
-            and (barrier.is_fixed or is_worked_around(after, now.hoped, barrier.id)) {
+            and not is_in_the_way(after, setup, now.hoped, barrier)
+            and not is_corrected {
           not now.sure.has(barrier.spot.section()) and not setup.tested.has(barrier.spot.section())
         }
       }

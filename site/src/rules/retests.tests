@@ -122,7 +122,10 @@ fn compare_with_model(before: Register, change: Change) {
   expect taken.all(it => due.has(it) and tests_in(before).has(it))
 
   // These lose tests for reasons of their own.
-  if change is :put_setup(_, _, _) | :remove_setup(_) | :remove_section(_) | :set_tested(_, _, _) {
+  if change is :remove_setup(_) | :remove_section(_) | :set_tested(_, _, _) { return }
+  if change is :put_setup(id, _, limits)
+      and before.setup(id) is some(earlier)
+      and not limits.all(it => earlier.limits.has(it)) {
     return
   }
 
