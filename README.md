@@ -52,10 +52,12 @@ section.
   the section that it moves to.
 - That goes for every edit that brings a setting into reach, such as a fix to its menu, a new
   connection to that menu, deleting the barrier that shut it, or taking a limit off the setup.
+- Taking a limit off a setup, by editing it or in a copy, takes the same test for each barrier that
+  stopped it and demands that limit, even if another barrier still blocks that section.
 - A setup that the barrier didn't stop keeps its test. So a barrier that's first recorded together
   with a setting in reach takes none. Nor does opening a file.
-- Deleting a barrier is a correction, so its section keeps its tests, unless that brings a setting
-  into reach for another barrier there.
+- Deleting a barrier, moving it or changing its demand is a correction, so its section keeps its
+  tests, unless that brings a setting into reach for a barrier there.
 - The page says which tests were taken, by setup and section. One Undo restores both the edit and
   the tests. **Reopen** doesn't restore them.
 - Scores and previews assume that these retests pass.
@@ -86,8 +88,8 @@ the two together.
 
 - **The copy starts with the tests that the original would keep if it were given the copy's limits.**
   With the same limits, that's all of them. With a limit that the original lacks, it's none, and the
-  form warns of that. If taking a limit off brings a setting into reach for a barrier that stopped
-  the original, the copy needs its own test of that barrier's section, and the page names it.
+  form warns of that. If a barrier stopped the original, and taking a limit off lets the copy past
+  it, the copy needs its own test of that barrier's section, and the page names it.
 - It's made from the original as that is when the form is saved, and never from a preview. If the
   original has been deleted by then, the form says so, and the copy starts with no tests.
 
@@ -145,8 +147,8 @@ what it is to get through a section.
 These are proved of retests, in [retest_promises.stet](site/src/rules/retest_promises.stet):
 
 4. **When an edit fixes or works around a barrier that [stops](#what-a-test-and-a-setting-count-for)
-   a setup, its section isn't passable for that setup** until someone marks it as tested again. That
-   goes for a copy too, if the barrier stops its original.
+   a setup, or takes off the limit that it demands, its section isn't passable for that setup** until
+   someone marks it as tested again. That goes for a copy too, if the barrier stops its original.
 5. **Marking a fix, and then redoing the tests that it took, gives the register that its preview
    showed,** though its lists may be in another order. That's proved of one fix, and only tested of
    several.
@@ -178,8 +180,8 @@ These are proved of duplicating, in [copy_promises.stet](site/src/rules/copy_pro
 count that the page gives.
 
 **In all these rules, "tested" means marked as tested,** and not that anyone played the section to
-its end. If you take off the limit that stopped a setup or its copy, or delete the barrier, move it
-or change its demand, the section can become passable with no retest. Untick its test yourself.
+its end. If you delete the barrier that stopped a setup, move it or change its demand, the section
+can become passable with no retest. Untick its test yourself.
 
 ### What else is proved
 

@@ -157,7 +157,7 @@ test "a copy that can reach a setting which its original couldn't is told what t
   tab.click("Two hands")
   tab.click("Save")
   expect tab.is_visible(
-    "Added “One-handed copy”. It starts with 10 tested sections. Test again with “One-handed copy”: Clockwork hall."
+    "Added “One-handed copy”. It starts with 9 tested sections. Test again with “One-handed copy”: Pause menu and Clockwork hall."
   )
   expect saved(tab).setups[..5] == sample.setups
 }

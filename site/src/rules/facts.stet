@@ -140,8 +140,8 @@ pub spec fn is_stopped_by(register: Register, setup: Setup, barrier: Id) -> Bool
   }) and not has_setting_in_reach(register, setup, barrier)
 }
 
-// A barrier of this section stopped the setup, which was then `earlier`, and is now fixed or has a
-// setting in reach.
+// A barrier of this section stopped the setup, which was then `earlier`. Now it's fixed, or has a
+// setting in reach, or demands a limit that has come off.
 pub spec fn is_freed(
   before: Register,
   earlier: Setup,
@@ -152,7 +152,9 @@ pub spec fn is_freed(
   any barrier in after.barriers {
     barrier.spot.section() == section
       and is_stopped_by(before, earlier, barrier.id)
-      and (barrier.is_fixed or has_setting_in_reach(after, setup, barrier.id))
+      and (barrier.is_fixed
+        or has_setting_in_reach(after, setup, barrier.id)
+        or (earlier.limits.has(barrier.demand) and not setup.limits.has(barrier.demand)))
   }
 }
 

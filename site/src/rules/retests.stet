@@ -1,5 +1,6 @@
 // A tester who was stopped never played the rest of that section. So an edit that fixes the
-// barrier, or brings a setting for it into reach, takes their test away.
+// barrier, brings a setting for it into reach, or takes off the limit that it demands, takes their
+// test away.
 import ./facts { has_setting_in_reach, has_tests_of, is_due_again, is_freed, is_stopped_by, says }
 import ./lemmas { trace_is_what_can_be_played }
 import ./register { Id, Register, Setup }
@@ -52,7 +53,7 @@ spec fn is_taken(
   }
 }
 
-// The section of each barrier that stopped the setup, and is now fixed or has a setting in reach.
+// The section of each barrier that stopped the setup, and has given way in one of those ways.
 fn freed_sections(before: Register, earlier: Setup, after: Register, setup: Setup) -> List<Id> {
   claim every section: Id {
     result.has(section) == is_freed(before, earlier, after, setup, section)
@@ -67,7 +68,9 @@ fn freed_sections(before: Register, earlier: Setup, after: Register, setup: Setu
 
   reached = trace(after, setup, :untested_too)
   proof trace_is_what_can_be_played(after, setup, :untested_too, reached)
+  taken_off = earlier.limits.filter(demand => not setup.limits.has(demand))
   after.barriers
-    .filter(it => stopped_by.has(it.id) and (it.is_fixed or has_setting(after, reached, it.id)))
+    .filter(it => stopped_by.has(it.id))
+    .filter(it => it.is_fixed or taken_off.has(it.demand) or has_setting(after, reached, it.id))
     .map(barrier => barrier.spot.section())
 }

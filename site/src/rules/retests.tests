@@ -73,7 +73,7 @@ test "whatever brings a setting into reach takes the test of the section that it
     == [3]
   expect lost(register, :put_section(register.sections[1], [1], [1, 3], true)) == [3]
   expect lost(register, :put_setting(Setting { ..register.settings[0], places: [1] }, [10])) == [3]
-  expect lost(register, :put_setup(2, "Bo", [:hearing])) == [3]
+  expect lost(register, :put_setup(2, "Bo", [:hearing])) == [1, 3]
 }
 
 test "a copy isn't credited with a section where its original was stopped for want of a setting" {
@@ -83,8 +83,8 @@ test "a copy isn't credited with a section where its original was stopped for wa
   add_setting(edit register, 20, [2], [10])
   expect lost(register, :copy_setup(1, 2, "Same", [:hearing, :sight])).is_empty()
   expect apply(edit register, :copy_setup(1, 2, "Sighted", [:hearing]))
-    == [Retest { setup: 2, section: 3 }]
-  expect register.setups.map(it => it.tested) == [[1, 2, 3, 4], [1, 2, 4]]
+    == [Retest { setup: 2, section: 2 }, Retest { setup: 2, section: 3 }]
+  expect register.setups.map(it => it.tested) == [[1, 2, 3, 4], [1, 4]]
 }
 
 test "a correction keeps its section's tests, unless it frees another barrier there" {

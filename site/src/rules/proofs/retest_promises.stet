@@ -85,6 +85,10 @@ proof fn a_test_frees_nothing(one: Register, other: Register) {
       }
     }
   } by {
+    prove every demand in earlier.limits {
+      says(one, :limit(setup.id, demand)) and says(other, :limit(setup.id, demand))
+    }
+
     fixes_shut_nothing(other, setup, one, earlier)
   }
 }
