@@ -1,5 +1,5 @@
 // Steps that the page tests share.
-import test_tabs { BrowserTab, css, open_tab, role }
+import test_tabs { BoundingBox, BrowserTab, css, open_tab, role }
 import ./rules/file_format
 import ./rules/register { Register }
 
@@ -36,4 +36,11 @@ pub fn open_section(tab: BrowserTab, name: Str) { tab.click(css(".node", showing
 pub fn pick(tab: BrowserTab, field: Str, option: Str) {
   tab.type(field, option)
   tab.click(role(:option, option))
+}
+
+pub fn holds(outer: BoundingBox, inner: BoundingBox) -> Bool {
+  outer.x <= inner.x
+    and inner.x + inner.width <= outer.x + outer.width
+    and outer.y <= inner.y
+    and inner.y + inner.height <= outer.y + outer.height
 }

@@ -1,5 +1,5 @@
-import test_tabs { BoundingBox, BrowserTab, css, open_tab, wait }
-import ../helpers { choose_setup, drawn_as, open_with }
+import test_tabs { BrowserTab, css, open_tab, wait }
+import ../helpers { choose_setup, drawn_as, holds, open_with }
 import ../rules/fixtures { game, hub_game }
 
 with test_tabs
@@ -64,13 +64,6 @@ test "however wide a map is, it can be zoomed until it's readable, even on a pho
   expect section.width > 120.0 and name.height > 12.0 and name.width > 24.0
   expect tab.bounding_box(css(".frame")).height > 200.0
   expect not tab.overflows_horizontally(css("html"))
-}
-
-fn holds(outer: BoundingBox, inner: BoundingBox) -> Bool {
-  outer.x <= inner.x
-    and inner.x + inner.width <= outer.x + outer.width
-    and outer.y <= inner.y
-    and inner.y + inner.height <= outer.y + outer.height
 }
 
 test "a hub's map can be read as it first appears" {

@@ -1,7 +1,10 @@
 // Where the barriers' tokens are drawn on the map.
-import test_tabs { BrowserTab, css, role, wait }
-import ../helpers { open_with }
-import ../rules/fixtures { add_barrier, add_setting, along, game }
+import test_tabs { BoundingBox, BrowserTab, css, role, wait }
+import ../helpers { holds, open_with }
+import ../rules/fixtures {
+  add_barrier, add_setting, along, crossed_game, game, hub_game, random_games,
+}
+import ../rules/register { Barrier, Id, Register, Setting, Spot, Workaround }
 
 with test_tabs
 
@@ -27,4 +30,108 @@ test "where two connections cross, each has a token of its own, which the pointe
     wait(1s)
     expect tab.texts(role(:tooltip)) == [name]
   }
+}
+
+// Gives the game this many barriers on each connection, and in each section. A setting at the start
+// gets around two of every three.
+fn barred(plain: Register, on_each: Int, in_each: Int) -> Register {
+  var register = game(plain.links.map(link => (link.from, link.to)), 0)
+  register.settings = [Setting { id: 1, name: "Captions", places: [1] }]
+  spots = register.links.flat_map(link => List.filled(on_each, Spot.along(link)))
+    + register.sections[1..].flat_map(it => List.filled(in_each, Spot.inside(it.id)))
+  for id, spot in spots {
+    register.barriers.push(Barrier { id, name: "B{id}", spot, demand: :hearing })
+    if id % 3 > 0 {
+      register.workarounds.push(Workaround { setting: 1, barrier: id })
+    }
+  }
+
+  register
+}
+
+// Points along a connection as it's drawn, in the window's pixels.
+fn drawn_points(tab: BrowserTab, number: Int) -> List<(F64, F64)> {
+  picture = tab.bounding_box(css(".map > svg"))
+  scale = picture.width / numbers_in(tab.attribute(css(".map > svg"), "viewBox"))[2]
+  path = numbers_in(tab.attribute(css(".wire:nth-child({number + 1}) .line"), "d"))
+  var points = List<(F64, F64)>()
+  for from in 0..path.size - 2 by 6 {
+    for step in 0..=40 {
+      (t, u) = (F64(step) / 40.0, 1.0 - F64(step) / 40.0)
+      [x, y] = [from, from + 1].map(
+        at => u * u * u * path[at]
+          + 3.0 * u * t * (u * path[at + 2] + t * path[at + 4])
+          + t * t * t * path[at + 6]
+      ) else panic("there are two")
+      points.push((picture.x + scale * x, picture.y + scale * y))
+    }
+  }
+
+  points
+}
+
+fn numbers_in(attribute: Text?) -> List<F64> {
+  text = attribute else panic("it has no such attribute")
+  text
+    .replace("M", "")
+    .replace("C", "")
+    .words()
+    .list()
+    .map(it => it.to_float() else panic("no number"))
+}
+
+test "every token is seen whole, on its own connection, whatever the map and the window" {
+  set_time_limit(120s)
+  register = each(
+    barred(crossed_game(2), 2, 2),
+    barred(crossed_game(3), 1, 1),
+    barred(hub_game(2), 2, 3),
+    barred(hub_game(8), 1, 2),
+    barred(hub_game(4), 0, 15),
+    barred(game([(1, 2), (1, 3), (1, 4), (1, 5), (2, 6), (6, 7), (2, 7)], 7), 1, 0),
+    barred(game([(1, 2), (2, 1)], 2), 6, 0),
+    barred(random_games(1)[0], 1, 1),
+    barred(random_games(1)[1], 1, 1),
+  )
+  tab = open_with(register, "/")
+  for width in [1360, 360] {
+    tab.resize(width, 800)
+    map = tab.bounding_box(css(".map > svg"))
+    tokens = tab.bounding_boxes(css(".map .pip, .map .more"))
+    for at, box in tokens {
+      expect holds(map, box) and tokens[..at].all(other => not other.overlaps(box))
+    }
+  }
+
+  for number, link in register.links {
+    barrier = register.barriers.first_where(it => it.spot == :along(link)) else continue
+    row = tab.bounding_box(css(".on-wire:has([data-tip={barrier.name}])"))
+    expect drawn_points(tab, number)
+      .any(((x, y)) => holds(row, BoundingBox { x, y, width: 0.0, height: 0.0 }))
+  }
+}
+
+test "on a map that's too crowded, a barrier in the way is never under one that isn't" {
+  set_time_limit(120s)
+  register = barred(crossed_game(4), 3, 4)
+  tab = open_with(register, "/")
+  tab.resize(each(1360, 360), 800)
+  in_the_way = register.barriers.filter(it => it.id % 3 == 0).map(it => token(it.name))
+  boxes = in_the_way.map(it => tab.bounding_box(it))
+  others = tab.bounding_boxes(css(".map .pip:not([data-tone=bad])"))
+  var contested = 0
+  for at, box in boxes {
+    if boxes.count(it => it.overlaps(box)) > 1 or not others.any(it => it.overlaps(box)) {
+      continue
+    }
+
+    contested += 1
+
+    // This step fails if something else is at that point.
+    for (x, y) in [(0.15, 0.15), (0.85, 0.15), (0.15, 0.85), (0.85, 0.85)] {
+      tab.point_at(in_the_way[at], x * box.width, y * box.height)
+    }
+  }
+
+  expect contested > 0
 }

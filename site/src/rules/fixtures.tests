@@ -34,6 +34,13 @@ pub fn hub_game(worlds: Int) -> Register {
   register
 }
 
+// The title leads to a row of this many sections, and each of those to each of as many more.
+pub fn crossed_game(across: Int) -> Register {
+  var links = List.filled_by(across, at => (1, at + 2))
+  for from in 2..across + 2 { links += List.filled_by(across, at => (from, across + at + 2)) }
+  game(links, across + 2)
+}
+
 pub fn along(from: Id, to: Id) -> Spot { :along(Link { from, to }) }
 
 pub fn add_barrier(edit register: Register, id: Id, spot: Spot, demand: Demand = :hearing) {
