@@ -40,11 +40,16 @@
 
 .placed {
   position: absolute;
-  left: calc(var(--x) * var(--unit));
-  top: calc(var(--y) * var(--unit));
-  translate: -50% -50%;
+  left: calc((var(--x) - var(--width) / 2) * var(--unit));
+  top: calc((var(--y) - var(--height) / 2) * var(--unit));
+  width: calc(var(--width) * var(--unit));
+  height: calc(var(--height) * var(--unit));
   font-size: calc(14.5 * var(--unit));
 }
+
+/* Where there's no room for every token, a barrier that's in the way is on top. So nothing that
+   holds one may have a transform, or anything else that would stack its tokens together. */
+.placed :global(.pip[data-tone="bad"]) { z-index: 1 }
 
 .node {
   display: flex;
@@ -52,8 +57,6 @@
   justify-content: center;
   align-items: flex-start;
   gap: 0.15em;
-  width: calc(var(--width) * var(--unit));
-  height: calc(var(--height) * var(--unit));
   min-height: 0;
   padding: 0 0.6em;
   border: max(1px, 0.11em) solid var(--tone);
@@ -95,7 +98,7 @@
 
 .name :global(svg) { display: inline; width: 0.95em; height: 0.95em; margin-inline-end: 0.3em; vertical-align: -0.12em }
 
-.corner, .on-wire { display: flex; align-items: center; gap: 0.15em }
+.corner, .on-wire { display: flex; justify-content: center; align-items: center; gap: 0.15em }
 .corner { position: absolute; top: -1.1em; right: -0.35em; font-size: 0.92em }
 .more { padding: 0 0.3em; border-radius: 1em; background: var(--card); font-size: 0.85em; font-weight: 600 }
 
@@ -115,6 +118,7 @@
 /* On a phone, a section's standing shrinks to its icon, which leaves room for a larger name. */
 @container (width < 440px) {
   .node { padding: 0 0.3em; font-size: calc(20 * var(--unit)) }
+  .corner:has(.more) { font-size: 0.75em }
   .node :global(.mark) { position: absolute; top: -0.75em; left: -0.4em; width: 1.3em; overflow: hidden; border-radius: 50%; background: var(--card) }
   .node :global(.mark svg) { flex: none; width: 1.3em; height: 1.3em }
 }

@@ -8,9 +8,8 @@ import ../rules/effects { crossing_of }
 import ../rules/register { Barrier, Id, Register, Section, Spot }
 import ../viewing { Traced }
 import ../wording { mark_suffix }
-import ./layout { Layout, Node, Point, Wire, box_height, box_width, halfway, lay_out }
-
-const most_pips = 4
+import ./layout { Node, Wire, box_height, box_width, lay_out }
+import ./tokens { Chart, most_tokens, with_tokens }
 
 // The map shrinks to fit its frame, and has to zoom back to full size even in one this narrow.
 const narrowest_frame = 250.0
@@ -26,6 +25,7 @@ pub view GameMap(register: Register, traced: Traced) {
   var zoom = Zoom.new()
 
   live layout = lay_out(register)
+  live chart = with_tokens(register, @layout, traced.setup)
 
   fn bring_into_view(section: Id) {
     id = "section-{section}"
@@ -49,11 +49,11 @@ pub view GameMap(register: Register, traced: Traced) {
     zoom={edit @zoom}
     most={max(8.0, @layout.width / narrowest_frame)}
   >
-    <div class="fitted" style.--map-width={@layout.width} style.--map-height={@layout.height}>
+    <div class="fitted" style.--map-width={@layout.width} style.--map-height={@chart.layout.height}>
       <Drawing
         register={register}
         traced={traced}
-        layout={@layout}
+        chart={@chart}
         on.focus={bring_into_view(value)}
       />
     </div>
@@ -70,7 +70,9 @@ fn centered_on(part: page.Rect, picture: page.Rect, scale: F64) -> Zoom {
   )
 }
 
-view Drawing(register: Register, traced: Traced, layout: Layout, on.focus: Id) {
+view Drawing(register: Register, traced: Traced, chart: Chart, on.focus: Id) {
+  layout = chart.layout
+
   <div class="map" style.--oversize={max(1.0, layout.width / widest_unscaled)}>
     <svg viewBox="0 0 {layout.width} {layout.height}" aria-hidden="true">
       for wire in layout.wires {
@@ -78,8 +80,8 @@ view Drawing(register: Register, traced: Traced, layout: Layout, on.focus: Id) {
           class="wire"
           data-crossing={crossing_of(register, traced.setup, traced.progress, wire.link)}
         >
-          <path class="line" d={curve(wire.points)}/>
-          <path class="head" d={arrowhead(wire.points)}/>
+          <path class="line" d={curve(wire)}/>
+          <path class="head" d={arrowhead(wire)}/>
         </g>
       }
     </svg>
@@ -93,12 +95,16 @@ view Drawing(register: Register, traced: Traced, layout: Layout, on.focus: Id) {
         on.focus={on.focus(section.id)}
       />
     }
-    for wire in layout.wires {
-      if register.barriers.any(it => it.spot == :along(wire.link)) {
-        <span class="placed on-wire" style.--x={wire.token.x} style.--y={wire.token.y}>
-          <Pips register={register} traced={traced} spot={:along(wire.link)}/>
-        </span>
-      }
+    for tokens in chart.tokens {
+      <span
+        class="placed on-wire"
+        style.--x={tokens.area.center.x}
+        style.--y={tokens.area.center.y}
+        style.--width={tokens.area.width}
+        style.--height={tokens.area.height}
+      >
+        <Pips register={register} traced={traced} spot={:along(tokens.link)}/>
+      </span>
     }
   </div>
 }
@@ -143,37 +149,23 @@ view Pips(register: Register, traced: Traced, spot: Spot) {
     .filter(it => it.spot == spot and it.affects(traced.setup))
     .sorted_by(it => traced.effect(register, it) is not :in_the_way)
 
-  for barrier in barriers[..min(barriers.size, most_pips)] {
+  for barrier in barriers[..min(barriers.size, most_tokens)] {
     <Pip
       demand={barrier.demand}
       tone={effect_tone(traced.effect(register, barrier))}
       data-tip="{barrier.name}{mark_suffix(barrier)}"
     />
   }
-  if barriers.size > most_pips { <span class="more">"+{barriers.size - most_pips}"</span> }
+  if barriers.size > most_tokens { <span class="more">"+{barriers.size - most_tokens}"</span> }
 }
 
-// How far above the tip of a wire its arrowhead begins, which is negative for one that leads up.
-fn head_length(points: [Point]) -> F64 {
-  if points[0].y < points[1].y { 7.0 } else { -7.0 }
+fn curve(wire: Wire) -> Text {
+  "M{wire.points[0].x} {wire.points[0].y} {wire.stretches().map(it => it.curve()).join(" ")}"
 }
 
-// Each stretch leaves and arrives upright, so the whole wire is smooth. It stops at its arrowhead.
-fn curve(points: [Point]) -> Text {
-  var path = "M{points[0].x} {points[0].y}"
-  for at in 1..points.size {
-    var to = points[at]
-    if at == points.size - 1 { to.y -= head_length(points) }
-    middle = halfway(points[at - 1], to).y
-    path.add(" C{points[at - 1].x} {middle} {to.x} {middle} {to.x} {to.y}")
-  }
-
-  path
-}
-
-fn arrowhead(points: [Point]) -> Text {
-  tip = points[points.size - 1]
-  "M{tip.x} {tip.y} l-4.5 {-head_length(points)} h9 z"
+fn arrowhead(wire: Wire) -> Text {
+  tip = wire.points[wire.points.size - 1]
+  "M{tip.x} {tip.y} l-4.5 {-wire.head_length()} h9 z"
 }
 
 pub view Legend() {

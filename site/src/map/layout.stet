@@ -11,6 +11,7 @@ const lane_width = 12.0
 const column_gap = 14.0
 const row_gap = 36.0
 const folded_row_gap = 64.0
+const extra_row_gap = 56.0
 const margin = 22.0
 
 // A game of one or two sections is drawn at the usual size, and not blown up to fill the frame.
@@ -24,8 +25,39 @@ pub data Point { x: F64, y: F64 }
 pub data Node { key section: Id, row: Int, center: Point }
 
 // `points` runs from the edge of the section that's left to the edge of the one that's entered.
-// `token` is where its barriers are drawn, on a stretch that no other wire shares.
+// Its barriers are drawn as near `token` as there's room, on a stretch that no other wire shares.
 pub data Wire { key link: Link, points: List<Point>, token: Point }
+
+// A part of a wire, which leaves and arrives upright, so that the whole wire is smooth.
+pub data Stretch { from: Point, to: Point }
+
+// How far above the tip of a wire its arrowhead begins, which is negative for one that leads up.
+pub fn Wire.head_length(self) -> F64 {
+  if @points[0].y < @points[1].y { 7.0 } else { -7.0 }
+}
+
+// The last one stops at the arrowhead.
+pub fn Wire.stretches(self) -> List<Stretch> {
+  var stretches =
+    List.filled_by(@points.size - 1, at => Stretch { from: @points[at], to: @points[at + 1] })
+  stretches[stretches.size - 1].to.y -= @head_length()
+  stretches
+}
+
+pub fn Stretch.spans(self, y: F64) -> Bool { min(@from.y, @to.y) < y < max(@from.y, @to.y) }
+
+// An SVG path. Both of its control points are halfway down.
+pub fn Stretch.curve(self) -> Text {
+  middle = halfway(@from, @to).y
+  "C{@from.x} {middle} {@to.x} {middle} {@to.x} {@to.y}"
+}
+
+// Where that curve is at this height, or else its nearer end. Its y is a cubic in `t`, solved here.
+pub fn Stretch.x_at(self, y: F64) -> F64 {
+  share = ((y - @from.y) / (@to.y - @from.y)).clamp(0.0, 1.0)
+  t = 0.5 + ((4.0 * share - 2.0).asinh() / 3.0).sinh()
+  @from.x + (@to.x - @from.x) * t * t * (3.0 - 2.0 * t)
+}
 
 // The nodes are in reading order, which is also the order in which Tab visits them.
 pub data Layout { width: F64, height: F64, nodes: List<Node>, wires: List<Wire> }
@@ -40,19 +72,21 @@ fn Slot.width(self) -> F64 {
   if self is :section(_) { box_width } else { lane_width }
 }
 
-pub fn lay_out(register: Register) -> Layout {
+// The `crowded` rows get more room above them, which moves nothing sideways.
+pub fn lay_out(register: Register, crowded: List<Int> = []) -> Layout {
   row_of = assign_rows(register)
-  var best = arrange(register, row_of, is_folded: false)
+  var best = arrange(register, row_of, crowded, is_folded: false)
   for most_in_a_row in [4, 3, 2] {
     if best.width <= widest_readable { break }
-    folded = arrange(register, split_rows(register, row_of, most_in_a_row), is_folded: true)
+    folded =
+      arrange(register, split_rows(register, row_of, most_in_a_row), crowded, is_folded: true)
     if folded.width < best.width { best = folded }
   }
 
   best
 }
 
-fn arrange(register: Register, row_of: Map<Id, Int>, is_folded: Bool) -> Layout {
+fn arrange(register: Register, row_of: Map<Id, Int>, crowded: [Int], is_folded: Bool) -> Layout {
   bundles = register.links.map(link => if is_folded {
     bundle_of(register, link)
   } else {
@@ -73,16 +107,19 @@ fn arrange(register: Register, row_of: Map<Id, Int>, is_folded: Bool) -> Layout 
   }
 
   width = max(least_width, (rows.map(span).max() else 0.0) + 2.0 * margin)
-  var centers = Map<Slot, Point>(), nodes = List<Node>()
+  var centers = Map<Slot, Point>(), nodes = List<Node>(), top = margin
   for row, slots in rows {
+    if crowded.has(row) { top += extra_row_gap }
     for (slot, x) in place_row(slots, above, centers, width) {
-      center = Point { x, y: margin + box_height / 2.0 + F64(row) * (box_height + gap) }
+      center = Point { x, y: top + box_height / 2.0 }
       centers[slot] = center
       if slot is :section(section) { nodes.push(Node { section, row, center }) }
     }
+
+    top += box_height + gap
   }
 
-  height = 2.0 * margin + F64(rows.size) * (box_height + gap) - gap
+  height = top - gap + margin
   wires =
     List.filled_by(bundles.size, at => route(register.links[at], bundles[at], row_of, centers))
   Layout { width, height, nodes, wires }
@@ -233,7 +270,7 @@ fn route(link: Link, bundle: Bundle, row_of: Map<Id, Int>, centers: Map<Slot, Po
 // Just outside the section at this end of a stretch, where the branches have parted.
 fn near(end: Point, other: Point) -> Point { Point { ..end, y: end.y + (other.y - end.y) / 3.0 } }
 
-pub fn halfway(a: Point, b: Point) -> Point { Point { x: (a.x + b.x) / 2.0, y: (a.y + b.y) / 2.0 } }
+fn halfway(a: Point, b: Point) -> Point { Point { x: (a.x + b.x) / 2.0, y: (a.y + b.y) / 2.0 } }
 
 // A wire meets a section on the side that it's heading for. A way back is set aside, so that it
 // doesn't lie on top of the way there.

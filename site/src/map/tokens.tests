@@ -24,8 +24,10 @@ test "where two connections cross, each has a token of its own, which the pointe
   tab = open_with(register, "/")
   expect not tab.bounding_box(token("Echo door"))
     .overlaps(tab.bounding_box(token("Spoken password")))
-  for (name, tone) in [("Echo door", "bad"), ("Spoken password", "good")] {
+  for (name, tone, wire) in [("Echo door", "bad", 3), ("Spoken password", "good", 4)] {
     expect tab.attribute(token(name), "data-tone") == tone
+    box = tab.bounding_box(token(name))
+    expect [3, 4].filter(it => runs_through(tab, it, box)) == [wire]
     tab.hover(token(name))
     wait(1s)
     expect tab.texts(role(:tooltip)) == [name]
@@ -49,25 +51,26 @@ fn barred(plain: Register, on_each: Int, in_each: Int) -> Register {
   register
 }
 
-// Points along a connection as it's drawn, in the window's pixels.
-fn drawn_points(tab: BrowserTab, number: Int) -> List<(F64, F64)> {
+// Whether the connection with this number, as it's drawn, runs through a part of the window.
+fn runs_through(tab: BrowserTab, number: Int, box: BoundingBox) -> Bool {
   picture = tab.bounding_box(css(".map > svg"))
   scale = picture.width / numbers_in(tab.attribute(css(".map > svg"), "viewBox"))[2]
   path = numbers_in(tab.attribute(css(".wire:nth-child({number + 1}) .line"), "d"))
-  var points = List<(F64, F64)>()
-  for from in 0..path.size - 2 by 6 {
+  for at in 0..path.size - 2 by 6 {
     for step in 0..=40 {
-      (t, u) = (F64(step) / 40.0, 1.0 - F64(step) / 40.0)
-      [x, y] = [from, from + 1].map(
-        at => u * u * u * path[at]
-          + 3.0 * u * t * (u * path[at + 2] + t * path[at + 4])
-          + t * t * t * path[at + 6]
-      ) else panic("there are two")
-      points.push((picture.x + scale * x, picture.y + scale * y))
+      x = picture.x + scale * bezier(path[at..], F64(step) / 40.0)
+      y = picture.y + scale * bezier(path[at + 1..], F64(step) / 40.0)
+      if holds(box, BoundingBox { x, y, width: 0.0, height: 0.0 }) { return true }
     }
   }
 
-  points
+  false
+}
+
+// The curve's four numbers are at every other place, since x and y take turns.
+fn bezier(path: [F64], t: F64) -> F64 {
+  u = 1.0 - t
+  u * u * u * path[0] + 3.0 * u * t * (u * path[2] + t * path[4]) + t * t * t * path[6]
 }
 
 fn numbers_in(attribute: Text?) -> List<F64> {
@@ -106,8 +109,7 @@ test "every token is seen whole, on its own connection, whatever the map and the
   for number, link in register.links {
     barrier = register.barriers.first_where(it => it.spot == :along(link)) else continue
     row = tab.bounding_box(css(".on-wire:has([data-tip={barrier.name}])"))
-    expect drawn_points(tab, number)
-      .any(((x, y)) => holds(row, BoundingBox { x, y, width: 0.0, height: 0.0 }))
+    expect runs_through(tab, number, row)
   }
 }
 

@@ -37,7 +37,10 @@ pub fn hub_game(worlds: Int) -> Register {
 // The title leads to a row of this many sections, and each of those to each of as many more.
 pub fn crossed_game(across: Int) -> Register {
   var links = List.filled_by(across, at => (1, at + 2))
-  for from in 2..across + 2 { links += List.filled_by(across, at => (from, across + at + 2)) }
+  for from in 2..across + 2 {
+    links += List.filled_by(across, at => (from, across + at + 2))
+  }
+
   game(links, across + 2)
 }
 

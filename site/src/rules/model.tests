@@ -94,9 +94,7 @@ pub fn due_again(before: Register, after: Register) -> List<(Id, Id)> {
       if finds_setting(before, earlier, :untested_too, barrier.id) { continue }
       edited = after.barrier(barrier.id) else continue
       is_taken_off = not setup.limits.has(barrier.demand)
-      if is_taken_off
-          or edited.is_fixed
-          or finds_setting(after, setup, :untested_too, barrier.id) {
+      if is_taken_off or edited.is_fixed or finds_setting(after, setup, :untested_too, barrier.id) {
         due.push(match edited.spot {
           :inside(section) => (setup.id, section)
           :along(link) => (setup.id, link.from)
