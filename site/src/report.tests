@@ -115,6 +115,25 @@ test "a button's name in angle brackets isn't taken for a tag, and so hidden" {
   expect report(register).lines().has(`### 1. Mash \<A\> and \*B\* (+1)`)
 }
 
+fn notes_line(notes: Str) -> Text {
+  var register = copy sample
+  register.barriers[11].notes = notes
+  lines = report(register).cut_text("Half a second to parry (+").1 else panic("it isn't ranked")
+  lines.lines().first_where(line => line.starts_with("- Notes: ")) else panic("it has no notes")
+}
+
+test "a web address is in the file as it was typed, as a link to all of it" {
+  expect notes_line("Clip: https://example.com/clips/duel_parry?v=2&t=30#end")
+    == "- Notes: Clip: <https://example.com/clips/duel_parry?v=2&t=30#end>"
+}
+
+test "nothing beside an address becomes markup" {
+  expect notes_line(
+    "*not bold* <b>no tag</b> https://example.com/a_b_c and https://example.com/x><img src=y>"
+  )
+    == `- Notes: \*not bold\* \<b\>no tag\</b\> <https://example.com/a_b_c> and <https://example.com/x>\>\<img src=y\>`
+}
+
 // A game in which every name and note that the report prints is `words`.
 fn worded(words: Str) -> Register {
   var register = game([(1, 2), (2, 3), (3, 4)], 4)
