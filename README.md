@@ -48,6 +48,12 @@ all. Tokens overlapped in none of 900 random games of 30 sections with 120 barri
 in 3 of 900 with 200. One spot shows four tokens at most, with those in the way first, and counts
 the rest.
 
+The report shows each name and note as it was typed, on one line. A web address that begins with
+http:// or https:// becomes a link, and nothing else becomes markup. **An address runs up to a space,
+a character that no address has** (`<`, `>`, `\`, a backtick, a double quotation mark or a control
+character) **or a `)` that it didn't open.** Any `.`, `,`, `:`, `;`, `!`, `?` or apostrophe at its
+end is left out, as part of the sentence.
+
 ## What a test and a setting count for
 
 **A fix calls for another test,** since a tester who was stopped never played the rest of that
@@ -260,7 +266,7 @@ with a [slow model](site/src/rules/model.tests) of a player, as are the settings
 name and their counts of closed and unconnected sections. Also only tested are the order of fixes
 that still tie, that an edit keeps the lists in order, the map's layout and its tokens, keeping the focus and a
 form's buttons in view, the forms, choosing a preview, saving, undo, downloading and opening files,
-and the report's escaping. So are the order of a plan's fixes, its retests and the verdict after
+and the report's escaping and links. So are the order of a plan's fixes, its retests and the verdict after
 them, when it says that a shorter one may exist, and that "Won't fix" takes no test. That saved work
 outlasts a killed browser was tried by hand, and has no test.
 
