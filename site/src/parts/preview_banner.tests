@@ -41,3 +41,52 @@ test "at 400% zoom, a preview hides no setup or section, and can be ended" {
   if each(true, false) { tab.press("enter") } else { tab.click("End preview") }
   expect tab.count(css(".preview")) == 0
 }
+
+// Whether the window says, just now, that this is a preview.
+fn says_preview(tab: BrowserTab) -> Bool {
+  header = tab.bounding_box(css(".shell > header"))
+  tab.bounding_box(css(".preview")).y >= header.y + header.height
+    or tab.has_text(css(".shell > header"), "Preview")
+}
+
+test "on any screen and in any window, a preview says so, and covers nothing that's being read" {
+  set_time_limit(120s)
+  (width, height) = each((320, 256), (640, 400), (1280, 300), (360, 740), (800, 600), (1280, 600))
+  tab = open_tab("/?screen=plans")
+  tab.resize(width, height)
+  tab.press_in("Preview plan: All together", "enter")
+  for (screen, last) in [
+    ("Plans", "Preview plan: Low dexterity"),
+    ("Fixes", "Preview fix: Mash to reel in"),
+    ("Trace", "First light: Unconfirmed"),
+  ] {
+    tab.click(role(:link, screen))
+    tab.focus(last)
+    expect says_preview(tab)
+    banner = tab.bounding_box(css(".preview"))
+    expect banner.y < 0.0 or banner.height < F64(height) / 3.0
+
+    // Going back up the page brings the focus in from under the banner.
+    for _ in 0..8 {
+      tab.press("shift+tab")
+      expect tab.count(css("main :focus")) == 0 or is_focus_seen(tab, height)
+    }
+  }
+}
+
+test "a panel that stays beside a long screen stays below the banner, however tall that is" {
+  set_time_limit(120s)
+  tab = open_tab("/?screen=plans")
+  tab.click("Preview plan: All together")
+  for (screen, panel, widths) in [
+    ("Trace", ".side-panel", [1280, 800]),
+    ("Fixes", "aside", [1280, 1100]),
+  ] {
+    for width in widths {
+      tab.resize(width, 600)
+      tab.click(role(:link, screen))
+      tab.scroll_by(css(".preview strong"), 0.0, 200.0)
+      expect not tab.bounding_box(css(".preview")).overlaps(tab.bounding_box(css(panel)))
+    }
+  }
+}
