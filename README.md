@@ -34,6 +34,9 @@ It opens on a made-up game, and **Start your own** begins an empty register.
 | Blocked | No known barrier keeps the player out, but one inside stops them |
 | Cut off | Every way to it is closed, or no connection leads there |
 
+A preview's banner stays in view in a window that's at least 576 pixels tall. In a shorter one, as at
+high zoom, it's at the top of the page with **End preview**, and the header says "Preview".
+
 A map that would be too wide to read is folded: its long rows are split, and connections that leave
 or enter the same section run together and branch off. Where many connections have no end in common,
 it can still need zooming. On a zoomed map, the section that has the focus is brought into view, and

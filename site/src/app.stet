@@ -59,7 +59,11 @@ view Page() {
   >
     <title>"{@screen.label} · {store.register.game} · Barrier Register"</title>
     <header>
-      <span class="brand"><Icon name={icons.route}/>"Barrier Register"</span>
+      <span class="brand">
+        <Icon name={icons.route}/>
+        <span class="brand-name">"Barrier Register"</span>
+        <span class="badge primary">"Preview"</span>
+      </span>
       <nav>
         for screen in Screen.all {
           <a href="?screen={screen.name}" aria-current={if screen == @screen { "page" }}>

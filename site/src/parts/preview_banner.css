@@ -1,7 +1,4 @@
 .preview {
-  position: sticky;
-  top: 3.5rem;
-  z-index: 5;
   display: flex;
   flex-wrap: wrap;
   align-items: center;

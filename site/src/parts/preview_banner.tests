@@ -1,15 +1,15 @@
 // A preview's banner mustn't get in the way of the screen that it's about.
-import test_tabs { BrowserTab, css, open_tab, role }
+import test_tabs { BoundingBox, BrowserTab, css, open_tab, role }
+import ../helpers { holds }
 
 with test_tabs
 
-// What has the focus is in the window from top to bottom, clear of the bars and the banner.
-fn is_focus_seen(tab: BrowserTab, window_height: Int) -> Bool {
+// What has the focus is wholly in the window, clear of the bars and the banner.
+fn is_focus_seen(tab: BrowserTab, width: Int, height: Int) -> Bool {
   box = tab.bounding_box(css(":focus"))
   covers =
     tab.bounding_boxes(css(".shell > header, .shell > header nav, .preview:not(:focus-within)"))
-  0.0 <= box.y
-    and box.y + box.height <= F64(window_height)
+  holds(BoundingBox { x: 0.0, y: 0.0, width: F64(width), height: F64(height) }, box)
     and covers.all(cover => not cover.overlaps(box))
 }
 
@@ -30,14 +30,14 @@ test "at 400% zoom, a preview hides no setup or section, and can be ended" {
     if tab.count(css(start)) == 0 { continue }
     tab.focus(css(start))
     for _ in 0..count {
-      expect is_focus_seen(tab, 256)
+      expect is_focus_seen(tab, 320, 256)
       tab.press("tab")
     }
   }
 
   tab.focus(css(".chips > :last-child"))
   tab.press("tab")
-  expect tab.is_focused("End preview") and is_focus_seen(tab, 256)
+  expect tab.is_focused("End preview") and is_focus_seen(tab, 320, 256)
   if each(true, false) { tab.press("enter") } else { tab.click("End preview") }
   expect tab.count(css(".preview")) == 0
 }
@@ -69,7 +69,7 @@ test "on any screen and in any window, a preview says so, and covers nothing tha
     // Going back up the page brings the focus in from under the banner.
     for _ in 0..8 {
       tab.press("shift+tab")
-      expect tab.count(css("main :focus")) == 0 or is_focus_seen(tab, height)
+      expect tab.count(css("main :focus")) == 0 or is_focus_seen(tab, width, height)
     }
   }
 }

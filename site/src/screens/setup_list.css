@@ -35,4 +35,7 @@
 
 @media (width < 1100px) {
   ul { grid-auto-flow: column; grid-auto-columns: minmax(15.5rem, 1fr); overflow-x: auto; padding: 3px; margin: -3px }
+
+  /* A browser doesn't scroll sideways to the focus if a sliver of it shows, so only the middle counts. */
+  ul { scroll-padding-inline: 49% }
 }

@@ -28,6 +28,5 @@
     overflow-y: auto;
   }
 
-  .trace { --clearance: 1rem }
-  :global(.preview) + .trace { --clearance: 4rem }
+  .trace { --clearance: calc(var(--pinned) + 1rem) }
 }
