@@ -1,5 +1,8 @@
-import test_tabs { css, open_tab }
-import ../helpers { verdicts }
+import test_tabs { BrowserTab, css, open_tab }
+import ../helpers { holds, open_with, verdicts }
+import ../rules/changes
+import ../rules/register { Register }
+import ../sample { sample }
 
 with test_tabs
 
@@ -38,4 +41,41 @@ test "a preview doesn't send testers to sections that they can't really reach" {
   tab.click("Preview fix: Options aren't narrated")
   tab.click("Testing")
   expect tab.count(css("tbody tr"), showing: "Ready to test") == 3
+}
+
+fn twelve_setups() -> Register {
+  var register = copy sample
+  for id in 6..=12 {
+    changes.apply(edit register, :copy_setup(52, id, "Copy {id}", [:hearing]))
+  }
+
+  register
+}
+
+fn open_grid(register: Register, width: Int) -> BrowserTab {
+  tab = open_with(register, "/?screen=testing")
+  tab.resize(width, 800)
+  tab.click("Every section and setup")
+  tab
+}
+
+// The tick that has the focus and the name of its row can both be seen whole.
+fn shows_tick_and_name(tab: BrowserTab) -> Bool {
+  grid = tab.bounding_box(css(".data-table"))
+  name = tab.bounding_box(css("tr:focus-within > [data-label=Section]"))
+  tick = tab.bounding_box(css("input:focus"))
+  holds(grid, name) and holds(grid, tick) and not name.overlaps(tick)
+}
+
+test "with 12 setups, a row's name stays in view, and never covers the tick that has the focus" {
+  set_time_limit(120s)
+  tab = open_grid(twelve_setups(), 1280)
+  tab.focus("Harbor town tested with Copy 12")
+  expect shows_tick_and_name(tab)
+  for _ in 0..11 {
+    tab.press("shift+tab")
+    expect shows_tick_and_name(tab)
+  }
+
+  expect tab.is_focused("Harbor town tested with One-handed")
 }
