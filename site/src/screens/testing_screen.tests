@@ -79,3 +79,21 @@ test "with 12 setups, a row's name stays in view, and never covers the tick that
 
   expect tab.is_focused("Harbor town tested with One-handed")
 }
+
+test "that's so in both directions, with any names, in any window that has columns" {
+  set_time_limit(120s)
+  var register = twelve_setups()
+  if each(false, true) {
+    register.sections[3].name = "Long".repeat(25)
+    register.setups[5].name = "A long name ".repeat(8)
+  }
+
+  tab = open_grid(register, each(769, 1000))
+  tab.focus(css("tbody tr:nth-child(4) > :nth-child(2) input"))
+  for key in ["tab", "shift+tab"] {
+    for _ in 0..11 {
+      tab.press(key)
+      expect shows_tick_and_name(tab)
+    }
+  }
+}
