@@ -22,7 +22,8 @@ It opens on a made-up game, and **Start your own** begins an empty register.
 - **Fixes** ranks the open barriers. **Preview fix** shows the game as if one or several were fixed,
   without changing the register.
 - **Plans** gives the fewest fixes that let each setup finish, and all of them together.
-- **Testing** lists what's untested, with the test that would confirm the most first.
+- **Testing** lists what's untested, with the test that would confirm the most first. Its grid of
+  every section and setup keeps each row's name in view.
 - **Register** has every barrier, section, setting and setup, to search and edit.
 - **File** downloads and opens registers, and writes a report in Markdown. Ctrl+Z undoes a change.
 

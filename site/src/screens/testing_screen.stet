@@ -132,7 +132,12 @@ view TestGrid(register: Register) {
   live rows = register.sections.map(section => GridRow { id: section.id, name: section.name })
   live table = data_table.table(@rows, row => "{row.id}", @columns)
 
-  <DataTable table={@table} label="Every section and setup" empty="There are no sections yet.">
+  <DataTable
+    class="pin-first ticks"
+    table={@table}
+    label="Every section and setup"
+    empty="There are no sections yet."
+  >
     view cell(row, field) {
       if field.to_int() is some(id) and register.setup(id) is some(setup) {
         standing = @progress.get(id)?.standing(register, row.id) else return
