@@ -146,11 +146,11 @@ fn Gap.places_on(self, wire: Wire, width: F64) -> List<Area> {
   for level in @levels {
     for shift in [0.0, -slack, slack] {
       x = (own.x_at(level.y) + shift).clamp(width / 2.0, @width - width / 2.0)
-      distance = (x - wire.token.x).abs() + (level.y - wire.token.y).abs() + 2.0 * shift.abs()
+      distance = (x - wire.token.x).abs() + (level.y - wire.token.y).abs() + shift.abs() / 2.0
       touched = level.runs.count(((low, high)) => low < x + width / 2.0 and x - width / 2.0 < high)
 
       // Lying on a section or on another wire, they could be taken for one of theirs.
-      cost = distance + 5.0 * level.overlap + 100.0 * F64(touched)
+      cost = distance + 40.0 * level.overlap + 100.0 * F64(touched)
       places.push((Area { center: Point { x, y: level.y }, width, height: token_size }, cost))
     }
   }

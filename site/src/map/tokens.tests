@@ -113,6 +113,19 @@ test "every token is seen whole, on its own connection, whatever the map and the
   }
 }
 
+test "on a folded hub, a lone token is nearest its own world, and doesn't pass for one inside it" {
+  for link in hub_game(14).links.filter(it => it.from != 1 and it.to != 18) {
+    var register = hub_game(14)
+    add_barrier(edit register, 100, :along(link))
+    chart = with_tokens(register, lay_out(register), register.setups[0])
+    center = chart.tokens[0].area.center
+    below =
+      chart.layout.nodes.filter(node => 10.0 < node.center.y - box_height / 2.0 - center.y < 25.0)
+    nearest = below.min_by(node => (node.center.x - center.x).abs().to_int_clamped())
+    expect nearest?.section == max(link.from, link.to)
+  }
+}
+
 test "on a map that's too crowded, a barrier in the way is never under one that isn't" {
   set_time_limit(120s)
   register = barred(crossed_game(4), 3, 4)
