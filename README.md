@@ -43,14 +43,14 @@ or enter the same section run together and branch off. Where many connections ha
 it can still need zooming. On a zoomed map, the section that has the focus is brought into view, and
 the map zooms out only if that section wouldn't fit.
 
-A connection's tokens sit side by side on it, between two rows of sections. They slide along it to
-keep clear of other tokens, and of other connections where they can. If that isn't enough, those rows
-move further apart for that setup. **They do so only once, so a very crowded map still has tokens
-that overlap,** as when three sections each lead to the same three, with four barriers on every
-connection. A barrier that's in the way is then on top of any that isn't, and the findings list them
-all. Tokens overlapped in none of 900 random games of 30 sections with 120 barriers for one setup, and
-in 3 of 900 with 200. One spot shows four tokens at most, with those in the way first, and counts
-the rest.
+A connection's tokens sit side by side on it, between two rows of sections. One spot shows four at
+most, with those in the way first, and counts the rest. They slide along the connection to keep clear
+of other tokens, and of other connections where they can. If that isn't enough, those rows move
+further apart for that setup. **They do so only once, so tokens can still overlap on a very crowded
+map,** as when three sections each lead to the same three, with three barriers on every connection.
+A barrier that's in the way is then on top of any that isn't, and the findings list them all. In 900
+random games of 30 sections, no map was that crowded with 120 barriers for one setup, and one was
+with 200.
 
 The report shows each name and note as it was typed, on one line. A web address that begins with
 http:// or https:// becomes a link, and nothing else becomes markup. **An address runs up to a space,
@@ -60,8 +60,8 @@ end is left out, as part of the sentence.
 
 ## What a test and a setting count for
 
-**A fix calls for another test,** since a tester who was stopped never played the rest of that
-section.
+**A fix calls for another test,** and so does taking a limit off, since a tester who was stopped never
+played the rest of that section.
 
 - A barrier *stops* a setup when it's open, affects that setup, and has no setting in a section
   that's Passable, Unconfirmed or Untested for it. The setup needn't get as far as the barrier.
@@ -268,11 +268,12 @@ can become passable with no retest. Untick its test yourself.
 Trace, Fixes, the testing grid and the report's verdicts and counts are compared on random games
 with a [slow model](site/src/rules/model.tests) of a player, as are the settings that the sentences
 name and their counts of closed and unconnected sections. Also only tested are the order of fixes
-that still tie, that an edit keeps the lists in order, the map's layout and its tokens, keeping the focus and a
-form's buttons in view, the forms, choosing a preview, saving, undo, downloading and opening files,
-and the report's escaping and links. So are the order of a plan's fixes, its retests and the verdict after
-them, when it says that a shorter one may exist, and that "Won't fix" takes no test. That saved work
-outlasts a killed browser was tried by hand, and has no test.
+that still tie, that an edit keeps the lists in order, the map's layout and which token is on top,
+keeping the focus, the grid's names and a form's buttons in view, the forms, choosing a preview,
+saving, undo, downloading and opening files, and the report's escaping and links. So are the order of
+a plan's fixes, its retests and the verdict after them, when it says that a shorter one may exist,
+and that "Won't fix" takes no test. That saved work outlasts a killed browser was tried by hand, and
+has no test. The report was also tried by hand in three Markdown renderers, but not in GitHub's.
 
 The largest games that are tested have 150 sections, 300 barriers and 10 setups.
 [test/speed.mjs](test/speed.mjs) times four of them in Chromium, and fails if Plans takes over

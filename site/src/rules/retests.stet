@@ -53,7 +53,7 @@ spec fn is_taken(
   }
 }
 
-// The section of each barrier that stopped the setup, and has given way in one of those ways.
+// The section of each barrier that stopped the setup, and that this edit has let it past.
 fn freed_sections(before: Register, earlier: Setup, after: Register, setup: Setup) -> List<Id> {
   claim every section: Id {
     result.has(section) == is_freed(before, earlier, after, setup, section)
