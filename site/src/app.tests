@@ -1,4 +1,5 @@
 import test_tabs { css, open_tab, role }
+import ./helpers { counts, go_to, verdicts }
 
 with test_tabs
 
@@ -6,9 +7,9 @@ test "a first visit shows how far each of the sample's setups gets" {
   tab = open_tab("/")
   expect tab.texts(css(".setup strong"))
     == ["One-handed", "Without sound", "Without sight", "Color-blind", "Low dexterity"]
-  expect tab.texts(css(".setup .mark"))
+  expect verdicts(tab)
     == ["Can't finish", "Can finish", "Can't finish", "Not confirmed", "Can't finish"]
-  expect tab.texts(css(".setup small")) == [7, 12, 1, 10, 10].map(count => "{count} of 13 passable")
+  expect counts(tab) == [7, 12, 1, 10, 10].map(count => "{count} of 13 passable")
   expect tab.count(css(".setup[aria-pressed=true] i[data-tone=good]")) == 7
   expect tab.count(css(".setup[aria-pressed=true] i[data-tone=bad]")) == 2
 }
@@ -18,7 +19,7 @@ test "every screen fits a phone" {
   tab = open_tab("/")
   tab.resize(360, 740)
   for screen in ["Trace", "Fixes", "Plans", "Testing", "Register"] {
-    tab.click(role(:link, screen))
+    go_to(tab, screen)
     expect not tab.overflows_horizontally(css("html"))
   }
 }

@@ -1,6 +1,8 @@
 // Duplicating a play setup, and what the copy then is on each screen.
 import test_tabs { BrowserTab, css, open_tab, role }
-import ./helpers { choose_setup, open_section, open_with, save_elsewhere, saved, verdicts }
+import ./helpers {
+  choose_setup, counts, go_to, open_section, open_with, save_elsewhere, saved, verdicts,
+}
 import ./report { report }
 import ./rules/changes
 import ./rules/file_format
@@ -8,10 +10,6 @@ import ./rules/register { Register, Setup }
 import ./sample { sample }
 
 with test_tabs
-
-fn go_to(tab: BrowserTab, screen: Str) { tab.click(role(:link, screen)) }
-
-fn counts(tab: BrowserTab) -> List<Text> { tab.texts(css(".setup small")) }
 
 fn chosen(tab: BrowserTab) -> List<Text> { tab.texts(css(".setup[aria-pressed=true] strong")) }
 

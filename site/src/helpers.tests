@@ -21,9 +21,20 @@ pub fn saved(tab: BrowserTab) -> Register {
   file_format.from_text(text) else panic("what was saved can't be read")
 }
 
+pub fn go_to(tab: BrowserTab, screen: Str) { tab.click(role(:link, screen)) }
+
+// Opens a record's form from one of Register's tables.
+pub fn open_record(tab: BrowserTab, list: Str, name: Str) {
+  tab.click(css("[role=tab]", showing: list))
+  tab.click(css(".row-link", text: name))
+}
+
 pub fn choose_setup(tab: BrowserTab, name: Str) { tab.click(css(".setup", showing: name)) }
 
 pub fn verdicts(tab: BrowserTab) -> List<Text> { tab.texts(css(".setup .mark")) }
+
+// How far each setup gets, as in "7 of 13 passable".
+pub fn counts(tab: BrowserTab) -> List<Text> { tab.texts(css(".setup small")) }
 
 // The sections that the map draws in this tone.
 pub fn drawn_as(tab: BrowserTab, tone: Str) -> List<Text> {

@@ -1,5 +1,5 @@
 import test_tabs { css }
-import ./helpers { open_section, open_with, verdicts }
+import ./helpers { counts, open_section, open_with, verdicts }
 import ./rules/register { Barrier, Demand, Id, Link, Register, Section, Setting, Setup, Workaround }
 
 with test_tabs
@@ -48,11 +48,11 @@ fn large_game() -> Register {
 test "a game of 150 sections, 298 barriers and 10 setups is traced and ranked" {
   set_time_limit(120s)
   tab = open_with(large_game(), "/")
-  expect tab.texts(css(".setup small"))[0] == "99 of 150 passable"
+  expect counts(tab)[0] == "99 of 150 passable"
   open_section(tab, "Chapter 50.")
   expect verdicts(tab).count(verdict => verdict == "Can finish") == 4
   tab.click("Tested with “Setup 0”")
-  expect tab.texts(css(".setup small"))[0] == "49 of 150 passable"
+  expect counts(tab)[0] == "49 of 150 passable"
   tab.click("Fixes")
   expect tab.texts(css(".score strong")) == ["+30", "+30"]
   tab.click("Testing")
@@ -65,7 +65,7 @@ test "a setup of that game is duplicated with all of its 150 tests" {
   tab.click("Duplicate: Setup 0")
   tab.click("Save")
   expect tab.is_visible("Added “Setup 0 copy”. It starts with 150 tested sections.")
-  expect tab.texts(css(".setup small"))[10] == "99 of 150 passable"
+  expect counts(tab)[10] == "99 of 150 passable"
 }
 
 test "news of hundreds of retests fits a phone" {

@@ -1,4 +1,5 @@
 import test_tabs { BrowserTab, css, open_tab, role }
+import ./helpers { go_to }
 
 with test_tabs
 
@@ -43,7 +44,7 @@ test "moving between screens loses nothing, so it never asks" {
   tab = open_tab("/?screen=testing")
   tab.set_storage_full(true)
   tab.click("Mark tested: Sea caves, One-handed")
-  tab.click(role(:link, "Trace"))
+  go_to(tab, "Trace")
   tab.click("Add section")
   tab.type("Name", "Rope")
   tab.back()

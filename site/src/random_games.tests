@@ -1,6 +1,6 @@
 // No claim says what a view draws. So these read each screen back, and compare it with the model.
 import test_tabs { css }
-import ./helpers { choose_setup, drawn_as, open_with, verdicts }
+import ./helpers { choose_setup, counts, drawn_as, open_with, verdicts }
 import ./rules/fixtures { random_games }
 import ./rules/model { can_cross, can_finish, finds_setting, standings, verdict, walked }
 import ./rules/progress { assess, connected }
@@ -20,7 +20,7 @@ test "Trace shows what the model finds" {
   register = some_game(each(0..10))
   tab = open_with(register, "/")
   expect verdicts(tab) == register.setups.map(setup => verdict(register, setup))
-  expect tab.texts(css(".setup small"))
+  expect counts(tab)
     == register.setups.map(setup => "{walked(register, setup, :tested_only).size} of 7 passable")
 
   expect tab.count(css(".setup .mark[data-tone=good]"))

@@ -1,8 +1,10 @@
 // What the page shows and saves when an edit calls for another test.
 import test_tabs { BrowserTab, css, open_tab, role, wait }
-import ./helpers { choose_setup, drawn_as, open_section, open_with, pick, saved, verdicts }
+import ./helpers {
+  choose_setup, counts, drawn_as, go_to, open_section, open_with, pick, saved, verdicts,
+}
 import ./rules/changes
-import ./rules/fixtures { add_barrier, add_setting, game, untest }
+import ./rules/fixtures { add_barrier, add_setting, named_game, untest }
 import ./rules/ranking { with_fixed }
 import ./rules/register { Register }
 import ./sample { sample }
@@ -12,10 +14,9 @@ import ./rules/file_format
 with test_tabs
 
 fn small_game() -> Register {
-  var register = game([(1, 2), (1, 3), (3, 4)], 4)
-  for at, name in ["Title", "Options menu", "Boss", "End"] { register.sections[at].name = name }
+  var register = named_game(["Title", "Options menu", "Boss", "End"], [(1, 2), (1, 3), (3, 4)])
   add_barrier(edit register, 10, :inside(3))
-  (register.barriers[0].name, register.setups[0].name) = ("Roar", "Deaf")
+  register.barriers[0].name = "Roar"
   register
 }
 
@@ -28,7 +29,7 @@ test "a score and a preview assume that the retests pass, and say so" {
   expect tab.has_text(css("hgroup"), "Scores assume that those retests pass.")
   tab.click("Preview fix: Roar")
   for screen in ["Fixes", "Trace"] {
-    tab.click(role(:link, screen))
+    go_to(tab, screen)
     expect verdicts(tab) == ["Can finish"] and tab.is_visible("This assumes that the retests pass.")
   }
 }
@@ -158,8 +159,6 @@ test "opening a file in which the barrier is fixed takes no test" {
   tab.click("Replace")
   expect saved(tab) == fixed and verdicts(tab) == ["Can finish"]
 }
-
-fn counts(tab: BrowserTab) -> List<Text> { tab.texts(css(".setup small")) }
 
 fn take_off(tab: BrowserTab, setup: Str, limit: Str) {
   choose_setup(tab, setup)

@@ -1,5 +1,6 @@
 // What stays in view in a form, in windows that are too short for it.
 import test_tabs { BrowserTab, css, open_tab, role }
+import ../helpers { open_record }
 
 with test_tabs
 
@@ -9,11 +10,6 @@ fn open_register(width: Int, height: Int) -> BrowserTab {
   tab = open_tab("/?screen=register")
   tab.resize(width, height)
   tab
-}
-
-fn open_record(tab: BrowserTab, list: Str, name: Str) {
-  tab.click(css("[role=tab]", showing: list))
-  tab.click(css(".row-link", text: name))
 }
 
 // All of the target is in the part of `frame` that shows, and that's in the window.

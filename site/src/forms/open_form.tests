@@ -1,6 +1,6 @@
 // The register can change while a form is open, by another tab or by a toast's Undo.
 import test_tabs { BrowserTab, css, open_tab, role }
-import ../helpers { open_section, open_with, pick, save_elsewhere, saved, verdicts }
+import ../helpers { open_record, open_section, open_with, pick, save_elsewhere, saved, verdicts }
 import ../rules/fixtures { add_barrier, along, game, random_games }
 import ../rules/register { Demand, Link, Register }
 
@@ -59,11 +59,6 @@ fn two_games(number: Int) -> (Register, Register) {
   }
 
   (games[number], later)
-}
-
-fn open_record(tab: BrowserTab, list: Str, name: Str) {
-  tab.click(css("[role=tab]", showing: list))
-  tab.click(css(".row-link", text: name))
 }
 
 test "a form that nobody has touched saves nothing, whatever has changed meanwhile" {

@@ -2,7 +2,7 @@
 import test_tabs { BoundingBox, BrowserTab, css, role, wait }
 import ../helpers { holds, open_with }
 import ../rules/fixtures {
-  add_barrier, add_setting, along, crossed_game, game, hub_game, random_games,
+  add_barrier, add_setting, along, crossed_game, game, hub_game, named_game, random_games,
 }
 import ../rules/register { Barrier, Id, Register, Setting, Spot, Workaround }
 
@@ -12,11 +12,10 @@ fn token(name: Str) -> Text { css(".map .pip[data-tip='{name}']") }
 
 test "where two connections cross, each has a token of its own, which the pointer finds" {
   set_time_limit(120s)
-  var register = game([(1, 2), (1, 3), (2, 4), (2, 5), (3, 4), (3, 5), (4, 6), (5, 6)], 6)
-  for at, name in ["Title", "Forest", "Desert", "Castle", "Mine", "End"] {
-    register.sections[at].name = name
-  }
-
+  var register = named_game(
+    ["Title", "Forest", "Desert", "Castle", "Mine", "End"],
+    [(1, 2), (1, 3), (2, 4), (2, 5), (3, 4), (3, 5), (4, 6), (5, 6)],
+  )
   add_barrier(edit register, 10, along(2, 5))
   add_barrier(edit register, 11, along(3, 4))
   add_setting(edit register, 20, [1], [11])

@@ -1,6 +1,6 @@
 // A preview's banner mustn't get in the way of the screen that it's about.
 import test_tabs { BoundingBox, BrowserTab, css, open_tab, role }
-import ../helpers { holds }
+import ../helpers { go_to, holds }
 
 with test_tabs
 
@@ -23,7 +23,7 @@ test "at 400% zoom, a preview hides no setup or section, and can be ended" {
   tab = open_tab("/?screen={first}")
   tab.resize(320, 256)
   tab.press_in(preview, "enter")
-  tab.click(role(:link, screen))
+  go_to(tab, screen)
   expect tab.bounding_box(css("strong", text: "Previewing as if fixed")).y < 100.0
 
   for (start, count) in [("li:first-child > .setup", 5), ("#section-1", 13)] {
@@ -60,7 +60,7 @@ test "on any screen and in any window, a preview says so, and covers nothing tha
     ("Fixes", "Preview fix: Mash to reel in"),
     ("Trace", "First light: Unconfirmed"),
   ] {
-    tab.click(role(:link, screen))
+    go_to(tab, screen)
     tab.focus(last)
     expect says_preview(tab)
     banner = tab.bounding_box(css(".preview"))
@@ -84,7 +84,7 @@ test "a panel that stays beside a long screen stays below the banner, however ta
   ] {
     for width in widths {
       tab.resize(width, 600)
-      tab.click(role(:link, screen))
+      go_to(tab, screen)
       tab.scroll_by(css(".preview strong"), 0.0, 200.0)
       expect not tab.bounding_box(css(".preview")).overlaps(tab.bounding_box(css(panel)))
     }

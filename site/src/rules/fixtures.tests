@@ -22,16 +22,22 @@ pub fn game(links: [(Id, Id)], ending: Id) -> Register {
   }
 }
 
+// The same with named sections, of which the last is the ending. Its setup is called Deaf.
+pub fn named_game(names: [Text], links: [(Id, Id)]) -> Register {
+  var register = game(links, names.size)
+  for at, name in names { register.sections[at].name = name }
+  register.setups[0].name = "Deaf"
+  register
+}
+
 // The title leads to a hub, 2, which leads to and from each world, and also to a boss, which leads
 // to the ending. The worlds are numbered from 3, and the boss and the ending come after them.
 pub fn hub_game(worlds: Int) -> Register {
   boss = worlds + 3
   var links: List<(Id, Id)> = [(1, 2)]
   for world in 3..boss { links.extend([(2, world), (world, 2)]) }
-  var register = game(links + [(2, boss), (boss, boss + 1)], boss + 1)
   names = ["Title", "Hub"] + List.filled_by(worlds, at => "World {at + 1}") + ["Boss", "Ending"]
-  for at, name in names { register.sections[at].name = name }
-  register
+  named_game(names, links + [(2, boss), (boss, boss + 1)])
 }
 
 // The title leads to a row of this many sections, and each of those to each of as many more.

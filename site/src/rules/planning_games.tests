@@ -1,16 +1,8 @@
 // Games for the tests of plans. Unless one says otherwise, its one setup is Deaf and has tested
 // every section, and each barrier demands hearing.
 import random
-import ./fixtures { game, random_games, wont_fix }
+import ./fixtures { game, named_game, random_games, wont_fix }
 import ./register { Barrier, Demand, Id, Register, Setting, Setup, Spot, Workaround }
-
-// The first section is the start, and the last is the ending.
-fn named_game(names: [Text], links: [(Id, Id)]) -> Register {
-  var register = game(links, names.size)
-  for at, name in names { register.sections[at].name = name }
-  register.setups[0].name = "Deaf"
-  register
-}
 
 fn put_in(edit register: Register, section: Id, names: [Text], demand: Demand = :hearing) {
   for name in names {

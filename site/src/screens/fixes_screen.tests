@@ -1,5 +1,5 @@
 import test_tabs { BrowserTab, css, open_tab }
-import ../helpers { drawn_as, open_section, open_with, verdicts }
+import ../helpers { counts, drawn_as, open_section, open_with, verdicts }
 import ../rules/fixtures { add_barrier, add_setting, game, untest }
 import ../rules/planning_games { minigame_game, tower_game }
 import ../rules/register { Setup }
@@ -84,9 +84,9 @@ test "a preview ranks what's left and shows on the map, but is never saved" {
 test "ending a preview brings the real figures back" {
   tab = open_tab("/?screen=fixes")
   tab.click("Preview fix: Options aren't narrated")
-  expect tab.texts(css(".setup small"))[2] == "5 of 13 passable"
+  expect counts(tab)[2] == "5 of 13 passable"
   tab.click("End preview")
-  expect tab.texts(css(".setup small"))[2] == "1 of 13 passable"
+  expect counts(tab)[2] == "1 of 13 passable"
 }
 
 test "a double click marks one barrier as fixed, and the toast takes it back" {

@@ -1,5 +1,5 @@
 import test_tabs { BrowserTab, css, open_tab, role }
-import ../helpers { choose_setup, open_section, open_with, save_elsewhere, saved, verdicts }
+import ../helpers { choose_setup, go_to, open_section, open_with, save_elsewhere, saved, verdicts }
 import ../report { report }
 import ../rules/file_format
 import ../rules/planning_games {
@@ -11,8 +11,6 @@ import ../sample { sample }
 with test_tabs
 
 fn open_plans(register: Register) -> BrowserTab { open_with(register, "/?screen=plans") }
-
-fn go_to(tab: BrowserTab, screen: Str) { tab.click(role(:link, screen)) }
 
 fn fixes(tab: BrowserTab, card: Str = "plan-1") -> List<Text> { tab.texts(css("#{card} .name")) }
 
