@@ -55,3 +55,21 @@ pub fn holds(outer: BoundingBox, inner: BoundingBox) -> Bool {
     and outer.y <= inner.y
     and inner.y + inner.height <= outer.y + outer.height
 }
+
+// Gives the window this size, and returns it for `is_seen`.
+pub fn resize_window(tab: BrowserTab, width: Int, height: Int) -> BoundingBox {
+  tab.resize(width, height)
+  BoundingBox { x: 0.0, y: 0.0, width: F64(width), height: F64(height) }
+}
+
+// What stays in place as the page scrolls under it. A banner doesn't cover its own buttons.
+const bars = ".shell > header, .shell > header nav, .preview:not(:focus-within)"
+
+// All of the target is in the window, and in the `frame` that it scrolls in, and no bar covers it.
+pub fn is_seen(tab: BrowserTab, target: Str, window: BoundingBox, frame: Str? = none) -> Bool {
+  box = tab.bounding_box(target)
+  if frame is some(selector) and not holds(tab.bounding_box(css(selector)), box) { return false }
+  is_above_bars = tab.count(css(".record-form")) > 0
+  holds(window, box)
+    and (is_above_bars or tab.bounding_boxes(css(bars)).all(bar => not bar.overlaps(box)))
+}

@@ -1,5 +1,5 @@
-import test_tabs { BrowserTab, css, open_tab, wait }
-import ../helpers { choose_setup, drawn_as, holds, open_with }
+import test_tabs { BoundingBox, BrowserTab, css, open_tab, wait }
+import ../helpers { choose_setup, drawn_as, holds, is_seen, open_with, resize_window }
 import ../rules/fixtures { game, hub_game }
 
 with test_tabs
@@ -84,26 +84,22 @@ fn zoom_in(tab: BrowserTab, times: Int) {
   wait(1s)
 }
 
-// The focused section is wholly in the frame, and in the window, clear of the bars that stay there.
-fn expect_focus_in_view(tab: BrowserTab, window_height: Int) {
+// The map takes a moment to get there.
+fn comes_into_view(tab: BrowserTab, window: BoundingBox) -> Bool {
   wait(1s)
-  section = tab.bounding_box(css(".node:focus"))
-  expect holds(tab.bounding_box(css(".frame")), section)
-  expect 0.0 <= section.y and section.y + section.height <= F64(window_height) + 1.0
-  bars = tab.bounding_boxes(css(".shell > header, .shell > header nav, .preview"))
-  expect bars.all(bar => not bar.overlaps(section))
+  is_seen(tab, css(".node:focus"), window, frame: ".frame")
 }
 
 test "Tab brings each section of a zoomed map into view, forward and back" {
   set_time_limit(120s)
   tab = open_with(hub_game(14), "/")
-  tab.resize(1360, 900)
+  window = resize_window(tab, 1360, 900)
   zoom_in(tab, 4)
   tab.focus("Title: Passable")
   for key in ["tab", "shift+tab"] {
     for _ in 0..17 {
       tab.press(key)
-      expect_focus_in_view(tab, 900)
+      expect comes_into_view(tab, window)
     }
   }
 
@@ -114,12 +110,12 @@ test "however a section gets the focus, it's in view, at any zoom and in any win
   set_time_limit(120s)
   (width, height) = each((390, 800), (1360, 600))
   tab = open_tab("/")
-  tab.resize(width, height)
+  window = resize_window(tab, width, height)
   tab.click("Preview fix: Pause wheel needs two hands")
   zoom_in(tab, each(0, 1, 3))
   for section in [13, 1, 5, 8] {
     tab.focus(css("#section-{section}"))
-    expect_focus_in_view(tab, height)
+    expect comes_into_view(tab, window)
   }
 
   // Closing a section's panel gives the focus to that section, which may not be the one it left.
@@ -128,7 +124,7 @@ test "however a section gets the focus, it's in view, at any zoom and in any win
   tab.click(css("#exits-here button"))
   tab.click("Close section")
   expect tab.is_focused(css("#section-11"))
-  expect_focus_in_view(tab, height)
+  expect comes_into_view(tab, window)
 }
 
 test "a zoomed map doesn't move from under the pointer as a section is pressed" {
@@ -150,10 +146,10 @@ test "a zoomed map doesn't move from under the pointer as a section is pressed" 
 test "the page scrolls to where a section ends up, on a zoomed map that's many windows tall" {
   set_time_limit(120s)
   tab = open_with(game(List.filled_by(40, at => (at + 1, at + 2)), 41), "/")
-  tab.resize(1360, 900)
+  window = resize_window(tab, 1360, 900)
   zoom_in(tab, 2)
   for section in [1, 30, 41, 12] {
     tab.focus(css("#section-{section}"))
-    expect_focus_in_view(tab, 900)
+    expect comes_into_view(tab, window)
   }
 }

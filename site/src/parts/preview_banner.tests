@@ -1,17 +1,8 @@
 // A preview's banner mustn't get in the way of the screen that it's about.
-import test_tabs { BoundingBox, BrowserTab, css, open_tab, role }
-import ../helpers { go_to, holds }
+import test_tabs { BrowserTab, css, open_tab }
+import ../helpers { go_to, is_seen, resize_window }
 
 with test_tabs
-
-// What has the focus is wholly in the window, clear of the bars and the banner.
-fn is_focus_seen(tab: BrowserTab, width: Int, height: Int) -> Bool {
-  box = tab.bounding_box(css(":focus"))
-  covers =
-    tab.bounding_boxes(css(".shell > header, .shell > header nav, .preview:not(:focus-within)"))
-  holds(BoundingBox { x: 0.0, y: 0.0, width: F64(width), height: F64(height) }, box)
-    and covers.all(cover => not cover.overlaps(box))
-}
 
 test "at 400% zoom, a preview hides no setup or section, and can be ended" {
   set_time_limit(120s)
@@ -21,7 +12,7 @@ test "at 400% zoom, a preview hides no setup or section, and can be ended" {
     ("plans", "Preview plan: All together", "Fixes"),
   )
   tab = open_tab("/?screen={first}")
-  tab.resize(320, 256)
+  window = resize_window(tab, 320, 256)
   tab.press_in(preview, "enter")
   go_to(tab, screen)
   expect tab.bounding_box(css("strong", text: "Previewing as if fixed")).y < 100.0
@@ -30,14 +21,14 @@ test "at 400% zoom, a preview hides no setup or section, and can be ended" {
     if tab.count(css(start)) == 0 { continue }
     tab.focus(css(start))
     for _ in 0..count {
-      expect is_focus_seen(tab, 320, 256)
+      expect is_seen(tab, css(":focus"), window)
       tab.press("tab")
     }
   }
 
   tab.focus(css(".chips > :last-child"))
   tab.press("tab")
-  expect tab.is_focused("End preview") and is_focus_seen(tab, 320, 256)
+  expect tab.is_focused("End preview") and is_seen(tab, css(":focus"), window)
   if each(true, false) { tab.press("enter") } else { tab.click("End preview") }
   expect tab.count(css(".preview")) == 0
 }
@@ -53,7 +44,7 @@ test "on any screen and in any window, a preview says so, and covers nothing tha
   set_time_limit(120s)
   (width, height) = each((320, 256), (640, 400), (1280, 300), (360, 740), (800, 600), (1280, 600))
   tab = open_tab("/?screen=plans")
-  tab.resize(width, height)
+  window = resize_window(tab, width, height)
   tab.press_in("Preview plan: All together", "enter")
   for (screen, last) in [
     ("Plans", "Preview plan: Low dexterity"),
@@ -69,7 +60,7 @@ test "on any screen and in any window, a preview says so, and covers nothing tha
     // Going back up the page brings the focus in from under the banner.
     for _ in 0..8 {
       tab.press("shift+tab")
-      expect tab.count(css("main :focus")) == 0 or is_focus_seen(tab, width, height)
+      expect tab.count(css("main :focus")) == 0 or is_seen(tab, css(":focus"), window)
     }
   }
 }
