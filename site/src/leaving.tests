@@ -1,5 +1,6 @@
-import test_tabs { BrowserTab, css, open_tab, role }
-import ./helpers { go_to }
+// The browser's question before a reload or a closed tab loses work.
+import test_tabs { BrowserTab, css, open_tab }
+import ./helpers { go_to, open_section }
 
 with test_tabs
 
@@ -7,23 +8,25 @@ with test_tabs
 fn asks_at_reload(tab: BrowserTab) -> Bool {
   earlier = tab.browser_messages().size
   tab.reload()
-  tab.browser_messages().size > earlier
+  asked = tab.browser_messages()[earlier..]
+  expect asked.is_empty() or asked == ["Leave site?"]
+  not asked.is_empty()
 }
 
 test "the browser asks before a reload just when a form has work that isn't saved" {
   set_time_limit(120s)
-  (list, button) = each(
-    ("Barriers", "Mash to reel in"),
-    ("Sections", "Sea caves"),
-    ("Settings", "Add setting"),
-    ("Play setups", "Add setup"),
-    ("Barriers", "Rename the game"),
+  presses: List<Text> = each(
+    ["Keeper's duel: Cut off", "Record a barrier here"],
+    ["Register", "Mash to reel in"],
+    ["Register", "Sections (13)", "Sea caves"],
+    ["Register", "Settings (7)", "Add setting"],
+    ["Register", "Play setups (5)", "Add setup"],
+    ["Register", "Rename the game"],
   )
   (is_typed, last_press) = each((false, ""), (true, ""), (true, "Cancel"))
 
-  tab = open_tab("/?screen=register")
-  tab.click(css("[role=tab]", showing: list))
-  tab.click(button)
+  tab = open_tab("/")
+  for target in presses { tab.click(target) }
   if is_typed { tab.type(css("dialog input[maxlength]"), "Typed") }
   if not last_press.is_empty() { tab.click(last_press) }
   expect asks_at_reload(tab) == (is_typed and last_press.is_empty())
@@ -33,10 +36,13 @@ test "the browser asks before a reload just when the latest change wasn't saved"
   (is_full_at_first, is_full_later) = (each(false, true), each(false, true))
   tab = open_tab("/?screen=testing")
   tab.set_storage_full(is_full_at_first)
-  tab.click("Mark tested: Sea caves, One-handed")
-  tab.set_storage_full(is_full_later)
   tab.click("Mark tested: First light, Low dexterity")
+  tab.set_storage_full(is_full_later)
+  go_to(tab, "Trace")
+  open_section(tab, "Sea caves")
+  tab.click("Tested with “One-handed”")
   expect asks_at_reload(tab) == is_full_later
+  go_to(tab, "Testing")
   expect tab.is_visible("55 of 65 tested") == not is_full_later
 }
 

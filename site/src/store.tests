@@ -84,14 +84,6 @@ test "saved text that can't be read is reported, and isn't erased" {
   expect tab.stored(:unsent, "register.unread") == "\{broken"
 }
 
-test "the browser asks before a reload loses changes that couldn't be saved" {
-  tab = open_tab("/")
-  tab.set_storage_full(true)
-  record_test(tab, "Sea caves")
-  tab.reload()
-  expect tab.browser_messages() == ["Leave site?"]
-}
-
 // A test can't kill its browser, so this asks for the one area that Stet puts back after a crash.
 test "a change is saved where it outlasts a crash" {
   tab = open_tab("/")

@@ -91,9 +91,3 @@ test "a setting that was typed but not picked isn't silently left out" {
   tab.click("Save")
   expect not tab.is_visible("New barrier") and verdicts(tab)[1] == "Can finish"
 }
-
-test "the browser asks before a reload loses a barrier that's half recorded" {
-  tab = begin_barrier("Keeper's duel")
-  tab.reload()
-  expect tab.browser_messages() == ["Leave site?"]
-}
