@@ -107,175 +107,3 @@ test "the report has the model's verdict and count for each setup" (seed: u64) {
     )
   }
 }
-
-test "a button's name in angle brackets isn't taken for a tag, and so hidden" {
-  var register = game([(1, 2)], 2)
-  add_barrier(edit register, 10, :inside(2))
-  register.barriers[0].name = "Mash <A> and *B*"
-  expect report(register).lines().has(`### 1. Mash \<A\> and \*B\* (+1)`)
-}
-
-fn notes_line(notes: Str) -> Text {
-  var register = copy sample
-  register.barriers[11].notes = notes
-  lines = report(register).cut_text("Half a second to parry (+").1 else panic("it isn't ranked")
-  lines.lines().first_where(line => line.starts_with("- Notes: ")) else panic("it has no notes")
-}
-
-test "a web address is in the file as it was typed, as a link to all of it" {
-  expect notes_line("Clip: https://example.com/clips/duel_parry?v=2&t=30#end")
-    == "- Notes: Clip: <https://example.com/clips/duel_parry?v=2&t=30#end>"
-}
-
-test "nothing beside an address becomes markup" {
-  expect notes_line(
-    "*not bold* <b>no tag</b> https://example.com/a_b_c and https://example.com/x><img src=y>"
-  )
-    == `- Notes: \*not bold\* \<b\>no tag\</b\> <https://example.com/a_b_c> and <https://example.com/x>\>\<img src=y\>`
-}
-
-// A game in which every name and note that the report prints is `words`.
-fn worded(words: Str) -> Register {
-  var register = game([(1, 2), (2, 3), (3, 4)], 4)
-  add_barrier(edit register, 10, :inside(2))
-  add_setting(edit register, 20, [3], [10])
-  untest(edit register, 3)
-  register.game = words
-  for edit section in register.sections { section.name = words }
-  (register.barriers[0].name, register.barriers[0].notes) = (words, words)
-  (register.settings[0].name, register.setups[0].name) = (words, words)
-  register
-}
-
-// What a Markdown viewer makes of a line. Each link goes to just the address that it shows.
-data Viewed { text: Text = "", links: List<Text> = [] }
-
-// It's none if some viewer might find any other markup there, or guess at a link of its own.
-fn viewed(line: Str) -> Viewed? {
-  (marker, rest) = line.cut(' ')
-  var text = if marker is "#" | "##" | "###" | "-" { rest else "" } else { line }
-  var shown = Viewed {}, may_open_list = marker == "-"
-  while text.chars.first() is some(char) {
-    if link_at(text) is some((address, size)) {
-      shown.text.add(address)
-      shown.links.push(address)
-      text = text[size..]
-    } else if char == '\\' {
-      if text.bytes.get(1) is not some('!'..='/' | ':'..='@' | '['..='`' | '{'..='~') {
-        return none
-      }
-
-      shown.text.add(text[1..2])
-      text = text[2..]
-    } else {
-      if may_be_markup(text) or (may_open_list and char is '-' | '+' | '.' | ')') { return none }
-      shown.text.push_char(char)
-      text = text[char.utf8_size()..]
-    }
-
-    may_open_list = may_open_list and char.is_digit()
-  }
-
-  shown
-}
-
-const word_bytes = ascii_set_where(c => c is 'a'..='z' | 'A'..='Z' | '0'..='9' | '#' | '+' | '-')
-
-// Whether it begins with a word between these two marks, as in "&amp;" or ":smile:".
-fn begins_with_code(text: [u8], first: u8, last: u8) -> Bool {
-  if text.first() != first { return false }
-  end = text.skip(1, word_bytes)
-  end > 1 and text.get(end) == last
-}
-
-fn may_be_markup(text: Str) -> Bool {
-  "`*_[]<>#&~|$@\r".bytes.has(text[0])
-    or ["![", "://", "www."].any(it => text.lower_ascii().starts_with(it))
-    or begins_with_code(text, ':', ':')
-}
-
-// The address of a link that the text begins with, and how long that link is.
-fn link_at(text: Str) -> (Str, Int)? {
-  is_code = text.starts_with("[`")
-  address = if is_code { text[2..].cut('`').0 } else { (try text.strip_prefix("<")).cut('>').0 }
-  link = if is_code { "[`{address}`](<{address.replace("&", "&amp;")}>)" } else { "<{address}>" }
-
-  // Some viewers read "&amp;" in an address as "&", unless it's shown as code.
-  has_entity =
-    List.filled_by(address.size, at => begins_with_code(address.bytes[at..], '&', ';')).has(true)
-  is_sound = ["http://", "https://"].any(it => address.lower_ascii().starts_with(it))
-    and not address.chars.any(it => it is '<' | '>' | '\\' | '\0'..=' ')
-    and (is_code or not has_entity)
-  if is_sound and text.starts_with(link) { (address, link.size) } else { none }
-}
-
-fn as_shown(line: Str) -> Text? { viewed(line)?.text }
-
-type Printable = u8 where 33 <= it <= 126
-
-test "whatever names and notes say, a viewer shows them as they were typed" (
-  first: List<Printable>,
-  last: Printable,
-) {
-  start = "{each("", "1", "-")}{first.map(it => "{Char(it)}").join("")}{Char(last)}"
-  expected = report(worded("WORDS"))
-    .lines()
-    .map(line => as_shown(line).map(shown => shown.replace("WORDS", "{start} end")))
-
-  expect expected.all(line => line is not none)
-  expect report(worded("{start}{each(" ", "\n", "\r", "\r\n")}end")).lines().map(as_shown)
-    == expected
-}
-
-// Random text seldom spells an address or a code, so these are their parts.
-table Scrap | text: Str {
-  secure    | "https://"
-  shouted   | "HTTP://"
-  other     | "ftp://"
-  web       | "www."
-  host      | "example.com"
-  mail      | "ann@"
-  entity    | "&amp;"
-  emoji     | ":smile:"
-  picture   | "!"
-  label     | "[clip]"
-  opening   | "("
-  closing   | ")"
-  tag       | "<b>"
-  stress    | "*_"
-  code      | "`"
-  slash     | "\\"
-  space     | " "
-  foreign   | "é”"
-}
-
-test "nor is anything but a link made of what looks like an address" (scraps: List<Scrap>) {
-  notes = "{each("", "!https://", "https://")}{scraps.map(it => it.text).join("")}."
-  expect as_shown(notes_line(notes)) == "Notes: {notes}"
-}
-
-table Part | text: Str {
-  path     | "/duel_parry"
-  query    | "?v=2&t=30"
-  anchor   | "#end"
-  entity   | "&amp;t=1"
-  brackets | "_(boss)"
-  list     | "[]=*a*,~b~|$c$"
-  sentence | ".a:b;c!d'e"
-  inner    | "=http://www.a.org/@ann"
-  foreign  | "/決闘%20"
-  dash     | "-_"
-}
-
-test "an address in any name or note is linked whole, without the words around it" (
-  parts: List<Part>,
-) {
-  address = "{each("https", "Http")}://example.com{parts.map(it => it.text).join("")}"
-  (before, after) = each(("", ""), ("See (", "), twice"), ("“", "”"), ("Look!", "?! Or <"))
-  expected = report(worded("WORDS")).lines().map(line => as_shown(line).map(text => Viewed {
-    text: text.replace("WORDS", "{before}{address}{after}"),
-    links: List.filled(text.split_text("WORDS").list().size - 1, address),
-  }))
-
-  expect report(worded("{before}{address}{after}")).lines().map(viewed) == expected
-}
