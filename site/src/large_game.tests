@@ -59,7 +59,7 @@ test "a game of 150 sections, 298 barriers and 10 setups is traced and ranked" {
   expect tab.has_text(css("tbody tr"), "50 sections")
 }
 
-test "a setup of that game is duplicated with all of its 150 tests" {
+test "a setup of a large game is duplicated with all of its 150 tests" {
   set_time_limit(120s)
   tab = open_with(large_game(), "/")
   tab.click("Duplicate: Setup 0")

@@ -86,7 +86,9 @@ table Scrap | text: Str {
   foreign   | "é”"
 }
 
-test "nor is anything but a link made of what looks like an address" (scraps: List<Scrap>) {
+test "what looks like an address becomes a link or plain text, and no other markup" (
+  scraps: List<Scrap>,
+) {
   notes = "{each("", "!https://", "https://")}{scraps.map(it => it.text).join("")}."
   expect as_shown(notes_line(notes)) == "Notes: {notes}"
 }

@@ -67,7 +67,7 @@ test "a setting that's added as a way around calls for a retest" {
   expect saved(tab) == small_game()
 }
 
-test "so does one that's picked in the barrier's form" {
+test "a setting that's picked in a barrier's form calls for a retest" {
   var register = small_game()
   add_setting(edit register, 20, [2], [])
   register.settings[0].name = "Captions"
@@ -80,7 +80,7 @@ test "so does one that's picked in the barrier's form" {
   expect tab.is_visible("Boss: Untested") and verdicts(tab) == ["Not confirmed"]
 }
 
-test "deleting the barrier takes no test" {
+test "deleting a barrier takes no test" {
   tab = open_with(small_game(), "/")
   open_section(tab, "Boss")
   tab.click("Edit Roar")
@@ -149,7 +149,7 @@ test "a fix takes a test that another tab has just recorded" {
   expect second.is_visible("Mark tested: Boss, Deaf")
 }
 
-test "opening a file in which the barrier is fixed takes no test" {
+test "opening a file in which a barrier is fixed takes no test" {
   fixed = with_fixed(small_game(), [10])
   tab = open_with(small_game(), "/")
   tab.click("File")

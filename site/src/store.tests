@@ -106,7 +106,7 @@ test "a register that an earlier version saved is carried over once, with or wit
   expect is_full or tab.stored(:local, "register") == text
 }
 
-test "an earlier version's text that can't be read is reported too" {
+test "an earlier version's text that can't be read is reported" {
   tab = open_blank_tab()
   tab.store(:local, "register", "\{broken")
   tab.visit("/")

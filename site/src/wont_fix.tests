@@ -66,7 +66,7 @@ test "a marked barrier still stops players, keeps its score and can be previewed
   expect tab.has_text(css(".preview"), "B10 (Won't fix)")
 }
 
-test "Register shows the mark, and filters by it" {
+test "Register shows Won't fix as a status, and filters by it" {
   tab = open_with(marked_game(), "/?screen=register")
   expect tab.texts(css("tbody .badge")) == ["Won't fix", "Open"]
   tab.click(css("button[popovertarget]", showing: "Status"))
@@ -79,7 +79,7 @@ test "Register shows the mark, and filters by it" {
   expect tab.has_text(css("dialog"), "B10 (S1 → S2) (Won't fix)")
 }
 
-test "the report shows the mark" {
+test "the report says which barriers are marked Won't fix" {
   lines = report(marked_game()).lines().map(line => "{line}")
   expect lines.any(line => line.starts_with("- Stopped by “B10” (Won't fix) (S1 → S2)."))
   expect lines.count(line => line == "- Marked “Won't fix”") == 1

@@ -38,7 +38,7 @@ test "a tie goes to the fix that opens an ending" {
   expect scores(register) == [(11, 1), (10, 1)]
 }
 
-test "any other tie goes to the barrier that was recorded first, whatever its id" {
+test "a tie in score and endings goes to the barrier that was recorded first, whatever its id" {
   var register = game([(1, 2), (1, 3), (1, 4), (1, 5)], 5)
   add_barrier(edit register, 11, :inside(4))
   add_barrier(edit register, 12, :inside(2))

@@ -138,7 +138,7 @@ test "any edit takes just the tests that the model does" (steps: List<Step>, las
   compare_with_model(register, change_for(register, last))
 }
 
-test "it does so on games that are crowded with barriers and settings" (seed: u64) {
+test "an edit to a crowded game takes just the tests that the model does" (seed: u64) {
   var rng = random.new(seed)
   for register in random_games(seed) {
     (barrier, other) = (register.barriers[rng.below(10)], register.barriers[rng.below(10)])

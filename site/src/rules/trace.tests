@@ -68,7 +68,10 @@ test "a trace finds what a player who tries everything finds" (steps: List<Step>
   }
 }
 
-test "it does so on games that are crowded with barriers and settings" (seed: u64, trust: Trust) {
+test "a trace of a crowded game finds what a player who tries everything finds" (
+  seed: u64,
+  trust: Trust,
+) {
   for register in random_games(seed) {
     for setup in register.setups {
       expect trace(register, setup, trust).sorted() == walked(register, setup, trust)

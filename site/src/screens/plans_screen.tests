@@ -115,7 +115,7 @@ test "a menu behind the barriers is no way around them, and with no route there'
   expect sizes(tab) == ["No route mapped"] and fixes(tab) == [] and outcomes(tab) == []
 }
 
-test "the sample's plans" {
+test "Plans gives each of the sample's setups its fewest fixes, and says which are essential" {
   tab = open_tab("/?screen=plans")
   expect sizes(tab) == ["4 fixes", "1 fix", "Needs no fixes", "2 fixes", "Needs no fixes", "1 fix"]
   expect fixes(tab, card: "plan-51") == ["Pause wheel needs two hands"]

@@ -80,7 +80,7 @@ test "with 12 setups, a row's name stays in view, and never covers the tick that
   expect tab.is_focused("Harbor town tested with One-handed")
 }
 
-test "that's so in both directions, with any names, in any window that has columns" {
+test "the grid shows the focused tick and its row's name, both ways, with any names and width" {
   set_time_limit(120s)
   var register = twelve_setups()
   if each(false, true) {
