@@ -149,6 +149,26 @@ test "a copy that gains a limit starts with no tests, and the form says so first
   expect counts(tab)[5] == "0 of 13 passable" and saved(tab).setups[..5] == sample.setups
 }
 
+test "a copy that swaps a limit has no tests to retest, unless the new limit comes off again" {
+  tab = open_tab("/")
+  choose_setup(tab, "Low dexterity")
+  tab.click("Duplicate: Low dexterity")
+  tab.click("Quick reactions")
+  tab.click("Speech")
+  expect tab.has_text(css("dialog .alert"), "the copy starts with no tested sections")
+  if each(true, false) {
+    tab.click("Save")
+    expect tab.is_visible("Added “Low dexterity copy”. It starts with 0 tested sections.")
+  } else {
+    tab.click("Speech")
+    expect tab.count(css("dialog .alert")) == 0
+    tab.click("Save")
+    expect tab.is_visible(
+      "Added “Low dexterity copy”. It starts with 11 tested sections. Test again with “Low dexterity copy”: Keeper's duel."
+    )
+  }
+}
+
 test "a copy that can reach a setting which its original couldn't is told what to test again" {
   tab = open_tab("/")
   tab.click("Duplicate: One-handed")

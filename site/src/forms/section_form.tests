@@ -1,5 +1,5 @@
 import test_tabs { css, open_tab, role }
-import ../helpers { choose_setup, drawn_as, open_section, pick, verdicts }
+import ../helpers { choose_setup, counts, drawn_as, go_to, open_section, pick, verdicts }
 
 with test_tabs
 
@@ -70,6 +70,17 @@ test "deleting a section says what went with it, and Undo brings it all back" {
   expect tab.is_visible("No connections lead from the start to an ending.")
   tab.click("Undo that")
   expect drawn_as(tab, "bad").has("Clockwork hall") and tab.count(css(".wire")) == 14
+}
+
+test "deleting a section counts the barrier on the way into it" {
+  tab = open_tab("/")
+  open_section(tab, "Smugglers' vault")
+  tab.click("Edit section")
+  tab.click("Delete")
+  expect tab.is_visible("Deleted “Smugglers' vault” and its 1 barrier.")
+  expect verdicts(tab)[1] == "Can finish" and counts(tab)[1] == "12 of 12 passable"
+  go_to(tab, "Register")
+  expect tab.texts(role(:tab))[..2] == ["Barriers (12)", "Sections (12)"]
 }
 
 test "the start can be moved" {

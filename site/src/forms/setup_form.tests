@@ -1,5 +1,6 @@
 import test_tabs { css, open_tab }
-import ../helpers { choose_setup, drawn_as, verdicts }
+import ../helpers { choose_setup, drawn_as, saved, verdicts }
+import ../sample { sample }
 
 with test_tabs
 
@@ -28,6 +29,18 @@ test "a setup that gains a limit has to be tested again, and the form says so fi
   expect tab.has_text(css("dialog .alert"), "marks 13 sections as untested again")
   tab.click("Save")
   expect verdicts(tab)[1] == "Not confirmed" and drawn_as(tab, "good").is_empty()
+}
+
+test "a setup that's renamed, with a limit taken off and put back, keeps its place and its tests" {
+  tab = open_tab("/")
+  tab.click("Edit setup")
+  tab.type("Name", "Left hand")
+  tab.click("Two hands")
+  tab.click("Two hands")
+  tab.click("Save")
+  var renamed = copy sample
+  renamed.setups[0].name = "Left hand"
+  expect saved(tab) == renamed and tab.count(css(".toast")) == 0
 }
 
 test "deleting the setup that's shown moves to another" {

@@ -33,6 +33,23 @@ test "where two connections cross, each has a token of its own, which the pointe
   }
 }
 
+test "a spot shows four tokens, with those in the way first, and counts the rest" {
+  var register = named_game(["Title", "End"], [(1, 2)])
+  for at, name in ["A", "B", "C", "D", "E", "F"] {
+    add_barrier(edit register, at, along(1, 2))
+    register.barriers[at].name = name
+  }
+
+  add_setting(edit register, 20, [1], [0, 1, 2, 3])
+  tab = open_with(register, "/")
+  for at, (name, tone) in [("E", "bad"), ("F", "bad"), ("A", "good"), ("B", "good")] {
+    shown = css(".on-wire > :nth-child({at + 1})")
+    expect tab.attribute(shown, "data-tip") == name and tab.attribute(shown, "data-tone") == tone
+  }
+
+  expect tab.count(css(".map .pip")) == 4 and tab.texts(css(".on-wire > :last-child")) == ["+2"]
+}
+
 // Gives the game this many barriers on each connection, and in each section. A setting at the start
 // gets around two of every three.
 fn barred(plain: Register, on_each: Int, in_each: Int) -> Register {

@@ -1,6 +1,6 @@
 // A preview's banner mustn't get in the way of the screen that it's about.
 import test_tabs { BrowserTab, css, open_tab }
-import ../helpers { go_to, is_seen, resize_window }
+import ../helpers { go_to, holds, is_seen, resize_window }
 
 with test_tabs
 
@@ -63,6 +63,18 @@ test "on any screen and in any window, a preview says so, and covers nothing tha
       expect tab.count(css("main :focus")) == 0 or is_seen(tab, css(":focus"), window)
     }
   }
+}
+
+test "under 576 pixels the banner scrolls away and the header says Preview, and from there it stays" {
+  set_time_limit(120s)
+  (height, is_pinned, brand) = each((575, false, "Preview"), (576, true, "Barrier Register"))
+  tab = open_tab("/?screen=fixes")
+  window = resize_window(tab, 1280, height)
+  expect tab.texts(css(".brand")) == ["Barrier Register"]
+  tab.click("Preview fix: Mash to reel in")
+  tab.scroll_by(css("#ranked li:last-child"), 0.0, 400.0)
+  expect holds(window, tab.bounding_box(css(".preview"))) == is_pinned
+  expect tab.texts(css(".brand")) == [brand]
 }
 
 test "a panel that stays beside a long screen stays below the banner, however tall that is" {

@@ -1,5 +1,5 @@
 import test_tabs { BrowserTab, css, open_tab, role }
-import ../helpers { open_section, pick, verdicts }
+import ../helpers { go_to, open_record, open_section, pick, verdicts }
 
 with test_tabs
 
@@ -78,4 +78,40 @@ test "saving any record as it was changes nothing" {
     tab.click("Save")
     expect tab.count(css("dialog")) == 0 and tab.is_disabled("Undo")
   }
+}
+
+// The status of each barrier whose badge has this color, which is green, amber or red.
+fn statuses(tab: BrowserTab, color: Str) -> List<Text> { tab.texts(css("tbody .badge.{color}")) }
+
+test "each status has its color, and a barrier that's fixed and reopened is no longer Won't fix" {
+  tab = open_tab("/?screen=register")
+  tab.click("Mash to reel in")
+  tab.click(role(:checkbox, "Won't fix"))
+  tab.click("Save")
+  expect row(tab, "Mash to reel in")[0].ends_with("Won't fix")
+  expect row(tab, "Tide table is tiny")[0].ends_with("Fixed")
+  expect statuses(tab, "warning") == ["Won't fix"] and statuses(tab, "success") == ["Fixed"]
+  expect statuses(tab, "danger") == List.filled(11, Text("Open"))
+
+  go_to(tab, "Trace")
+  open_section(tab, "Fishing contest")
+  tab.click("Mark fixed: Mash to reel in")
+  tab.press_in("Reopen: Mash to reel in", "enter")
+  go_to(tab, "Register")
+  expect row(tab, "Mash to reel in")[0].ends_with("Open") and statuses(tab, "warning").is_empty()
+  expect statuses(tab, "danger") == List.filled(12, Text("Open"))
+}
+
+test "two settings can't share a name, however it's capitalized, but two barriers can" {
+  tab = open_tab("/?screen=register")
+  tab.click("Settings (7)")
+  tab.click("Add setting")
+  tab.type("Name", "auto-ROW")
+  tab.click("Save")
+  expect tab.texts(role(:alert)) == ["There's already a setting called “Auto-row”."]
+  tab.click("Cancel")
+  open_record(tab, "Barriers", "Hold to keep your grip")
+  tab.type("What happens", "Mash to reel in")
+  tab.click("Save")
+  expect tab.count(css("dialog")) == 0 and tab.count(css(".row-link", text: "Mash to reel in")) == 2
 }
