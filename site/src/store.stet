@@ -7,7 +7,7 @@ import ./rules/changes { Change }
 import ./rules/file_format
 import ./rules/register { Register }
 import ./sample { sample }
-import ./wording { copy_sentence, retest_sentence }
+import ./wording { retest_sentence }
 
 const most_undo_steps = 200
 
@@ -37,23 +37,20 @@ fn choose_area() -> page.StorageArea {
   if Storage.set(:unsent, "register", text) { :unsent } else { :local }
 }
 
-// Says nothing, unless the change makes a copy or takes tests away.
+// Says nothing, unless the change takes tests away.
 pub fn change(wanted: Change) { change_and_say(wanted, "") }
 
 // Makes a change whose subject then leaves the screen, so it says what happened.
-pub fn change_and_say(wanted: Change, message: Str) {
+pub fn change_and_say(wanted: Change, message: Str) { change_and_describe(wanted, _ => message) }
+
+// The same, where the words depend on the register that the change leaves.
+pub fn change_and_describe(wanted: Change, describe: fn(Register) -> Text) {
   (before, taken) = @saved.change(register => {
     earlier = copy register
     (earlier, changes.apply(edit register, wanted))
   })
 
-  said = if wanted is :copy_setup(_, id, _, _) and @register.setup(id) is some(added) {
-    copy_sentence(added)
-  } else {
-    message
-  }
-
-  news = "{said} {retest_sentence(@register, taken)}".trim()
+  news = "{describe(@register)} {retest_sentence(@register, taken)}".trim()
   if remember(before) and not news.is_empty() { offer_undo(news, retests: taken.size) }
 }
 

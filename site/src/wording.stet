@@ -112,10 +112,6 @@ fn out_of_reach(register: Register, setting: Setting, barrier: Barrier) -> Text 
   "“{setting.name}” would get around it, but {reason}."
 }
 
-pub fn copy_sentence(added: Setup) -> Text {
-  "Added “{added.name}”. It starts with {added.tested.size.with_noun("tested section", "tested sections")}."
-}
-
 // Names the tests that an edit took away. It's empty if there were none.
 pub fn retest_sentence(register: Register, taken: [Retest]) -> Text {
   parts = register.setups.filter_map(setup => {

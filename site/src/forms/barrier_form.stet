@@ -1,5 +1,6 @@
 import unicode
 import ../rules/register { Barrier, Demand, Id, Link, Register, Spot }
+import ../store
 import ../wording { listed, section_name }
 import ./demand_choice { DemandChoice }
 import ./follow { Follow, FollowPicks }
@@ -49,6 +50,7 @@ pub view BarrierForm(register: Register, id: Id, at: Id?) {
       change: :remove_barrier(id),
       message: "Deleted “{it.name}”.",
     })}
+    on.save={store.change(value)}
   >
     <NameField name={edit @name} label="What happens" placeholder="The door code is only spoken"/>
     <div class="columns">

@@ -14,13 +14,14 @@ pub data Removal { change: Change, message: Text }
 
 // `change` is what saving would do now, and `problem` is why that would be refused. `warning` says
 // what saving would cost. Those two stay in view with the buttons, while the fields scroll.
+// `on.save` is given the change once there's no problem, and has to make it.
 pub view FormDialog(
   title: Str,
   change: Change,
   problem: Text?,
   warning: Text? = none,
   removal: Removal? = none,
-  on.saved,
+  on.save: Change,
   children: view(),
 ) {
   var untouched = change
@@ -40,8 +41,7 @@ pub view FormDialog(
   fn save() {
     @has_tried = true
     if problem is not none { return }
-    store.change(change)
-    on.saved()
+    on.save(change)
     editing.close()
   }
 

@@ -1,4 +1,5 @@
 import unicode
+import ../store
 import ./follow { Follow }
 import ./form_dialog { FormDialog, NameField, name_problem }
 
@@ -10,6 +11,7 @@ pub view GameForm(current: Text) {
     title="Name the game"
     change={:rename_game(unicode.trim(@name))}
     problem={name_problem(@name, "game")}
+    on.save={store.change(value)}
   >
     <NameField name={edit @name} placeholder="The game that you're testing"/>
   </FormDialog>

@@ -1,5 +1,6 @@
 import ../store
 import ./barrier_form { BarrierForm }
+import ./copy_form { CopyForm }
 import ./editing
 import ./game_form { GameForm }
 import ./section_form { SectionForm }
@@ -16,7 +17,7 @@ pub view OpenForm() {
     :setting(id, at) => <SettingForm key={id} register={store.register} id={id} at={at}/>
     :game => <GameForm current={store.register.game}/>
     :setup(id) => <SetupForm key={id} register={store.register} id={id}/>
-    :setup_copy(id, original) => <SetupForm
+    :setup_copy(id, original) => <CopyForm
       key={id}
       register={store.register}
       id={id}

@@ -1,5 +1,6 @@
 import unicode
 import ../rules/register { Id, Kind, Link, Register, Section }
+import ../store
 import ../viewing
 import ../wording { listed, mark_suffix, section_name }
 import ./follow { Follow, FollowPicks }
@@ -43,7 +44,10 @@ pub view SectionForm(register: Register, id: Id, after: Id?) {
       }
     }
     removal={register.section(id).map(section => removal_of(register, section))}
-    on.saved={viewing.choose_section(id)}
+    on.save={
+      store.change(value)
+      viewing.choose_section(id)
+    }
   >
     <NameField name={edit @name} placeholder="A level, a boss, a menu…"/>
     <label>

@@ -1,5 +1,6 @@
 import unicode
 import ../rules/register { Id, Register, Setting }
+import ../store
 import ../wording { mark_suffix, spot_name }
 import ./follow { Follow, FollowPicks }
 import ./form_dialog { Choice, FormDialog, NameField, Picker, Removal, name_problem }
@@ -37,6 +38,7 @@ pub view SettingForm(register: Register, id: Id, at: Id?) {
       change: :remove_setting(id),
       message: "Deleted “{it.name}”.",
     })}
+    on.save={store.change(value)}
   >
     <NameField name={edit @name} placeholder="Subtitles, hold instead of mash…"/>
     <Picker
