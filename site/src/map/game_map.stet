@@ -8,7 +8,7 @@ import ../rules/effects { crossing_of }
 import ../rules/register { Barrier, Id, Register, Section, Spot }
 import ../viewing { Traced }
 import ../wording { mark_suffix }
-import ./layout { Node, Wire, box_height, box_width, lay_out }
+import ./layout { Node, box_height, box_width, lay_out }
 import ./tokens { Chart, most_tokens, with_tokens }
 
 // The map shrinks to fit its frame, and has to zoom back to full size even in one this narrow.
@@ -80,8 +80,8 @@ view Drawing(register: Register, traced: Traced, chart: Chart, on.focus: Id) {
           class="wire"
           data-crossing={crossing_of(register, traced.setup, traced.progress, wire.link)}
         >
-          <path class="line" d={curve(wire)}/>
-          <path class="head" d={arrowhead(wire)}/>
+          <path class="line" d={wire.line_path()}/>
+          <path class="head" d={wire.head_path()}/>
         </g>
       }
     </svg>
@@ -157,15 +157,6 @@ view Pips(register: Register, traced: Traced, spot: Spot) {
     />
   }
   if barriers.size > most_tokens { <span class="more">"+{barriers.size - most_tokens}"</span> }
-}
-
-fn curve(wire: Wire) -> Text {
-  "M{wire.points[0].x} {wire.points[0].y} {wire.stretches().map(it => it.curve()).join(" ")}"
-}
-
-fn arrowhead(wire: Wire) -> Text {
-  tip = wire.points[wire.points.size - 1]
-  "M{tip.x} {tip.y} l-4.5 {-wire.head_length()} h9 z"
 }
 
 pub view Legend() {

@@ -4,6 +4,7 @@
 // A map that would be too wide to read is folded. Its long rows are split, and connections that
 // have an end in common share a lane, like the branches of a tree.
 import ../rules/register { Id, Link, Register }
+import ./wires { Point, Wire, halfway }
 
 pub const box_width = 152.0
 pub const box_height = 62.0
@@ -20,44 +21,7 @@ const least_width = 680.0
 // Any wider, and names would be under 12 pixels tall in a laptop's window.
 const widest_readable = 760.0
 
-pub data Point { x: F64, y: F64 }
-
 pub data Node { key section: Id, row: Int, center: Point }
-
-// `points` runs from the edge of the section that's left to the edge of the one that's entered.
-// Its barriers are drawn as near `token` as there's room, on a stretch that no other wire shares.
-pub data Wire { key link: Link, points: List<Point>, token: Point }
-
-// A part of a wire, which leaves and arrives upright, so that the whole wire is smooth.
-pub data Stretch { from: Point, to: Point }
-
-// How far above the tip of a wire its arrowhead begins, which is negative for one that leads up.
-pub fn Wire.head_length(self) -> F64 {
-  if @points[0].y < @points[1].y { 7.0 } else { -7.0 }
-}
-
-// The last one stops at the arrowhead.
-pub fn Wire.stretches(self) -> List<Stretch> {
-  var stretches =
-    List.filled_by(@points.size - 1, at => Stretch { from: @points[at], to: @points[at + 1] })
-  stretches[stretches.size - 1].to.y -= @head_length()
-  stretches
-}
-
-pub fn Stretch.spans(self, y: F64) -> Bool { min(@from.y, @to.y) < y < max(@from.y, @to.y) }
-
-// An SVG path. Both of its control points are halfway down.
-pub fn Stretch.curve(self) -> Text {
-  middle = halfway(@from, @to).y
-  "C{@from.x} {middle} {@to.x} {middle} {@to.x} {@to.y}"
-}
-
-// Where that curve is at this height, or else its nearer end. Its y is a cubic in `t`, solved here.
-pub fn Stretch.x_at(self, y: F64) -> F64 {
-  share = ((y - @from.y) / (@to.y - @from.y)).clamp(0.0, 1.0)
-  t = 0.5 + ((4.0 * share - 2.0).asinh() / 3.0).sinh()
-  @from.x + (@to.x - @from.x) * t * t * (3.0 - 2.0 * t)
-}
 
 // The nodes are in reading order, which is also the order in which Tab visits them.
 pub data Layout { width: F64, height: F64, nodes: List<Node>, wires: List<Wire> }
@@ -258,19 +222,17 @@ fn route(link: Link, bundle: Bundle, row_of: Map<Id, Int>, centers: Map<Slot, Po
   })
 
   if leads_up { points.reverse() }
-  token = match bundle {
+  anchor = match bundle {
     :only(_) => halfway(points[0], points[1])
     :leaving(_) => near(points[points.size - 1], points[points.size - 2])
     :entering(_) => near(points[0], points[1])
   }
 
-  Wire { link, points, token }
+  Wire { link, points, anchor }
 }
 
 // Just outside the section at this end of a stretch, where the branches have parted.
 fn near(end: Point, other: Point) -> Point { Point { ..end, y: end.y + (other.y - end.y) / 3.0 } }
-
-fn halfway(a: Point, b: Point) -> Point { Point { x: (a.x + b.x) / 2.0, y: (a.y + b.y) / 2.0 } }
 
 // A wire meets a section on the side that it's heading for. A way back is set aside, so that it
 // doesn't lie on top of the way there.

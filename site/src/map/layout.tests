@@ -86,11 +86,12 @@ test "any hub's map is narrow enough to read, and its wires can be followed" (hu
   expect_wires(register, layout)
 }
 
-test "a barrier on the way to or from a world is drawn just above that world" {
+// tokens.tests checks where the tokens then go.
+test "a wire to or from a world has its anchor just above that world" {
   layout = lay_out(hub_game(14))
   for wire in layout.wires.filter(it => it.link.from != 1 and it.link.to != 18) {
     below =
-      layout.nodes.filter(node => node.touches(Point { ..wire.token, y: wire.token.y + 25.0 }))
+      layout.nodes.filter(node => node.touches(Point { ..wire.anchor, y: wire.anchor.y + 25.0 }))
     expect below.map(node => node.section) == [max(wire.link.from, wire.link.to)]
   }
 }

@@ -2,7 +2,8 @@
 // two rows of sections, and slide along their wire until they're clear of the others. If that isn't
 // enough, the gap is made taller.
 import ../rules/register { Link, Register, Setup, Spot }
-import ./layout { Layout, Node, Point, Stretch, Wire, box_height, box_width, lay_out }
+import ./layout { Layout, Node, box_height, box_width, lay_out }
+import ./wires { Point, Stretch, Wire }
 
 // Any more at one spot are only counted, as in "+2".
 pub const most_tokens = 4
@@ -64,12 +65,12 @@ fn place(layout: Layout, counts: Map<Spot, Int>) -> List<Tokens> {
   for at in 1..layout.nodes.size {
     (above, below) = (layout.nodes[at - 1], layout.nodes[at])
     (top, bottom) = (above.center.y + box_height / 2.0, below.center.y - box_height / 2.0)
-    wires = barred.filter(wire => top < wire.token.y < bottom)
+    wires = barred.filter(wire => top < wire.anchor.y < bottom)
     if wires.is_empty() { continue }
 
     // Wires that share a lane are drawn as one.
     in_gap = Map.of(
-      stretches.filter(it => it.spans(wires[0].token.y)),
+      stretches.filter(it => it.spans(wires[0].anchor.y)),
       it => ((it.from.x.bits(), it.to.x.bits()), it),
     )
 
@@ -139,14 +140,14 @@ fn Gap.fill(self, wires: [Wire], counts: Map<Spot, Int>) -> List<Tokens> {
 
 // Where a wire's tokens could go, best first.
 fn Gap.places_on(self, wire: Wire, width: F64) -> List<Area> {
-  own = wire.stretches().first_where(it => it.spans(wire.token.y))
-    else panic("a wire's tokens are on one of its stretches")
+  own = wire.stretches().first_where(it => it.spans(wire.anchor.y))
+    else panic("a wire's anchor is beside one of its stretches")
   slack = width / 2.0 - inset
   var places = List<(Area, F64)>()
   for level in @levels {
     for shift in [0.0, -slack, slack] {
       x = (own.x_at(level.y) + shift).clamp(width / 2.0, @width - width / 2.0)
-      distance = (x - wire.token.x).abs() + (level.y - wire.token.y).abs() + shift.abs() / 2.0
+      distance = (x - wire.anchor.x).abs() + (level.y - wire.anchor.y).abs() + shift.abs() / 2.0
       touched = level.runs.count(((low, high)) => low < x + width / 2.0 and x - width / 2.0 < high)
 
       // Lying on a section or on another wire, they could be taken for one of theirs.
