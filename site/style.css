@@ -89,8 +89,8 @@ button.link { text-align: start; white-space: normal }
 }
 
 .banner h2 { margin: 0; font-size: 1rem }
-.shell .banner .mark { font-size: 1.375rem; font-weight: 700 }
-.banner .mark svg { width: 1em; height: 1em }
+.shell .banner .tone-label { font-size: 1.375rem; font-weight: 700 }
+.banner .tone-label svg { width: 1em; height: 1em }
 
 .shell > header { padding-inline: max(1.25rem, (100% - 94rem) / 2 + 1.25rem) }
 .shell > main > .alert { margin: 0 0 1rem }

@@ -31,7 +31,7 @@ pub fn open_record(tab: BrowserTab, list: Str, name: Str) {
 
 pub fn choose_setup(tab: BrowserTab, name: Str) { tab.click(css(".setup", showing: name)) }
 
-pub fn verdicts(tab: BrowserTab) -> List<Text> { tab.texts(css(".setup .mark")) }
+pub fn verdicts(tab: BrowserTab) -> List<Text> { tab.texts(css(".setup .tone-label")) }
 
 // How far each setup gets, as in "7 of 13 passable".
 pub fn counts(tab: BrowserTab) -> List<Text> { tab.texts(css(".setup small")) }

@@ -23,7 +23,7 @@ test "Trace shows what the model finds" {
   expect counts(tab)
     == register.setups.map(setup => "{walked(register, setup, :tested_only).size} of 7 passable")
 
-  expect tab.count(css(".setup .mark[data-tone=good]"))
+  expect tab.count(css(".setup .tone-label[data-tone=good]"))
     == register.setups.count(setup => can_finish(register, setup, :tested_only))
 
   for setup in register.setups {
@@ -34,11 +34,11 @@ test "Trace shows what the model finds" {
     var menus = List<Text>()
     for at, standing in standings(register, setup) {
       section = register.sections[at]
-      expect tab.texts(css("#section-{section.id} .mark")) == [standing]
+      expect tab.texts(css("#section-{section.id} .tone-label")) == [standing]
       if register.settings.any(it => it.places.has(section.id)) { menus.push(standing) }
     }
 
-    expect tab.texts(css("#menus .mark")) == menus
+    expect tab.texts(css("#menus .tone-label")) == menus
     open = register.links.count(link => can_cross(register, setup, :tested_only, link))
     hoped = register.links.count(link => can_cross(register, setup, :untested_too, link))
     expect tab.count(css(".wire[data-crossing=open]")) == open
@@ -61,7 +61,7 @@ test "a barrier's token is drawn as worked around only if the model surely gets 
         "bad"
       }
 
-      expect tab.attribute(css(".map .pip[data-tip={barrier.name}]"), "data-tone") == tone
+      expect tab.attribute(css(".map .token[data-tip={barrier.name}]"), "data-tone") == tone
     }
   }
 }
@@ -209,5 +209,5 @@ test "Testing shows what the model finds, even while a fix is previewed" {
 
   tab.click("Every section and setup")
   columns = register.setups.map(setup => standings(register, setup))
-  expect tab.texts(css(".result .mark")) == List.filled_by(21, at => columns[at % 3][at / 3])
+  expect tab.texts(css(".result .tone-label")) == List.filled_by(21, at => columns[at % 3][at / 3])
 }

@@ -58,7 +58,7 @@ test "a marked barrier still stops players, keeps its score and can be previewed
   expect tab.count(css("#ranked .wont-fix")) == 1 and tab.count(css("#idle .wont-fix")) == 0
   tab.click("Trace")
   expect tab.count(css("#stopping .wont-fix")) == 1 and tab.count(css(".wont-fix")) == 1
-  expect tab.attribute(css(".on-wire .pip"), "data-tip") == "B10 (Won't fix)"
+  expect tab.attribute(css(".on-wire .token"), "data-tip") == "B10 (Won't fix)"
 
   open_section(tab, "S1")
   tab.click("Preview fix: B10")

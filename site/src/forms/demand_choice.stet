@@ -1,5 +1,5 @@
 import icons { Icon }
-import ../parts/marks { demand_icon }
+import ../parts/token { demand_icon }
 import ../rules/register { Demand }
 
 // A grid of every demand, as radio buttons or as checkboxes. `children` is the hint under it.

@@ -13,7 +13,7 @@ test "a new setup meets the barriers that are known, and nothing is passable for
   tab.click("Save")
   expect tab.texts(css(".banner h2")) == ["Deaf, with a tremor"]
   expect drawn_as(tab, "good").is_empty() and drawn_as(tab, "bad") == ["Fishing contest"]
-  expect tab.texts(css(".banner .mark")) == ["Not confirmed"]
+  expect tab.texts(css(".banner .tone-label")) == ["Not confirmed"]
   expect tab.has_text(
     css("#worked-around"),
     "may get around it. Getting there still needs testing.",

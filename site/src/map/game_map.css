@@ -49,7 +49,7 @@
 
 /* Where there's no room for every token, a barrier that's in the way is on top. So nothing that
    holds one may have a transform, or anything else that would stack its tokens together. */
-.placed :global(.pip[data-tone="bad"]) { z-index: 1 }
+.placed :global(.token[data-tone="bad"]) { z-index: 1 }
 
 .node {
   display: flex;
@@ -84,8 +84,8 @@
 .node[data-tone="dim"] { border-color: var(--border); color: var(--muted-foreground) }
 .node:hover { box-shadow: 0 0.15em 0.7em color-mix(in srgb, var(--tone) 35%, transparent) }
 .node[aria-pressed="true"] { box-shadow: 0 0 0 0.15em var(--card), 0 0 0 0.35em var(--ring) }
-.node :global(.mark) { font-size: 0.85em }
-.node :global(.mark svg) { width: 1.1em; height: 1.1em }
+.node :global(.tone-label) { font-size: 0.85em }
+.node :global(.tone-label svg) { width: 1.1em; height: 1.1em }
 
 .name {
   display: -webkit-box;
@@ -119,6 +119,6 @@
 @container (width < 440px) {
   .node { padding: 0 0.3em; font-size: calc(20 * var(--unit)) }
   .corner:has(.more) { font-size: 0.75em }
-  .node :global(.mark) { position: absolute; top: -0.75em; left: -0.4em; width: 1.3em; overflow: hidden; border-radius: 50%; background: var(--card) }
-  .node :global(.mark svg) { flex: none; width: 1.3em; height: 1.3em }
+  .node :global(.tone-label) { position: absolute; top: -0.75em; left: -0.4em; width: 1.3em; overflow: hidden; border-radius: 50%; background: var(--card) }
+  .node :global(.tone-label svg) { flex: none; width: 1.3em; height: 1.3em }
 }

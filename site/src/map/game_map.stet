@@ -3,7 +3,8 @@
 import icons { Icon }
 import page
 import extra/zoomable { Zoom, Zoomable }
-import ../parts/marks { Pip, StandingMark, effect_tone, standing_tone }
+import ../parts/token { Token }
+import ../parts/tones { StandingLabel, effect_tone, standing_tone }
 import ../rules/effects { crossing_of }
 import ../rules/register { Barrier, Id, Register, Section, Spot }
 import ../viewing { Traced }
@@ -103,7 +104,7 @@ view Drawing(register: Register, traced: Traced, chart: Chart, on.focus: Id) {
         style.--width={tokens.area.width}
         style.--height={tokens.area.height}
       >
-        <Pips register={register} traced={traced} spot={:along(tokens.link)}/>
+        <SpotTokens register={register} traced={traced} spot={:along(tokens.link)}/>
       </span>
     }
   </div>
@@ -136,21 +137,21 @@ view SectionNode(register: Register, traced: Traced, section: Section, node: Nod
       }
       {section.name}
     </span>
-    <StandingMark standing={standing}/>
+    <StandingLabel standing={standing}/>
     <span class="corner">
-      <Pips register={register} traced={traced} spot={:inside(section.id)}/>
+      <SpotTokens register={register} traced={traced} spot={:inside(section.id)}/>
     </span>
   </button>
 }
 
 // The open barriers at one spot that matter to this setup. Those that are in the way come first.
-view Pips(register: Register, traced: Traced, spot: Spot) {
+view SpotTokens(register: Register, traced: Traced, spot: Spot) {
   barriers = register.barriers
     .filter(it => it.spot == spot and it.affects(traced.setup))
     .sorted_by(it => traced.effect(register, it) is not :in_the_way)
 
   for barrier in barriers[..min(barriers.size, most_tokens)] {
-    <Pip
+    <Token
       demand={barrier.demand}
       tone={effect_tone(traced.effect(register, barrier))}
       data-tip="{barrier.name}{mark_suffix(barrier)}"
@@ -161,8 +162,8 @@ view Pips(register: Register, traced: Traced, spot: Spot) {
 
 pub view Legend() {
   <ul class="legend" aria-label="Key to the map">
-    <li><Pip demand={:hearing} tone={:bad}/>"Barrier in the way"</li>
-    <li><Pip demand={:hearing} tone={:good}/>"Worked around"</li>
-    <li><Pip demand={:hearing} tone={:maybe}/>"Workaround not confirmed"</li>
+    <li><Token demand={:hearing} tone={:bad}/>"Barrier in the way"</li>
+    <li><Token demand={:hearing} tone={:good}/>"Worked around"</li>
+    <li><Token demand={:hearing} tone={:maybe}/>"Workaround not confirmed"</li>
   </ul>
 }

@@ -21,8 +21,9 @@ test "the map shows how each section and connection stands for one-handed play" 
   expect drawn_as(tab, "bad") == ["Pause menu", "Clockwork hall"]
   expect drawn_as(tab, "dim") == ["Keeper's duel", "First light"]
   expect wires(tab) == [9, 3, 0, 2]
-  expect tab.count(css(".map .pip")) == 3
-  expect tab.attribute(css(".map .pip[data-tone=good]"), "data-tip") == "Rowing needs both triggers"
+  expect tab.count(css(".map .token")) == 3
+  expect tab.attribute(css(".map .token[data-tone=good]"), "data-tip")
+    == "Rowing needs both triggers"
 }
 
 test "choosing another setup traces that one" {
@@ -30,7 +31,7 @@ test "choosing another setup traces that one" {
   choose_setup(tab, "Without sound")
   expect drawn_as(tab, "good").size == 12 and drawn_as(tab, "dim") == ["Smugglers' vault"]
   expect wires(tab) == [12, 0, 1, 1]
-  expect tab.attribute(css(".on-wire .pip[data-tone=bad]"), "data-tip")
+  expect tab.attribute(css(".on-wire .token[data-tone=bad]"), "data-tip")
     == "Hidden door is found by its echo"
 }
 

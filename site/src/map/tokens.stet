@@ -8,7 +8,7 @@ import ./wires { Point, Stretch, Wire }
 // Any more at one spot are only counted, as in "+2".
 pub const most_tokens = 4
 
-// The sizes that game_map.css and marks.css give a token, the space beside it, and a count.
+// The sizes that game_map.css and token.css give a token, the space beside it, and a count.
 const token_size = 25.5
 const spacing = 2.2
 const count_width = 40.0
@@ -32,10 +32,11 @@ const rounds = 4
 
 pub data Area { center: Point, width: F64, height: F64 }
 
-// `row` is the row of sections below them, and `is_clear` says that they touch no other token.
-pub data Tokens { key link: Link, area: Area, row: Int, is_clear: Bool }
+// Where one connection's tokens go. `row` is the row of sections below them, and `is_clear` says
+// that they touch no other token.
+pub data Placement { key link: Link, area: Area, row: Int, is_clear: Bool }
 
-pub data Chart { layout: Layout, tokens: List<Tokens> }
+pub data Chart { layout: Layout, tokens: List<Placement> }
 
 // The space above a row of sections, and what's in it before any connection has its tokens.
 data Gap { row: Int, width: F64, corners: List<Area>, levels: List<Level> }
@@ -58,10 +59,10 @@ pub fn with_tokens(register: Register, layout: Layout, setup: Setup) -> Chart {
   Chart { layout: roomier, tokens: place(roomier, counts) }
 }
 
-fn place(layout: Layout, counts: Map<Spot, Int>) -> List<Tokens> {
+fn place(layout: Layout, counts: Map<Spot, Int>) -> List<Placement> {
   barred = layout.wires.filter(wire => counts.has(:along(wire.link)))
   stretches = layout.wires.flat_map(wire => wire.stretches())
-  var placed = List<Tokens>()
+  var placed = List<Placement>()
   for at in 1..layout.nodes.size {
     (above, below) = (layout.nodes[at - 1], layout.nodes[at])
     (top, bottom) = (above.center.y + box_height / 2.0, below.center.y - box_height / 2.0)
@@ -119,7 +120,7 @@ fn corner(node: Node, counts: Map<Spot, Int>) -> Area? {
   Area { center, width, height }
 }
 
-fn Gap.fill(self, wires: [Wire], counts: Map<Spot, Int>) -> List<Tokens> {
+fn Gap.fill(self, wires: [Wire], counts: Map<Spot, Int>) -> List<Placement> {
   choices = wires.map(wire => @places_on(wire, width_of(counts[:along(wire.link)])))
   var taken = choices.map(places => places[0]) + @corners
   for _ in 0..rounds {
@@ -130,7 +131,7 @@ fn Gap.fill(self, wires: [Wire], counts: Map<Spot, Int>) -> List<Tokens> {
     }
   }
 
-  List.filled_by(wires.size, at => Tokens {
+  List.filled_by(wires.size, at => Placement {
     link: wires[at].link,
     area: taken[at],
     row: @row,

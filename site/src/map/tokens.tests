@@ -8,7 +8,7 @@ import ../rules/register { Barrier, Id, Register, Setting, Spot, Workaround }
 
 with test_tabs
 
-fn token(name: Str) -> Text { css(".map .pip[data-tip='{name}']") }
+fn token(name: Str) -> Text { css(".map .token[data-tip='{name}']") }
 
 test "where two connections cross, each has a token of its own, which the pointer finds" {
   set_time_limit(120s)
@@ -47,7 +47,7 @@ test "a spot shows four tokens, with those in the way first, and counts the rest
     expect tab.attribute(shown, "data-tip") == name and tab.attribute(shown, "data-tone") == tone
   }
 
-  expect tab.count(css(".map .pip")) == 4 and tab.texts(css(".on-wire > :last-child")) == ["+2"]
+  expect tab.count(css(".map .token")) == 4 and tab.texts(css(".on-wire > :last-child")) == ["+2"]
 }
 
 // Gives the game this many barriers on each connection, and in each section. A setting at the start
@@ -116,7 +116,7 @@ test "every token is seen whole, on its own connection, whatever the map and the
   for width in [1360, 360] {
     tab.resize(width, 800)
     map = tab.bounding_box(css(".map > svg"))
-    tokens = tab.bounding_boxes(css(".map .pip, .map .more"))
+    tokens = tab.bounding_boxes(css(".map .token, .map .more"))
     for at, box in tokens {
       expect holds(map, box) and tokens[..at].all(other => not other.overlaps(box))
     }
@@ -149,7 +149,7 @@ test "on a map that's too crowded, a barrier in the way is never under one that 
   tab.resize(each(1360, 360), 800)
   in_the_way = register.barriers.filter(it => it.id % 3 == 0).map(it => token(it.name))
   boxes = in_the_way.map(it => tab.bounding_box(it))
-  others = tab.bounding_boxes(css(".map .pip:not([data-tone=bad])"))
+  others = tab.bounding_boxes(css(".map .token:not([data-tone=bad])"))
   var contested = 0
   for at, box in boxes {
     if boxes.count(it => it.overlaps(box)) > 1 or not others.any(it => it.overlaps(box)) {

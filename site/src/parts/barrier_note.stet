@@ -2,12 +2,13 @@ import ../rules/register { Barrier, Register }
 import ../viewing { Traced }
 import ../wording { effect_sentence, spot_name }
 import ./badges { WontFixBadge }
-import ./marks { Pip, effect_tone }
+import ./token { Token }
+import ./tones { effect_tone }
 
 // A barrier, and what it means for one setup. `children` goes underneath.
 pub view BarrierNote(register: Register, traced: Traced, barrier: Barrier, children: view()) {
   <li class="note">
-    <Pip demand={barrier.demand} tone={effect_tone(traced.effect(register, barrier))}/>
+    <Token demand={barrier.demand} tone={effect_tone(traced.effect(register, barrier))}/>
     <div>
       <strong>{barrier.name}</strong>
       <small>"{spot_name(register, barrier.spot)} · {barrier.demand.label}"</small>

@@ -3,7 +3,7 @@ import icons { Icon }
 import ../forms/editing
 import ../parts/barrier_note { BarrierNote }
 import ../parts/fix_buttons { FixButtons }
-import ../parts/marks { StandingMark, VerdictMark, verdict_tone }
+import ../parts/tones { StandingLabel, VerdictLabel, verdict_tone }
 import ../rules/findings { findings_for }
 import ../rules/ranking { Fix, rank }
 import ../rules/register { Barrier, Register }
@@ -27,7 +27,7 @@ pub view FindingsPanel(register: Register, traced: Traced) {
           <Icon name={icons.pencil}/>
         </button>
       </div>
-      <VerdictMark verdict={traced.progress.verdict}/>
+      <VerdictLabel verdict={traced.progress.verdict}/>
       <p>{verdict_sentence(register, traced.progress)}</p>
       if traced.progress.verdict is :impossible {
         <a href="?screen=plans&setup={traced.setup.id}">"See what to fix, in Plans"</a>
@@ -42,7 +42,7 @@ pub view FindingsPanel(register: Register, traced: Traced) {
         for (menu, standing) in @findings.menus key menu.id {
           <li class="spread">
             <button class="link" on.click={viewing.choose_section(menu.id)}>{menu.name}</button>
-            <StandingMark standing={standing}/>
+            <StandingLabel standing={standing}/>
           </li>
         }
       </ul>

@@ -9,7 +9,7 @@ test "a workaround in a blocked menu doesn't count, and the panel says why" {
   tab = open_tab("/")
   expect tab.texts(css(".banner p")) == ["Barriers close every route to an ending."]
   expect tab.texts(css("#menus .link")) == ["Options menu", "Pause menu"]
-  expect tab.texts(css("#menus .mark")) == ["Passable", "Blocked"]
+  expect tab.texts(css("#menus .tone-label")) == ["Passable", "Blocked"]
   expect tab.texts(css("#stopping strong"))
     == ["Pause wheel needs two hands", "Two levers must be pulled at once"]
   expect tab.texts(css("#stopping p")) == [
@@ -27,7 +27,7 @@ test "a workaround in a blocked menu doesn't count, and the panel says why" {
 test "narration that's switched on in an unnarrated menu helps nobody" {
   tab = open_tab("/")
   choose_setup(tab, "Without sight")
-  expect tab.texts(css("#menus .mark")) == ["Blocked", "Cut off"]
+  expect tab.texts(css("#menus .tone-label")) == ["Blocked", "Cut off"]
   expect tab.texts(css("#stopping p"))[0]
     == "“Menu narration” would get around it, but it's switched on behind this very barrier."
   expect tab.texts(css("#further-on strong"))
@@ -38,7 +38,7 @@ test "narration that's switched on in an unnarrated menu helps nobody" {
 test "a barrier on a side path is listed, but the game can still be finished" {
   tab = open_tab("/")
   choose_setup(tab, "Without sound")
-  expect tab.texts(css(".banner .mark")) == ["Can finish"]
+  expect tab.texts(css(".banner .tone-label")) == ["Can finish"]
   expect tab.has_text(css(".banner"), "though 1 optional section is closed")
   expect tab.texts(css(".unlocks")) == ["A fix unlocks 1 section."]
   expect tab.texts(css("#stopping small")) == ["Sea caves → Smugglers' vault · Hearing"]
@@ -53,7 +53,7 @@ test "a settings menu is reported before any setting is recorded in it" {
   tab.click("Save")
   tab.click("Close section")
   expect tab.texts(css("#menus .link")) == ["Options menu", "Pause menu", "Sea caves"]
-  expect tab.texts(css("#menus .mark")) == ["Passable", "Blocked", "Untested"]
+  expect tab.texts(css("#menus .tone-label")) == ["Passable", "Blocked", "Untested"]
 }
 
 // The title leads to a cave, 2, which leads to the ending, and back by a way that's barred. Nothing
@@ -67,7 +67,7 @@ fn attic_game() -> Register {
 
 test "a section that nothing leads to is said not to be connected, and isn't called closed" {
   tab = open_with(attic_game(), "/")
-  expect tab.texts(css(".banner .mark")) == ["Can finish"]
+  expect tab.texts(css(".banner .tone-label")) == ["Can finish"]
   expect tab.texts(css(".banner p"))
     == ["A tested route reaches an ending. 1 section isn't connected to the start."]
 }

@@ -2,8 +2,8 @@
 import icons { Icon }
 import ../parts/badges { EssentialBadge, WontFixBadge }
 import ../parts/fix_buttons { FixButtons }
-import ../parts/marks { Pip }
 import ../parts/preview_banner { PreviewBanner }
+import ../parts/token { Token }
 import ../rules/progress { connected }
 import ../rules/ranking { Fix, rank }
 import ../rules/register { Id, Register }
@@ -117,7 +117,7 @@ view RankedFix(register: Register, fix: Fix, place: Int, best: Int) {
 
 view Heading(register: Register, fix: Fix) {
   <div class="heading">
-    <Pip demand={fix.barrier.demand} tone={if fix.unlocked() > 0 { :bad } else { :dim }}/>
+    <Token demand={fix.barrier.demand} tone={if fix.unlocked() > 0 { :bad } else { :dim }}/>
     <div class="title">
       <h3>{fix.barrier.name}</h3>
       <small>"{spot_name(register, fix.barrier.spot)} · {fix.barrier.demand.label}"</small>

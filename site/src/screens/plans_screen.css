@@ -14,4 +14,4 @@ ol.fixes > li::before { counter-increment: fix; content: counter(fix) "."; min-w
 .barrier small { display: block; color: var(--muted-foreground) }
 
 .outcomes { padding: 0.625rem 0.75rem; border-radius: var(--radius); background: var(--canvas) }
-.outcomes :global(.mark) { vertical-align: middle }
+.outcomes :global(.tone-label) { vertical-align: middle }

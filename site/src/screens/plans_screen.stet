@@ -3,8 +3,8 @@ import icons { Icon }
 import router
 import ../parts/badges { EssentialBadge, WontFixBadge }
 import ../parts/fix_buttons { MarkFixedButton }
-import ../parts/marks { VerdictMark }
 import ../parts/preview_banner { PreviewBanner }
+import ../parts/tones { VerdictLabel }
 import ../plan_wording {
   needed_sentence, outlook_label, outlook_sentence, plan_size, retests_sentence, together_heading,
   together_sentence, verdict_suffix,
@@ -138,7 +138,7 @@ view PlanDetails(register: Register, plan: Plan, title: Str) {
       <li>
         if is_shared { <strong>"{setup.name}: "</strong> }
         "{retests_sentence(register, outcome)} "
-        <VerdictMark verdict={outcome.verdict}/>
+        <VerdictLabel verdict={outcome.verdict}/>
         {verdict_suffix(outcome)}
       </li>
     }

@@ -123,7 +123,7 @@ test "Plans gives each of the sample's setups its fewest fixes, and says which a
   expect fixes(tab, card: "plan-55") == ["Half a second to parry"]
   expect tab.texts(css("[id^=plan-] .essential"))
     == ["Essential for Without sight", "Essential for Low dexterity"]
-  expect tab.texts(css(".outcomes .mark")) == List.filled_by(6, _ => Text("Not confirmed"))
+  expect tab.texts(css(".outcomes .tone-label")) == List.filled_by(6, _ => Text("Not confirmed"))
 }
 
 test "a plan that ends at Not confirmed says why, as does the report, until the rest is tested" {
@@ -177,5 +177,5 @@ test "Trace links to the plan from Can't finish alone, and the keyboard can work
   for key in ["tab", "enter"] { tab.press(key) }
   expect tab.texts(css("#plan-55 .size")) == ["1 fix"] and tab.is_focused(css("#plan-55"))
   for key in ["tab", "enter", "tab", "enter"] { tab.press(key) }
-  expect tab.texts(css(".setup[aria-pressed=true] .mark")) == ["Not confirmed"]
+  expect tab.texts(css(".setup[aria-pressed=true] .tone-label")) == ["Not confirmed"]
 }

@@ -3,7 +3,7 @@ import icons { Icon }
 import ../forms/editing
 import ../parts/barrier_note { BarrierNote }
 import ../parts/fix_buttons { FixButtons }
-import ../parts/marks { StandingMark, standing_tone }
+import ../parts/tones { StandingLabel, standing_tone }
 import ../rules/register { Id, Register, Section }
 import ../store
 import ../viewing { Traced }
@@ -25,7 +25,7 @@ pub view SectionPanel(register: Register, traced: Traced, section: Section) {
           <Icon name={icons.x}/>
         </button>
       </div>
-      <StandingMark standing={standing}/>
+      <StandingLabel standing={standing}/>
       <p>{standing_sentence(register, section.id, standing)}</p>
     </header>
     <label>

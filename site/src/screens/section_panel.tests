@@ -6,9 +6,9 @@ with test_tabs
 test "recording a test confirms the section and what lies beyond it, for that setup alone" {
   tab = open_tab("/")
   open_section(tab, "Sea caves")
-  expect tab.texts(css(".banner .mark")) == ["Untested"]
+  expect tab.texts(css(".banner .tone-label")) == ["Untested"]
   tab.click("Tested with “One-handed”")
-  expect tab.texts(css(".banner .mark")) == ["Passable"]
+  expect tab.texts(css(".banner .tone-label")) == ["Passable"]
   expect drawn_as(tab, "good").has("Smugglers' vault")
   choose_setup(tab, "Without sight")
   expect not tab.is_checked("Tested with “Without sight”")
@@ -46,7 +46,7 @@ test "the panel's links walk the map" {
   expect tab.texts(css("#entries-here li")) == ["Cliff path", "Sea caves"]
   tab.click(css("#exits-here button"))
   expect tab.is_focused(css("h2", text: "Clockwork hall"))
-  expect tab.texts(css(".banner .mark")) == ["Blocked"]
+  expect tab.texts(css(".banner .tone-label")) == ["Blocked"]
 }
 
 test "a barrier on a way out is listed with the section that it leaves" {
@@ -83,5 +83,6 @@ test "a section's panel gives its standing, and says what that means" {
 
   tab = open_tab("/")
   open_section(tab, name)
-  expect tab.texts(css(".banner .mark")) == [standing] and tab.texts(css(".banner p")) == [sentence]
+  expect tab.texts(css(".banner .tone-label")) == [standing]
+    and tab.texts(css(".banner p")) == [sentence]
 }

@@ -2,7 +2,7 @@
 import icons { Icon }
 import ../forms/editing
 import ../parts/duplicate_button { DuplicateButton }
-import ../parts/marks { VerdictMark, standing_tone }
+import ../parts/tones { VerdictLabel, standing_tone }
 import ../rules/progress { Standing }
 import ../viewing { Traced }
 
@@ -61,6 +61,6 @@ view Summary(traced: Traced) {
       for _ in 0..progress.count(standing) { <i data-tone={standing_tone(standing)}></i> }
     }
   </span>
-  <VerdictMark verdict={progress.verdict}/>
+  <VerdictLabel verdict={progress.verdict}/>
   <small>"{progress.count(:passable)} of {progress.standings.size} passable"</small>
 }

@@ -3,7 +3,7 @@
 import fields
 import extra/data_table { DataTable }
 import widgets/tabs
-import ../parts/marks { Mark, StandingMark, Tone, standing_tone }
+import ../parts/tones { StandingLabel, Tone, ToneLabel, standing_tone }
 import ../rules/coverage { Access, gaps }
 import ../rules/progress { Standing, assess }
 import ../rules/register { Id, Register, Section, Setup }
@@ -103,7 +103,7 @@ view GapList(register: Register) {
   <DataTable table={@table} label="Still to test" empty="Nothing is left to test.">
     view cell(row, field) {
       match field {
-        "access" => <Mark tone={access_tone(row.access)} label={row.access.label}/>
+        "access" => <ToneLabel tone={access_tone(row.access)} label={row.access.label}/>
         "confirms" => if row.access is :ready {
           "{row.confirms.with_noun("section", "sections")}"
         } else {
@@ -148,7 +148,7 @@ view TestGrid(register: Register) {
             checked={setup.tested.has(row.id)}
             on.change={store.change(:set_tested(id, row.id, checked))}
           />
-          <StandingMark standing={standing}/>
+          <StandingLabel standing={standing}/>
         </label>
       } else {
         {row.name}
