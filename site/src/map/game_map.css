@@ -38,6 +38,7 @@
   stroke-linecap: round;
 }
 
+/* tokens.stet works out its sizes from this font size, so change them together. */
 .placed {
   position: absolute;
   left: calc((var(--x) - var(--width) / 2) * var(--unit));
@@ -98,6 +99,7 @@
 
 .name :global(svg) { display: inline; width: 0.95em; height: 0.95em; margin-inline-end: 0.3em; vertical-align: -0.12em }
 
+/* tokens.stet makes room for these gaps, offsets and sizes, so change them together. */
 .corner, .on-wire { display: flex; justify-content: center; align-items: center; gap: 0.15em }
 .corner { position: absolute; top: -1.1em; right: -0.35em; font-size: 0.92em }
 .more { padding: 0 0.3em; border-radius: 1em; background: var(--card); font-size: 0.85em; font-weight: 600 }
@@ -115,7 +117,8 @@
 
 .legend li { display: flex; align-items: center; gap: 0.4em; margin: 0 }
 
-/* On a phone, a section's standing shrinks to its icon, which leaves room for a larger name. */
+/* On a phone, a section's standing shrinks to its icon, which leaves room for a larger name.
+   tokens.stet works out a corner's size from this font size, so change them together. */
 @container (width < 440px) {
   .node { padding: 0 0.3em; font-size: calc(20 * var(--unit)) }
   .corner:has(.more) { font-size: 0.75em }

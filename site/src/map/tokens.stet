@@ -8,16 +8,17 @@ import ./wires { Point, Stretch, Wire }
 // Any more at one spot are only counted, as in "+2".
 pub const most_tokens = 4
 
-// The sizes that game_map.css and token.css give a token, the space beside it, and a count.
-const token_size = 25.5
-const spacing = 2.2
-const count_width = 40.0
+// These sizes are in the layout's units. They're rounded from ems in token.css and game_map.css,
+// where an em is 14.5 units, and tokens.tests measures them against what's drawn.
+const token_size = 25.5   // .token is 1.75em wide: 1.75 × 14.5
+const spacing = 2.2       // .on-wire has a gap of 0.15em: 0.15 × 14.5
+const count_width = 40.0  // That gap, and a .more with room for "+99"
 
-// A section's own tokens are at its top right corner. On a phone they're this much larger, and
-// stick out this far.
-const corner_scale = 1.27
-const corner_rise = 18.5
-const corner_overhang = 5.0
+// A section's own tokens are at its top right corner, and are largest on a phone. There .node's em
+// is 20 units, so .corner's is 0.92 × 20 = 18.4. Its offsets begin inside the section's border.
+const corner_scale = 1.27    // 18.4 / 14.5
+const corner_rise = 18.5     // Its top is -1.1em: 1.1 × 18.4, less the border
+const corner_overhang = 5.0  // Its right is -0.35em: 0.35 × 18.4, less the border
 
 // How far a token may lie over a section's edge, without covering its words.
 const most_overlap = 9.0
@@ -25,7 +26,14 @@ const most_overlap = 9.0
 // Tokens may be moved to one side, so long as their wire runs this far inside them.
 const inset = 8.0
 
+// How far apart the heights are that are tried for them.
 const level_step = 1.5
+
+// A place costs 1 for each unit that it's away from the wire's anchor, and these on top. Lying on a
+// section or on another wire costs far more, since the tokens could be taken for one of theirs.
+const cost_per_unit_off_center = 0.5
+const cost_per_unit_over_section = 40.0
+const cost_per_wire_touched = 100.0
 
 // Tokens that found no room lie on others, which may then move aside in the next round.
 const rounds = 4
@@ -148,11 +156,12 @@ fn Gap.places_on(self, wire: Wire, width: F64) -> List<Area> {
   for level in @levels {
     for shift in [0.0, -slack, slack] {
       x = (own.x_at(level.y) + shift).clamp(width / 2.0, @width - width / 2.0)
-      distance = (x - wire.anchor.x).abs() + (level.y - wire.anchor.y).abs() + shift.abs() / 2.0
+      distance = (x - wire.anchor.x).abs() + (level.y - wire.anchor.y).abs()
       touched = level.runs.count(((low, high)) => low < x + width / 2.0 and x - width / 2.0 < high)
-
-      // Lying on a section or on another wire, they could be taken for one of theirs.
-      cost = distance + 40.0 * level.overlap + 100.0 * F64(touched)
+      cost = distance
+        + cost_per_unit_off_center * shift.abs()
+        + cost_per_unit_over_section * level.overlap
+        + cost_per_wire_touched * F64(touched)
       places.push((Area { center: Point { x, y: level.y }, width, height: token_size }, cost))
     }
   }

@@ -1,6 +1,6 @@
 // Where the barriers' tokens are drawn on the map.
 import test_tabs { BoundingBox, BrowserTab, css, role, wait }
-import ../helpers { holds, open_with }
+import ../helpers { holds, open_with, save_elsewhere }
 import ../rules/fixtures {
   add_barrier, add_setting, along, crossed_game, game, hub_game, named_game, random_games,
 }
@@ -127,6 +127,40 @@ test "every token is seen whole, on its own connection, whatever the map and the
     row = tab.bounding_box(css(".on-wire:has([data-tip={barrier.name}])"))
     expect runs_through(tab, number, row)
   }
+}
+
+// The edges of these boxes taken together, in the layout's units, from the left clockwise.
+fn edges(tab: BrowserTab, layout: Layout, selector: Str) -> List<F64> {
+  (map, boxes) = (tab.bounding_box(css(".map > svg")), tab.bounding_boxes(css(selector)))
+  (first, last) = (boxes[0], boxes[boxes.size - 1])
+  [
+    first.x - map.x,
+    first.y - map.y,
+    last.x + last.width - map.x,
+    first.y + first.height - map.y,
+  ].map(pixels => pixels * layout.width / map.width)
+}
+
+fn Area.is_near(self, drawn: [F64]) -> Bool {
+  (across, down) = (@width / 2.0, @height / 2.0)
+  expected = [@center.x - across, @center.y - down, @center.x + across, @center.y + down]
+  [0, 1, 2, 3].all(at => (drawn[at] - expected[at]).abs() < 1.0)
+}
+
+test "the style sheets draw tokens at the sizes that room is made for" {
+  set_time_limit(120s)
+  register = barred(game([(1, 2)], 2), most_tokens, most_tokens)
+  chart = with_tokens(register, lay_out(register), register.setups[0])
+  tab = open_with(register, "/")
+  expect chart.tokens[0].area.is_near(edges(tab, chart.layout, ".on-wire > *"))
+
+  tab.resize(360, 800)
+  counts = Map.of([Spot.inside(2)], spot => (spot, most_tokens))
+  expect corner(chart.layout.nodes[1], counts) is some(area)
+    and area.is_near(edges(tab, chart.layout, ".corner > *"))
+
+  save_elsewhere(tab, barred(game([(1, 2)], 2), most_tokens + 99, 0))
+  expect holds(tab.bounding_box(css(".on-wire")), tab.bounding_box(css(".more", text: "+99")))
 }
 
 test "on a folded hub, a lone token is nearest its own world, and doesn't pass for one inside it" {

@@ -1,3 +1,4 @@
+/* map/tokens.stet makes room for a token of this size, so change them together. */
 .token {
   display: inline-grid;
   flex: none;
