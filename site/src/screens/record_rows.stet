@@ -1,10 +1,18 @@
 // The register's records as rows of text, for its tables.
 import fields
 import extra/data_table { Column, actions_column, column }
-import ../rules/register { Id, Register }
+import ../rules/register { Barrier, Id, Register }
 import ../wording { mark_suffix, section_names, spot_name }
 
-pub data BarrierRow { id: Id, name: Text, spot: Text, demand: Text, settings: Text, status: Text }
+// `color` is the look's class for its badge.
+pub table Status | label: Str | color: Literal {
+  open | "Open" | "danger"
+  wont_fix | "Won't fix" | "warning"
+  fixed | "Fixed" | "success"
+}
+
+// The table sorts, searches and filters by `status_label`, since that's what people see.
+pub data BarrierRow { id: Id, name: Text, spot: Text, demand: Text, settings: Text, status: Status, status_label: Text }
 pub BarrierRow is fields.Fields
 
 pub const barrier_columns: List<Column> = [
@@ -12,7 +20,7 @@ pub const barrier_columns: List<Column> = [
   column("spot", "Where", cell_class: "wrap"),
   column("demand", "Demands", filter: true),
   column("settings", "Settings that get around it", cell_class: "wrap"),
-  column("status", "Status", filter: true),
+  column("status_label", "Status", filter: true),
 ]
 
 pub fn barrier_rows(register: Register) -> List<BarrierRow> {
@@ -22,14 +30,13 @@ pub fn barrier_rows(register: Register) -> List<BarrierRow> {
     spot: spot_name(register, barrier.spot),
     demand: barrier.demand.label,
     settings: joined(register.settings_for(barrier.id).map(setting => setting.name)),
-    status: if barrier.is_fixed {
-      "Fixed"
-    } else if barrier.is_wont_fix {
-      "Won't fix"
-    } else {
-      "Open"
-    },
+    status: status_of(barrier),
+    status_label: status_of(barrier).label,
   })
+}
+
+fn status_of(barrier: Barrier) -> Status {
+  if barrier.is_fixed { :fixed } else if barrier.is_wont_fix { :wont_fix } else { :open }
 }
 
 pub data SectionRow { id: Id, name: Text, kind: Text, exits: Text, open_barriers: Int }

@@ -59,12 +59,7 @@ pub view RegisterScreen() {
       </tabs.Tabs>
       <tabs.Panel id="records">
         match @tab {
-          :barriers => <Records
-            tab={:barriers}
-            rows={record_rows.barrier_rows(register)}
-            columns={record_rows.barrier_columns}
-            id={row => row.id}
-          />
+          :barriers => <BarrierRecords register={register}/>
           :sections => <Records
             tab={:sections}
             rows={record_rows.section_rows(register)}
@@ -77,23 +72,51 @@ pub view RegisterScreen() {
             columns={record_rows.setting_columns}
             id={row => row.id}
           />
-          :setups => <Records
-            tab={:setups}
-            rows={record_rows.setup_rows(register)}
-            columns={record_rows.setup_columns}
-            id={row => row.id}
-          />
+          :setups => <SetupRecords register={register}/>
         }
       </tabs.Panel>
     </div>
   </div>
 }
 
+view BarrierRecords(register: Register) {
+  <Records
+    tab={:barriers}
+    rows={record_rows.barrier_rows(register)}
+    columns={record_rows.barrier_columns}
+    id={row => row.id}
+  >
+    view cell(row, field, text) {
+      if field == "status_label" {
+        <span class="badge {row.status.color}">{text}</span>
+      } else {
+        {text}
+      }
+    }
+  </Records>
+}
+
+view SetupRecords(register: Register) {
+  <Records
+    tab={:setups}
+    rows={record_rows.setup_rows(register)}
+    columns={record_rows.setup_columns}
+    id={row => row.id}
+  >
+    view cell(row, field, text) {
+      if field == "actions" { <DuplicateButton id={row.id} name={row.name}/> } else { {text} }
+    }
+  </Records>
+}
+
+// A record's name opens its form. `cell` draws any other cell, from its row, its field and its
+// text.
 view Records<T: fields.Fields + Owned + Copy>(
   tab: Tab,
   rows: List<T>,
   columns: List<Column>,
   id: fn(T) -> Id,
+  cell: view(T, Text, Text) = view(_row, _field, text) { {text} },
 ) {
   live table = data_table.table(rows, row => "{id(row)}", columns)
 
@@ -102,19 +125,8 @@ view Records<T: fields.Fields + Owned + Copy>(
       text = @table.cell_text(row, field)
       if field == "name" {
         <button class="link row-link" on.click={editing.open(tab.subject(id(row)))}>{text}</button>
-      } else if field == "actions" {
-        <DuplicateButton id={id(row)} name={@table.cell_text(row, "name")}/>
-      } else if field == "status" {
-        <span
-          class="badge"
-          class.success={text == "Fixed"}
-          class.danger={text == "Open"}
-          class.warning={text == "Won't fix"}
-        >
-          {text}
-        </span>
       } else {
-        "{text}"
+        cell(row, field, text)
       }
     }
     view buttons() {
