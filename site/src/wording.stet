@@ -31,6 +31,11 @@ pub fn spot_name(register: Register, spot: Spot) -> Text {
   }
 }
 
+// The line under a barrier's name, which says where it is and what it demands.
+pub fn barrier_caption(register: Register, barrier: Barrier) -> Text {
+  "{spot_name(register, barrier.spot)} · {barrier.demand.label}"
+}
+
 // Goes after a barrier's name, where there's only room for text.
 pub fn mark_suffix(barrier: Barrier) -> Str {
   if barrier.is_wont_fix { " (Won't fix)" } else { "" }

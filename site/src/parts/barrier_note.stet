@@ -1,6 +1,6 @@
 import ../rules/register { Barrier, Register }
 import ../viewing { Traced }
-import ../wording { effect_sentence, spot_name }
+import ../wording { barrier_caption, effect_sentence }
 import ./badges { WontFixBadge }
 import ./token { Token }
 import ./tones { effect_tone }
@@ -11,7 +11,7 @@ pub view BarrierNote(register: Register, traced: Traced, barrier: Barrier, child
     <Token demand={barrier.demand} tone={effect_tone(traced.effect(register, barrier))}/>
     <div>
       <strong>{barrier.name}</strong>
-      <small>"{spot_name(register, barrier.spot)} · {barrier.demand.label}"</small>
+      <small>{barrier_caption(register, barrier)}</small>
       <WontFixBadge id={barrier.id}/>
       if viewing.is_previewed(barrier.id) {
         <p>"Fixed in this preview only."</p>

@@ -8,7 +8,7 @@ import ../rules/progress { connected }
 import ../rules/ranking { Fix, rank }
 import ../rules/register { Id, Register }
 import ../viewing
-import ../wording { gain_sentence, no_gain_sentence, spot_name }
+import ../wording { barrier_caption, gain_sentence, no_gain_sentence }
 import ./setup_list { Scoreboard }
 
 pub view FixesScreen() {
@@ -120,7 +120,7 @@ view Heading(register: Register, fix: Fix) {
     <Token demand={fix.barrier.demand} tone={if fix.unlocked() > 0 { :bad } else { :dim }}/>
     <div class="title">
       <h3>{fix.barrier.name}</h3>
-      <small>"{spot_name(register, fix.barrier.spot)} · {fix.barrier.demand.label}"</small>
+      <small>{barrier_caption(register, fix.barrier)}</small>
       <EssentialBadge id={fix.barrier.id}/>
       <WontFixBadge id={fix.barrier.id}/>
     </div>

@@ -32,6 +32,11 @@ test "the sample's barriers are ranked by the sections that each would unlock" {
   expect tab.attribute(css("#ranked li:nth-child(1) .pending"), "style") == "width: 55.5556%;"
 }
 
+test "Trace, Fixes and Plans each say where a barrier is and what it demands" {
+  tab = open_tab("/?screen={each("trace", "fixes", "plans")}")
+  expect tab.texts(css("li small")).has("Pause menu · Two hands")
+}
+
 test "a barrier that unlocks nothing says why" {
   tab = open_tab("/?screen=fixes")
   expect tab.texts(css("#idle h3")).size == 5

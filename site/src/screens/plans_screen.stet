@@ -13,7 +13,7 @@ import ../rules/plans { Plan, plans_for }
 import ../rules/register { Barrier, Id, Register }
 import ../store
 import ../viewing
-import ../wording { spot_name }
+import ../wording { barrier_caption }
 
 // A plan with more fixes is laid out only as it nears the window, since all of them together can
 // have thousands of rows.
@@ -176,5 +176,5 @@ view Marked(register: Register, barriers: List<Barrier>) {
 
 view Title(register: Register, barrier: Barrier) {
   <strong class="name">{barrier.name}</strong>
-  <small>"{spot_name(register, barrier.spot)} · {barrier.demand.label}"</small>
+  <small>{barrier_caption(register, barrier)}</small>
 }
