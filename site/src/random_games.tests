@@ -3,8 +3,9 @@ import test_tabs { css }
 import ./helpers { choose_setup, counts, drawn_as, open_with, verdicts }
 import ./rules/fixtures { random_games }
 import ./rules/model { can_cross, can_finish, finds_setting, standings, verdict, walked }
-import ./rules/progress { assess, connected }
+import ./rules/progress { connected }
 import ./rules/register { Barrier, Id, Register, Setup }
+import ./rules/traced { Traced }
 import ./wording { listed, no_gain_sentence }
 
 with test_tabs
@@ -179,7 +180,7 @@ test "Fixes shows what the model gains when each barrier is taken out" {
   expect tab.texts(css("#ranked dd")) == useful.flat_map(((_, gains)) => gains.map(it => it.detail))
 
   // wording.tests checks these sentences, so this only asks that they're given the right traces.
-  traces = register.setups.map(setup => (setup, assess(register, setup)))
+  traces = register.setups.map(setup => Traced(register, setup))
   idle = register.barriers.filter(it => fixes.has((it.name, [])))
   expect tab.texts(css(".reason"))
     == idle.map(it => no_gain_sentence(register, connected(register), traces, it))

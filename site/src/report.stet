@@ -7,9 +7,9 @@ import ./plan_wording {
 import ./rules/essentials { essential_for }
 import ./rules/findings { findings_for }
 import ./rules/plans { Plan, plans_for }
-import ./rules/progress { Progress, assess }
 import ./rules/ranking { Fix, rank }
 import ./rules/register { Barrier, Id, Register, Setup }
+import ./rules/traced { Traced }
 import ./wording {
   bypassed_heading, effect_sentence, gain_sentence, listed, mark_suffix, spot_name,
   verdict_sentence,
@@ -40,18 +40,19 @@ pub fn report(register: Register) -> Text {
 }
 
 fn setup_blocks(register: Register, setup: Setup) -> List<Block> {
-  progress = assess(register, setup)
+  traced = Traced(register, setup)
+  progress = traced.progress
   findings = findings_for(register, setup, progress)
   var points: List<Text> = [
     "Passable sections: {progress.count(:passable)} of {register.sections.size}",
   ]
   for (menu, standing) in findings.menus { points.push("{menu.name}: {standing.label}") }
   for barrier in findings.stopping {
-    points.push("Stopped by {barrier_point(register, setup, progress, barrier)}")
+    points.push("Stopped by {barrier_point(register, traced, barrier)}")
   }
 
   for barrier in findings.bypassed {
-    points.push("{bypassed_heading}: {barrier_point(register, setup, progress, barrier)}")
+    points.push("{bypassed_heading}: {barrier_point(register, traced, barrier)}")
   }
 
   if not findings.untested.is_empty() {
@@ -65,8 +66,8 @@ fn setup_blocks(register: Register, setup: Setup) -> List<Block> {
   ]
 }
 
-fn barrier_point(register: Register, setup: Setup, progress: Progress, barrier: Barrier) -> Text {
-  effect = effect_sentence(register, setup, progress, barrier)
+fn barrier_point(register: Register, traced: Traced, barrier: Barrier) -> Text {
+  effect = effect_sentence(register, traced, barrier)
   "{named(register, barrier.id)}. {effect}"
 }
 

@@ -1,16 +1,9 @@
 // What the person has chosen to look at. None of it is saved.
-import ./rules/effects { Effect, effect_of }
 import ./rules/essentials
-import ./rules/progress { Progress, assess }
 import ./rules/ranking { with_fixed }
-import ./rules/register { Barrier, Id, Register, Section, Setup }
+import ./rules/register { Id, Section }
+import ./rules/traced { Traced }
 import ./store
-
-pub data Traced { setup: Setup, progress: Progress }
-
-pub fn Traced.effect(self, register: Register, barrier: Barrier) -> Effect {
-  effect_of(register, @setup, @progress, barrier)
-}
 
 var chosen_setup: Id? = none
 var chosen_section: Id? = none
@@ -21,7 +14,7 @@ pub live previewed =
   store.register.barriers.filter(it => @preview_ids.has(it.id) and not it.is_fixed)
 
 pub live shown = with_fixed(store.register, @preview_ids)
-pub live traces = @shown.setups.map(setup => Traced { setup, progress: assess(@shown, setup) })
+pub live traces = @shown.setups.map(setup => Traced(@shown, setup))
 
 // This is of the register itself, whatever is previewed.
 pub live essential_for = essentials.essential_for(store.register)

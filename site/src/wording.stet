@@ -1,10 +1,10 @@
 // The sentences that explain a trace. The screens and the report share them.
-import ./rules/effects { Effect, effect_of }
 import ./rules/progress { Progress, Standing, connected }
 import ./rules/ranking { Fix, Gain }
-import ./rules/register { Barrier, Id, Register, Setting, Setup, Spot }
+import ./rules/register { Barrier, Id, Register, Setting, Spot }
 import ./rules/retests { Retest }
 import ./rules/trace { arrives_at }
+import ./rules/traced { Traced }
 import ./rules/workarounds { shared_settings, way_around }
 
 pub const bypassed_heading = "Barred, but there's another way"
@@ -82,17 +82,12 @@ pub fn standing_sentence(register: Register, section: Id, standing: Standing) ->
   }
 }
 
-pub fn effect_sentence(
-  register: Register,
-  setup: Setup,
-  progress: Progress,
-  barrier: Barrier,
-) -> Text {
-  match effect_of(register, setup, progress, barrier) {
+pub fn effect_sentence(register: Register, traced: Traced, barrier: Barrier) -> Text {
+  match traced.effect(register, barrier) {
     :fixed => "Fixed."
     :harmless => "It doesn't affect this setup."
-    :worked_around => "{switched_on(register, setup, progress, barrier)}, gets around it."
-    :maybe_worked_around => "{switched_on(register, setup, progress, barrier)}, may get around it. Getting there still needs testing."
+    :worked_around => "{switched_on(register, traced, barrier)}, gets around it."
+    :maybe_worked_around => "{switched_on(register, traced, barrier)}, may get around it. Getting there still needs testing."
     :in_the_way => {
       settings = register.settings_for(barrier.id)
       if settings.is_empty() { return "No setting gets around it." }
@@ -101,8 +96,8 @@ pub fn effect_sentence(
   }
 }
 
-fn switched_on(register: Register, setup: Setup, progress: Progress, barrier: Barrier) -> Text {
-  setting = way_around(register, setup, progress, barrier)
+fn switched_on(register: Register, traced: Traced, barrier: Barrier) -> Text {
+  setting = way_around(register, traced.setup, traced.progress, barrier)
     else panic("a barrier that's worked around has a setting")
   "“{setting.name}”, in {listed(section_names(register, setting.places), last_word: "or")}"
 }
@@ -160,19 +155,17 @@ pub fn gain_sentence(register: Register, gain: Gain) -> Text {
 pub fn no_gain_sentence(
   register: Register,
   on_routes: [Id],
-  traces: [(Setup, Progress)],
+  traces: [Traced],
   barrier: Barrier,
 ) -> Text {
-  affected = traces.filter(((setup, _)) => barrier.affects(setup))
-  stopped = affected.filter(
-    ((setup, progress)) => effect_of(register, setup, progress, barrier) is :in_the_way
-  )
+  affected = traces.filter(it => barrier.affects(it.setup))
+  stopped = affected.filter(it => it.effect(register, barrier) is :in_the_way)
   if affected.is_empty() {
     "It affects no setup that's counted here."
   } else if stopped.is_empty() {
     workaround_sentence(register, affected, barrier)
   } else if barrier.spot is :along(link)
-      and stopped.all(((setup, progress)) => arrives_at(register, setup, progress.hoped, link.to)) {
+      and stopped.all(it => arrives_at(register, it.setup, it.progress.hoped, link.to)) {
     "There's another way to {section_name(register, link.to)}."
   } else if not on_routes.has(barrier.spot.section()) {
     "No connections lead to it from the start."
@@ -182,13 +175,13 @@ pub fn no_gain_sentence(
 }
 
 // Each of these setups can get around the barrier, though perhaps not all by the same setting.
-fn workaround_sentence(register: Register, traces: [(Setup, Progress)], barrier: Barrier) -> Text {
+fn workaround_sentence(register: Register, traces: [Traced], barrier: Barrier) -> Text {
   common = shared_settings(register, traces, barrier)
   if not common.is_empty() {
     return "It has a workaround in {any_of(common)}, which no known barrier keeps out of reach."
   }
 
-  parts = traces.map(it => "{any_of(shared_settings(register, [it], barrier))} for {it.0.name}")
+  parts = traces.map(it => "{any_of(shared_settings(register, [it], barrier))} for {it.setup.name}")
   "Each setup has a workaround that no known barrier keeps out of its reach: {parts.join("; ")}."
 }
 

@@ -4,19 +4,19 @@ import ./rules/meaning { Trust }
 import ./rules/model { can_finish, finds_setting, standings, walked }
 import ./rules/progress { assess }
 import ./rules/ranking { rank }
+import ./rules/register { Setup }
 
 fn verdict_of(register: Register) -> Text {
   verdict_sentence(register, assess(register, register.setups[0]))
 }
 
 fn no_gain_of(register: Register, barrier: Barrier) -> Text {
-  traces = register.setups.map(setup => (setup, assess(register, setup)))
+  traces = register.setups.map(setup => Traced(register, setup))
   no_gain_sentence(register, connected(register), traces, barrier)
 }
 
 fn effect_of_first(register: Register) -> Text {
-  setup = register.setups[0]
-  effect_sentence(register, setup, assess(register, setup), register.barriers[0])
+  effect_sentence(register, Traced(register, register.setups[0]), register.barriers[0])
 }
 
 test "a game that has no route says what's missing" {
@@ -163,9 +163,9 @@ fn within(settings: [Setting], sections: [Id]) -> List<Setting> {
 test "a barrier's note says what the model finds of the settings that it names" (seed: u64) {
   for register in random_games(seed) {
     for setup in register.setups {
-      progress = assess(register, setup)
+      traced = Traced(register, setup)
       for barrier in register.barriers.filter(it => it.affects(setup)) {
-        text = effect_sentence(register, setup, progress, barrier)
+        text = effect_sentence(register, traced, barrier)
         settings = register.settings_for(barrier.id)
         is_sure = not within(settings, walked(register, setup, :tested_only)).is_empty()
         reached =

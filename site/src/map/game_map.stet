@@ -7,7 +7,8 @@ import ../parts/token { Token }
 import ../parts/tones { StandingLabel, effect_tone, standing_tone }
 import ../rules/effects { crossing_of }
 import ../rules/register { Barrier, Id, Register, Section, Spot }
-import ../viewing { Traced }
+import ../rules/traced { Traced }
+import ../viewing
 import ../wording { mark_suffix }
 import ./layout { Node, box_height, box_width, lay_out }
 import ./tokens { Chart, most_tokens, with_tokens }

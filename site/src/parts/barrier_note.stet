@@ -1,5 +1,6 @@
 import ../rules/register { Barrier, Register }
-import ../viewing { Traced }
+import ../rules/traced { Traced }
+import ../viewing
 import ../wording { barrier_caption, effect_sentence }
 import ./badges { WontFixBadge }
 import ./token { Token }
@@ -16,7 +17,7 @@ pub view BarrierNote(register: Register, traced: Traced, barrier: Barrier, child
       if viewing.is_previewed(barrier.id) {
         <p>"Fixed in this preview only."</p>
       } else {
-        <p>{effect_sentence(register, traced.setup, traced.progress, barrier)}</p>
+        <p>{effect_sentence(register, traced, barrier)}</p>
       }
       children()
     </div>

@@ -9,6 +9,7 @@ import ./meaning {
 import ./progress { Progress }
 import ./register { Barrier, Id, Register, Setting, Setup, Spot, Workaround }
 import ./trace { trace }
+import ./traced { Traced }
 
 part proofs/workarounds
 
@@ -74,32 +75,28 @@ pub fn way_around(
   Setting { ..setting, places: in_time }
 }
 
-spec fn are_traced(register: Register, traces: [(Setup, Progress)]) -> Bool {
-  every (setup, progress) in traces {
-    is_full_trace(register, setup, :untested_too, progress.hoped)
+spec fn are_traced(register: Register, traces: [Traced]) -> Bool {
+  every it in traces {
+    is_full_trace(register, it.setup, :untested_too, it.progress.hoped)
   }
 }
 
 spec fn serves_all(
   register: Register,
-  traces: [(Setup, Progress)],
+  traces: [Traced],
   barrier: Barrier,
   setting: Setting,
 ) -> Bool {
-  is_setting_for(register, barrier, setting) and every (setup, _) in traces {
+  is_setting_for(register, barrier, setting) and every it in traces {
     any place in setting.places {
-      is_reached_before(register, setup, :untested_too, barrier.spot, place)
+      is_reached_before(register, it.setup, :untested_too, barrier.spot, place)
     }
   }
 }
 
 // The settings that get every one of these setups around the barrier, if the untested sections turn
 // out well.
-pub fn shared_settings(
-  register: Register,
-  traces: [(Setup, Progress)],
-  barrier: Barrier,
-) -> List<Setting> {
+pub fn shared_settings(register: Register, traces: [Traced], barrier: Barrier) -> List<Setting> {
   claim if are_traced(register, traces) {
     every setting: Setting {
       result.has(setting) == serves_all(register, traces, barrier, setting)
@@ -107,12 +104,14 @@ pub fn shared_settings(
   }
 
   var settings = register.settings_for(barrier.id)
-  for at, (setup, progress) in traces {
+  for at, traced in traces {
     invariant if are_traced(register, traces) {
       every setting: Setting {
         settings.has(setting) == serves_all(register, traces[..at], barrier, setting)
       }
     }
+
+    Traced { setup, progress } = traced
 
     // One early place is enough for each setting, whatever the others are.
     early = up_to(progress.hoped, barrier.spot)

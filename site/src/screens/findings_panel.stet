@@ -7,7 +7,8 @@ import ../parts/tones { StandingLabel, VerdictLabel, verdict_tone }
 import ../rules/findings { findings_for }
 import ../rules/ranking { Fix, rank }
 import ../rules/register { Barrier, Register }
-import ../viewing { Traced }
+import ../rules/traced { Traced }
+import ../viewing
 import ../wording { bypassed_heading, listed, unlock_sentence, verdict_sentence }
 
 pub view FindingsPanel(register: Register, traced: Traced) {

@@ -60,12 +60,7 @@ pub view FixesScreen() {
             <li class="panel">
               <Heading register={viewing.shown} fix={fix}/>
               <p class="muted reason">
-                {no_gain_sentence(
-                  viewing.shown,
-                  @on_routes,
-                  @counted.map(it => (it.setup, it.progress)),
-                  fix.barrier,
-                )}
+                {no_gain_sentence(viewing.shown, @on_routes, @counted, fix.barrier)}
               </p>
             </li>
           }

@@ -5,14 +5,23 @@ import ../rules/register { Barrier, Id, Register }
 import ../wording { mark_suffix, section_names, spot_name }
 
 // `color` is the look's class for its badge.
-pub table Status | label: Str | color: Literal {
-  open | "Open" | "danger"
-  wont_fix | "Won't fix" | "warning"
-  fixed | "Fixed" | "success"
+pub table Status | label: Str  | color: Literal {
+  open           | "Open"      | "danger"
+  wont_fix       | "Won't fix" | "warning"
+  fixed          | "Fixed"     | "success"
 }
 
 // The table sorts, searches and filters by `status_label`, since that's what people see.
-pub data BarrierRow { id: Id, name: Text, spot: Text, demand: Text, settings: Text, status: Status, status_label: Text }
+pub data BarrierRow {
+  id: Id,
+  name: Text,
+  spot: Text,
+  demand: Text,
+  settings: Text,
+  status: Status,
+  status_label: Text,
+}
+
 pub BarrierRow is fields.Fields
 
 pub const barrier_columns: List<Column> = [

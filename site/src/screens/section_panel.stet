@@ -5,8 +5,9 @@ import ../parts/barrier_note { BarrierNote }
 import ../parts/fix_buttons { FixButtons }
 import ../parts/tones { StandingLabel, standing_tone }
 import ../rules/register { Id, Register, Section }
+import ../rules/traced { Traced }
 import ../store
-import ../viewing { Traced }
+import ../viewing
 import ../wording { section_name, standing_sentence }
 
 pub view SectionPanel(register: Register, traced: Traced, section: Section) {

@@ -4,7 +4,8 @@ import ../forms/editing
 import ../parts/duplicate_button { DuplicateButton }
 import ../parts/tones { VerdictLabel, standing_tone }
 import ../rules/progress { Standing }
-import ../viewing { Traced }
+import ../rules/traced { Traced }
+import ../viewing
 
 // Choosing one of these traces it on the map.
 pub view SetupList() {
