@@ -4,8 +4,8 @@ import ./helpers {
   choose_setup, counts, drawn_as, go_to, open_section, open_with, pick, saved, verdicts,
 }
 import ./rules/changes
+import ./rules/fixing { with_fixed }
 import ./rules/fixtures { add_barrier, add_setting, named_game, untest }
-import ./rules/ranking { with_fixed }
 import ./rules/register { Register }
 import ./sample { sample }
 import ./wording { section_name }

@@ -1,6 +1,6 @@
 // What the person has chosen to look at. None of it is saved.
 import ./rules/essentials
-import ./rules/ranking { with_fixed }
+import ./rules/fixing { with_fixed }
 import ./rules/register { Id, Section }
 import ./rules/traced { Traced }
 import ./store

@@ -1,11 +1,11 @@
 // What must hold of plans, in terms of the verdicts that Trace gives. plans.stet proves its claims
 // of `lets_finish`, and these say what that comes to.
+import ./fixing { with_fixed }
 import ./lemmas { trace_has_every_play }
 import ./meaning { has_ending, has_route, is_exhausted }
 import ./planning { is_lean_plan, is_stuck, is_usable, lets_finish, without }
 import ./plans { Outlook, is_outlook_for }
 import ./progress { assess }
-import ./ranking { with_fixed }
 import ./register { Id, Register, Setup }
 import ./unlocking { is_with_fixed }
 

@@ -1,13 +1,13 @@
 // What has to be fixed for each setup to finish, and for all of them together.
 import ./course { Course }
 import ./essentials { essentials, usable }
+import ./fixing { with_fixed }
 import ./meaning { has_route }
 import ./planning {
   all_usable_decide, are_marks_to_lift, has_plan, has_plan_lifting, is_enough, is_lean_plan,
   is_usable, lets_finish, without,
 }
 import ./progress { Verdict, connected, includes_ending }
-import ./ranking { with_fixed }
 import ./register { Id, Register, Setup }
 import ./retests { retests }
 import ./search { Choice, positions, search }

@@ -1,5 +1,6 @@
 // Which fix opens the most. Each open barrier is fixed by itself in a copy of the register, and the
 // game is traced again.
+import ./fixing { with_fixed }
 import ./lemmas { trace_has_every_play, trace_is_what_can_be_played }
 import ./meaning {
   Trust, can_be_played, is_clear, is_exhausted, is_full_trace, is_in_the_way, is_playable,
@@ -33,20 +34,6 @@ pub fn Fix.unlocked(self) -> Int {
 }
 
 pub fn Fix.endings(self) -> Int { @gains.count(gain => gain.opens_ending) }
-
-// The register as it would be if these barriers were fixed, and the retests had passed.
-pub fn with_fixed(register: Register, ids: [Id]) -> Register {
-  claim is_with_fixed(register, ids, result)
-  claim if register.is_sound() { result.is_sound() }
-
-  barriers = register.barriers.map(it => if ids.has(it.id) {
-    Barrier { ..it, is_fixed: true, is_wont_fix: false }
-  } else {
-    it
-  })
-
-  Register { ..register, barriers }
-}
 
 // How far a setup gets today.
 data Baseline { setup: Setup, sure: List<Id>, hoped: List<Id> }

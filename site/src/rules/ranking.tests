@@ -1,4 +1,5 @@
 import ./changes
+import ./fixing { with_fixed }
 import ./fixtures { Step, add_barrier, add_setting, game, generated, untest }
 import ./progress { Standing, assess }
 

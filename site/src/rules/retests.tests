@@ -1,10 +1,10 @@
 import random
 import ./changes { Change, apply }
+import ./fixing { with_fixed }
 import ./fixtures {
   Step, add_barrier, add_setting, along, change_for, game, generated, random_games, untest,
 }
 import ./model { after_copying, due_again, standings, verdict }
-import ./ranking { with_fixed }
 import ./register { Barrier, Setting }
 
 // The sections whose tests the change takes away.

@@ -1,5 +1,5 @@
 // What it means for a fix to unlock a section. These definitions never run. They're what the code
-// in ranking.stet is proved to follow, so they have to stay apart from it.
+// in ranking.stet and fixing.stet is proved to follow, so they have to stay apart from it.
 import ./meaning { can_be_played }
 import ./ranking { Fix, Gain }
 import ./register { Barrier, Id, Register, Setup }
