@@ -69,8 +69,8 @@ pub fn needed_sentence(register: Register, fix: PlannedFix) -> Text {
 
 pub fn essential_sentence(setups: [Text]) -> Text { "Essential for {listed(setups)}" }
 
-// The verdict goes after this.
-pub fn retests_sentence(register: Register, outcome: Outcome) -> Text {
+// Goes before the verdict, and names the retests that it waits on.
+pub fn verdict_prefix(register: Register, outcome: Outcome) -> Text {
   if outcome.retests.is_empty() { return "No retests. Once the fixes are made:" }
   those = if outcome.retests.size == 1 { "that passes" } else { "those pass" }
   "Retest {listed(section_names(register, outcome.retests))}. Once {those}:"

@@ -1,8 +1,8 @@
 // A report in Markdown, for the people who will make the fixes.
 import ./markdown { Block }
 import ./plan_wording {
-  essential_sentence, needed_sentence, outlook_label, outlook_sentence, plan_size, retests_sentence,
-  together_heading, together_sentence, verdict_suffix,
+  essential_sentence, needed_sentence, outlook_label, outlook_sentence, plan_size, together_heading,
+  together_sentence, verdict_prefix, verdict_suffix,
 }
 import ./rules/essentials { essential_for }
 import ./rules/findings { findings_for }
@@ -11,8 +11,8 @@ import ./rules/ranking { Fix, rank }
 import ./rules/register { Barrier, Id, Register, Setup }
 import ./rules/traced { Traced }
 import ./wording {
-  bypassed_heading, effect_sentence, gain_sentence, listed, mark_suffix, spot_name,
-  verdict_sentence,
+  bypassed_heading, effect_sentence, gain_sentence, listed, spot_name, verdict_sentence,
+  wont_fix_suffix,
 }
 
 pub fn report(register: Register) -> Text {
@@ -108,7 +108,7 @@ fn plan_blocks(register: Register, essential: Map<Id, List<Text>>, plan: Plan) -
 
   outcomes = plan.outcomes.map(outcome => {
     setup = register.setup(outcome.setup) else panic("a plan is for setups of the register")
-    "{setup.name}: {retests_sentence(register, outcome)} {outcome.verdict.label}{verdict_suffix(outcome)}."
+    "{setup.name}: {verdict_prefix(register, outcome)} {outcome.verdict.label}{verdict_suffix(outcome)}."
   })
 
   [:steps(steps), :bullets(outcomes)]
@@ -116,7 +116,7 @@ fn plan_blocks(register: Register, essential: Map<Id, List<Text>>, plan: Plan) -
 
 fn named(register: Register, id: Id) -> Text {
   barrier = register.barrier(id) else panic("a plan names barriers of the register")
-  "“{barrier.name}”{mark_suffix(barrier)} ({spot_name(register, barrier.spot)})"
+  "“{barrier.name}”{wont_fix_suffix(barrier)} ({spot_name(register, barrier.spot)})"
 }
 
 fn fix_blocks(

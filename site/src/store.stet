@@ -7,7 +7,7 @@ import ./rules/changes { Change }
 import ./rules/file_format
 import ./rules/register { Register }
 import ./sample { sample }
-import ./wording { retest_sentence }
+import ./wording { test_again_sentence }
 
 const most_undo_steps = 200
 
@@ -50,7 +50,7 @@ pub fn change_and_describe(wanted: Change, describe: fn(Register) -> Text) {
     (earlier, changes.apply(edit register, wanted))
   })
 
-  news = "{describe(@register)} {retest_sentence(@register, taken)}".trim()
+  news = "{describe(@register)} {test_again_sentence(@register, taken)}".trim()
   if remember(before) and not news.is_empty() { offer_undo(news, retests: taken.size) }
 }
 

@@ -37,7 +37,7 @@ pub fn barrier_caption(register: Register, barrier: Barrier) -> Text {
 }
 
 // Goes after a barrier's name, where there's only room for text.
-pub fn mark_suffix(barrier: Barrier) -> Str {
+pub fn wont_fix_suffix(barrier: Barrier) -> Str {
   if barrier.is_wont_fix { " (Won't fix)" } else { "" }
 }
 
@@ -113,7 +113,7 @@ fn out_of_reach(register: Register, setting: Setting, barrier: Barrier) -> Text 
 }
 
 // Names the tests that an edit took away. It's empty if there were none.
-pub fn retest_sentence(register: Register, taken: [Retest]) -> Text {
+pub fn test_again_sentence(register: Register, taken: [Retest]) -> Text {
   parts = register.setups.filter_map(setup => {
     names = section_names(register, taken.filter(it => it.setup == setup.id).map(it => it.section))
     if names.is_empty() { none } else { some("Test again with “{setup.name}”: {listed(names)}.") }

@@ -2,7 +2,7 @@ import unicode
 import ../rules/register { Id, Kind, Link, Register, Section }
 import ../store
 import ../viewing
-import ../wording { listed, mark_suffix, section_name }
+import ../wording { listed, section_name, wont_fix_suffix }
 import ./follow { Follow, FollowPicks }
 import ./form_dialog { Choice, FormDialog, NameField, Picker, Removal, name_problem }
 
@@ -40,7 +40,7 @@ pub view SectionForm(register: Register, id: Id, after: Id?) {
       if @dropped.is_empty() {
         none
       } else {
-        "Saving also deletes the barriers on the connections that you've removed: {listed(@dropped.map(it => "“{it.name}”{mark_suffix(it)}"))}."
+        "Saving also deletes the barriers on the connections that you've removed: {listed(@dropped.map(it => "“{it.name}”{wont_fix_suffix(it)}"))}."
       }
     }
     removal={register.section(id).map(section => removal_of(register, section))}

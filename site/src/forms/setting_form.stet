@@ -1,7 +1,7 @@
 import unicode
 import ../rules/register { Id, Register, Setting }
 import ../store
-import ../wording { mark_suffix, spot_name }
+import ../wording { spot_name, wont_fix_suffix }
 import ./follow { Follow, FollowPicks }
 import ./form_dialog { Choice, FormDialog, NameField, Picker, Removal, name_problem }
 
@@ -54,7 +54,7 @@ pub view SettingForm(register: Register, id: Id, at: Id?) {
       hint="It does nothing for a barrier that isn't listed here."
       choices={register.barriers.map(it => Choice {
         id: it.id,
-        label: "{it.name} ({spot_name(register, it.spot)}){mark_suffix(it)}",
+        label: "{it.name} ({spot_name(register, it.spot)}){wont_fix_suffix(it)}",
       })}
       ids={edit @barriers}
     />

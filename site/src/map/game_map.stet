@@ -9,7 +9,7 @@ import ../rules/effects { crossing_of }
 import ../rules/register { Barrier, Id, Register, Section, Spot }
 import ../rules/traced { Traced }
 import ../viewing
-import ../wording { mark_suffix }
+import ../wording { wont_fix_suffix }
 import ./layout { Node, box_height, box_width, lay_out }
 import ./tokens { Chart, most_tokens, with_tokens }
 
@@ -155,7 +155,7 @@ view SpotTokens(register: Register, traced: Traced, spot: Spot) {
     <Token
       demand={barrier.demand}
       tone={effect_tone(traced.effect(register, barrier))}
-      data-tip="{barrier.name}{mark_suffix(barrier)}"
+      data-tip="{barrier.name}{wont_fix_suffix(barrier)}"
     />
   }
   if barriers.size > most_tokens { <span class="more">"+{barriers.size - most_tokens}"</span> }

@@ -1,7 +1,7 @@
 import browser
 import icons { Icon }
 import ../viewing
-import ../wording { mark_suffix }
+import ../wording { wont_fix_suffix }
 
 // Every screen that shows a preview says so, and names the fixes that haven't really been made.
 pub view PreviewBanner() {
@@ -12,10 +12,10 @@ pub view PreviewBanner() {
       for barrier in viewing.previewed {
         <button
           class="small"
-          aria-label="Stop previewing {barrier.name}{mark_suffix(barrier)}"
+          aria-label="Stop previewing {barrier.name}{wont_fix_suffix(barrier)}"
           on.click={viewing.set_previewed(barrier.id, false)}
         >
-          "{barrier.name}{mark_suffix(barrier)}"
+          "{barrier.name}{wont_fix_suffix(barrier)}"
           <Icon name={icons.x}/>
         </button>
       }

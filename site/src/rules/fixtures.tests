@@ -83,7 +83,7 @@ pub type Step =
   | duplicate(original: Few, id: Few, is_deaf: Bool, is_one_handed: Bool)
   | fix(barrier: Place, is_fixed: Bool)
   | wont_fix(barrier: Place, is_wont_fix: Bool)
-  | mark(setup: Few, section: Place, is_tested: Bool)
+  | set_tested(setup: Few, section: Place, is_tested: Bool)
   | remove_section(Place)
   | remove_barrier(Place)
   | remove_setting(Few)
@@ -126,7 +126,7 @@ pub fn change_for(register: Register, step: Step) -> changes.Change {
       :copy_setup(original, id, "P{id}", limits(is_deaf, is_one_handed))
     :fix(barrier, is_fixed) => :set_fixed(barrier, is_fixed)
     :wont_fix(barrier, is_wont_fix) => :set_wont_fix(barrier, is_wont_fix)
-    :mark(setup, section, is_tested) => :set_tested(setup, section, is_tested)
+    :set_tested(setup, section, is_tested) => :set_tested(setup, section, is_tested)
     :remove_section(id) => :remove_section(id)
     :remove_barrier(id) => :remove_barrier(id)
     :remove_setting(id) => :remove_setting(id)

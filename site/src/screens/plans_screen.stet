@@ -6,8 +6,8 @@ import ../parts/fix_buttons { MarkFixedButton }
 import ../parts/preview_banner { PreviewBanner }
 import ../parts/tones { VerdictLabel }
 import ../plan_wording {
-  needed_sentence, outlook_label, outlook_sentence, plan_size, retests_sentence, together_heading,
-  together_sentence, verdict_suffix,
+  needed_sentence, outlook_label, outlook_sentence, plan_size, together_heading, together_sentence,
+  verdict_prefix, verdict_suffix,
 }
 import ../rules/plans { Plan, plans_for }
 import ../rules/register { Barrier, Id, Register }
@@ -58,7 +58,7 @@ pub view PlansScreen() {
         <p class="muted summary">{outlook_sentence(outlook)}</p>
         match outlook {
           :planned(plan) => <PlanDetails register={register} plan={plan} title={setup.name}/>
-          :no_plan(marks) => <Marked
+          :no_plan(marks) => <WontFixList
             register={register}
             barriers={marked.filter(it => marks.has(it.id))}
           />
@@ -72,7 +72,7 @@ pub view PlansScreen() {
         title="Left out of every plan"
         label={marked.size.with_noun("barrier", "barriers")}
       >
-        <Marked register={register} barriers={marked}/>
+        <WontFixList register={register} barriers={marked}/>
       </Card>
     }
   </div>
@@ -137,7 +137,7 @@ view PlanDetails(register: Register, plan: Plan, title: Str) {
       setup = register.setup(outcome.setup) else continue
       <li>
         if is_shared { <strong>"{setup.name}: "</strong> }
-        "{retests_sentence(register, outcome)} "
+        "{verdict_prefix(register, outcome)} "
         <VerdictLabel verdict={outcome.verdict}/>
         {verdict_suffix(outcome)}
       </li>
@@ -151,7 +151,7 @@ fn preview(plan: Plan) {
   if plan.outcomes is [only] { viewing.choose_setup(only.setup) }
 }
 
-view Marked(register: Register, barriers: List<Barrier>) {
+view WontFixList(register: Register, barriers: List<Barrier>) {
   <ul class="fixes">
     for barrier in barriers {
       <li>

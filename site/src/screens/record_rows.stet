@@ -2,7 +2,7 @@
 import fields
 import extra/data_table { Column, actions_column, column }
 import ../rules/register { Barrier, Id, Register }
-import ../wording { mark_suffix, section_names, spot_name }
+import ../wording { section_names, spot_name, wont_fix_suffix }
 
 // `color` is the look's class for its badge.
 pub table Status | label: Str  | color: Literal {
@@ -88,7 +88,7 @@ pub fn setting_rows(register: Register) -> List<SettingRow> {
     id: setting.id,
     name: setting.name,
     places: joined(section_names(register, setting.places)),
-    barriers: joined(register.barriers_for(setting.id).map(it => "{it.name}{mark_suffix(it)}")),
+    barriers: joined(register.barriers_for(setting.id).map(it => "{it.name}{wont_fix_suffix(it)}")),
   })
 }
 

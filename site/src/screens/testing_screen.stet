@@ -4,7 +4,7 @@ import fields
 import extra/data_table { DataTable }
 import widgets/tabs
 import ../parts/tones { StandingLabel, Tone, ToneLabel, standing_tone }
-import ../rules/coverage { Access, gaps }
+import ../rules/coverage { Access, missing_tests }
 import ../rules/progress { Standing, assess }
 import ../rules/register { Id, Register, Section, Setup }
 import ../store
@@ -45,7 +45,7 @@ pub view TestingScreen() {
       </tabs.Tabs>
       <tabs.Panel id="testing">
         match @tab {
-          :list => <GapList register={store.register}/>
+          :list => <MissingTestList register={store.register}/>
           :grid => <TestGrid register={store.register}/>
         }
       </tabs.Panel>
@@ -53,7 +53,7 @@ pub view TestingScreen() {
   </div>
 }
 
-data GapRow {
+data MissingTestRow {
   setup_id: Id,
   section_id: Id,
   section: Text,
@@ -62,9 +62,9 @@ data GapRow {
   confirms: Int,
 }
 
-GapRow is fields.Fields
+MissingTestRow is fields.Fields
 
-const gap_columns = [
+const missing_test_columns = [
   data_table.column("section", "Section", cell_class: "wrap"),
   data_table.column("setup", "Setup", filter: true),
   data_table.column("access", "Access", options: Access.all.map(it => data_table.FilterOption {
@@ -81,19 +81,21 @@ table access_tone(access: Access) -> Tone {
   :out_of_reach => :dim
 }
 
-view GapList(register: Register) {
-  live rows = gaps(register).map(gap => GapRow {
-    setup_id: gap.setup,
-    section_id: gap.section,
-    section: section_name(register, gap.section),
-    setup: register.setup(gap.setup)?.name else panic("a gap names a setup of the register"),
-    access: gap.access,
-    confirms: gap.confirms,
+view MissingTestList(register: Register) {
+  live rows = missing_tests(register).map(missing => MissingTestRow {
+    setup_id: missing.setup,
+    section_id: missing.section,
+    section: section_name(register, missing.section),
+    setup: register.setup(missing.setup)?.name
+      else panic("a missing test names a setup of the register"),
+    access: missing.access,
+    confirms: missing.confirms,
   })
 
-  live table = data_table.table(@rows, row => "{row.setup_id} {row.section_id}", gap_columns)
+  live table =
+    data_table.table(@rows, row => "{row.setup_id} {row.section_id}", missing_test_columns)
 
-  fn record(row: GapRow) {
+  fn record(row: MissingTestRow) {
     store.change_and_say(
       :set_tested(row.setup_id, row.section_id, true),
       "Marked “{row.section}” as tested with “{row.setup}”.",
