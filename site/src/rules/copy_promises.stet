@@ -1,9 +1,8 @@
 // What must hold of duplicating a setup. As in retest_promises.stet, these are functions that make
 // the edit and return whether the rule held. Nothing calls them.
-import ./changes { apply }
-import ./facts { Fact, is_due_again, is_freed, is_grounded, is_meant, lists_setup, says }
-import ./lemmas { reach_carries_over }
-import ./meaning { is_worked_around }
+import ./changes { Change, apply }
+import ./facts { Fact, is_applied, is_due_again, is_freed, is_grounded, lists_setup, says }
+import ./lemmas { fewer_barriers_shut_nothing }
 import ./register { Demand, Id, Register, Setup }
 
 part proofs/copy_promises
@@ -25,7 +24,7 @@ pub fn copy_changes_nothing_else(
 
   var after = copy before
   apply(edit after, :copy_setup(original, id, name, limits))
-  proof game_is_kept(before, original, id, name, limits, after)
+  proof game_is_kept(before, :copy_setup(original, id, name, limits), after)
   proof others_keep_their_tests(before, original, after)
   proof_only(
     says(after, :setup(id, name))
@@ -50,7 +49,7 @@ pub fn copy_has_just_the_tests_played(
 
   var after = copy before
   apply(edit after, :copy_setup(original.id, id, name, limits))
-  proof game_is_kept(before, original.id, id, name, limits, after)
+  proof game_is_kept(before, :copy_setup(original.id, id, name, limits), after)
   spec has_no_more = every demand in limits { original.limits.has(demand) }
   spec has_no_fewer = every demand in original.limits { limits.has(demand) }
   prove every setup in after.setups {

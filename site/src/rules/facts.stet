@@ -172,3 +172,13 @@ pub spec fn is_due_again(before: Register, after: Register, original: Id?, fact:
     }
   }
 }
+
+// What `apply` claims, for the proofs that build on it.
+pub spec fn is_applied(before: Register, change: Change, after: Register) -> Bool {
+  before.is_sound() and after.is_sound() and every fact: Fact {
+    says(after, fact)
+      == (is_meant(before, change, fact)
+        and is_grounded(after, fact)
+        and not is_due_again(before, after, change.original(), fact))
+  }
+}

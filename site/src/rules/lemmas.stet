@@ -1,5 +1,5 @@
 // Facts about meaning.stet's definitions, which the other proofs share. None of this runs.
-import ./facts { Fact, has_setting_in_reach, is_due_again, is_freed }
+import ./facts { Fact, has_setting_in_reach, is_due_again, is_freed, says }
 import ./meaning {
   Trust, can_be_played, can_pass, is_full_trace, is_connected, is_detour, is_exhausted, is_path,
   is_playable, is_reached_before, is_worked_around,
@@ -168,6 +168,53 @@ pub proof fn reach_carries_over(one: Register, setup: Setup, other: Register, ot
       can_be_played(other, other_setup, :untested_too, id)
     }
   }
+}
+
+// Where the start, the connections and the ways around barriers are the same, a player who meets no
+// new barrier gets at least as far.
+pub proof fn fewer_barriers_shut_nothing(
+  one: Register,
+  setup: Setup,
+  other: Register,
+  other_setup: Setup,
+) {
+  require every fact: Fact {
+    if fact is :start(_) | :link(_) | :workaround(_) | :place(_, _) {
+      says(one, fact) == says(other, fact)
+    }
+  }
+
+  require every barrier in other.barriers { barrier.is_fixed or one.barriers.has(barrier) }
+  require every demand in other_setup.limits { setup.limits.has(demand) }
+
+  claim every id: Id {
+    if can_be_played(one, setup, :untested_too, id) {
+      can_be_played(other, other_setup, :untested_too, id)
+    }
+  }
+
+  claim every barrier: Id {
+    if has_setting_in_reach(one, setup, barrier) {
+      has_setting_in_reach(other, other_setup, barrier)
+    }
+  }
+
+  prove every id: Id { says(one, :start(id)) == says(other, :start(id)) }
+  prove every link in one.links { says(one, :link(link)) and says(other, :link(link)) }
+  prove every it in one.workarounds { says(one, :workaround(it)) and says(other, :workaround(it)) }
+  prove every setting in one.settings {
+    every place in setting.places {
+      says(one, :place(setting.id, place)) and says(other, :place(setting.id, place))
+    }
+  }
+
+  prove every passed: List<Id> {
+    every barrier: Id {
+      if is_worked_around(one, passed, barrier) { is_worked_around(other, passed, barrier) }
+    }
+  }
+
+  reach_carries_over(one, setup, other, other_setup)
 }
 
 // Taking tests away puts no setting out of reach, and none into it.

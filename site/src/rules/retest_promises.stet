@@ -2,10 +2,11 @@
 // so these are functions that make one and return whether the rule held. Nothing calls them.
 import ./changes { Change, apply }
 import ./facts {
-  Fact, has_setting_in_reach, has_tests_of, is_due_again, is_freed, is_grounded, is_meant, says,
+  Fact, has_setting_in_reach, has_tests_of, is_applied, is_due_again, is_freed, is_grounded,
+  is_meant, says,
 }
 import ./fixing { with_fixed }
-import ./lemmas { reach_carries_over, trace_is_what_can_be_played }
+import ./lemmas { fewer_barriers_shut_nothing, trace_is_what_can_be_played }
 import ./meaning { can_be_played, has_route, is_in_the_way, is_path, is_worked_around }
 import ./progress { assess }
 import ./register { Barrier, Id, Register, Setup }

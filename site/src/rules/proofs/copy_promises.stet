@@ -8,21 +8,8 @@ spec fn is_same_game(one: Register, other: Register) -> Bool {
 }
 
 // A copy removes nothing, so it leaves no loose ends to drop.
-proof fn game_is_kept(
-  before: Register,
-  original: Id,
-  id: Id,
-  name: Text,
-  limits: List<Demand>,
-  after: Register,
-) {
-  require before.is_sound() and after.is_sound()
-  require every fact: Fact {
-    says(after, fact)
-      == (is_meant(before, :copy_setup(original, id, name, limits), fact)
-        and is_grounded(after, fact)
-        and not is_due_again(before, after, original, fact))
-  }
+proof fn game_is_kept(before: Register, change: Change, after: Register) {
+  require is_applied(before, change, after) and change is :copy_setup(_, _, _, _)
 
   claim is_same_game(before, after)
   claim every fact: Fact {
@@ -42,26 +29,9 @@ proof fn nothing_is_freed(before: Register, earlier: Setup, after: Register, set
 
   claim every section: Id { not is_freed(before, earlier, after, setup, section) }
 
-  prove every id: Id { says(before, :start(id)) == says(after, :start(id)) }
-  prove every it in after.links { says(after, :link(it)) and says(before, :link(it)) }
   prove every it in before.barriers { says(before, :barrier(it)) and says(after, :barrier(it)) }
-  prove every it in after.workarounds {
-    says(after, :workaround(it)) and says(before, :workaround(it))
-  }
 
-  prove every setting in after.settings {
-    every place in setting.places {
-      says(after, :place(setting.id, place)) and says(before, :place(setting.id, place))
-    }
-  }
-
-  prove every passed: List<Id> {
-    every barrier: Id {
-      if is_worked_around(after, passed, barrier) { is_worked_around(before, passed, barrier) }
-    }
-  }
-
-  reach_carries_over(after, setup, before, earlier)
+  fewer_barriers_shut_nothing(after, setup, before, earlier)
 }
 
 proof fn others_keep_their_tests(before: Register, original: Id, after: Register) {

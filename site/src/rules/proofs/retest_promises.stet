@@ -46,28 +46,13 @@ proof fn fixes_shut_nothing(one: Register, earlier: Setup, other: Register, setu
     if has_setting_in_reach(one, earlier, barrier) { has_setting_in_reach(other, setup, barrier) }
   }
 
-  prove every id: Id { says(one, :start(id)) == says(other, :start(id)) }
-  prove every link in one.links { says(one, :link(link)) and says(other, :link(link)) }
-  prove every it in one.workarounds { says(one, :workaround(it)) and says(other, :workaround(it)) }
   prove every demand in setup.limits {
     says(other, :limit(setup.id, demand))
       and says(one, :limit(setup.id, demand))
       and earlier.limits.has(demand)
   }
 
-  prove every setting in one.settings {
-    every place in setting.places {
-      says(one, :place(setting.id, place)) and says(other, :place(setting.id, place))
-    }
-  }
-
-  prove every passed: List<Id> {
-    every barrier: Id {
-      if is_worked_around(one, passed, barrier) { is_worked_around(other, passed, barrier) }
-    }
-  }
-
-  reach_carries_over(one, earlier, other, setup)
+  fewer_barriers_shut_nothing(one, earlier, other, setup)
 }
 
 // Recording a test calls for no other.
@@ -112,16 +97,6 @@ proof fn verdict_is_no_worse(one: Register, earlier: Setup, other: Register, set
   if assess(one, earlier) returns was and assess(other, setup) returns now {
     trace_is_what_can_be_played(one, earlier, :untested_too, was.hoped)
     trace_is_what_can_be_played(other, setup, :untested_too, now.hoped)
-  }
-}
-
-// What `apply` claims.
-spec fn is_applied(before: Register, change: Change, after: Register) -> Bool {
-  before.is_sound() and after.is_sound() and every fact: Fact {
-    says(after, fact)
-      == (is_meant(before, change, fact)
-        and is_grounded(after, fact)
-        and not is_due_again(before, after, change.original(), fact))
   }
 }
 
