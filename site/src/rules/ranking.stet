@@ -168,13 +168,14 @@ pub proof fn a_fix_loses_nothing(
       or (every at in 0..before.size { after.has(before[at]) })
   } by {
     if with_fixed(register, ids) returns fixed and is_exhausted(fixed, setup, trust, after) {
-      // Whatever was clear is still clear, so the same play is still possible.
+      // Whatever was clear is still clear.
       prove every passed: List<Id> {
         every spot: Spot {
           if is_clear(register, setup, passed, spot) { is_clear(fixed, setup, passed, spot) }
         }
       }
 
+      // So the same play is still possible.
       prove is_playable(fixed, setup, trust, before)
       trace_has_every_play(fixed, setup, trust, before, trust, after)
     }

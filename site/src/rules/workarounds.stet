@@ -174,9 +174,7 @@ fn up_to(passed: [Id], spot: Spot) -> List<Id> {
     and not result.has(beyond(spot))
 
   var early = List<Id>()
-  for at, id in passed {
-    invariant early == passed[..at] and not early.has(beyond(spot))
-
+  for id in passed {
     if id == beyond(spot) { break }
     early.push(id)
   }
