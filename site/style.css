@@ -10,27 +10,6 @@
 body { background: var(--canvas) }
 :root:has(:modal) { overflow: hidden }
 
-/* A preview's banner stays on the screen if there's room. --pinned is how much that takes, and
-   whatever has the focus is scrolled clear of it. */
-:root { --pinned: 0px }
-
-@media (height >= 36rem) {
-  .preview { position: sticky; top: 3.5rem; z-index: 5 }
-
-  :root:has(.preview) {
-    --pinned: var(--preview-height, 0px);
-    scroll-padding-top: calc(4.5rem + var(--pinned));
-  }
-}
-
-/* In a shorter window it scrolls away, so the header says that this is a preview. */
-.brand .badge { display: none }
-
-@media (height < 36rem) {
-  .shell:has(.preview) .brand .badge { display: inline-flex }
-  .shell:has(.preview) .brand-name { display: none }
-}
-
 /* Each standing and verdict has a tone. An icon and a word always go with it, so nothing on the
    page depends on telling colors apart. */
 [data-tone="good"] { --tone: var(--success); --tone-soft: var(--success-soft) }
@@ -124,7 +103,7 @@ button.link { text-align: start; white-space: normal }
 .reading-width { max-width: 72rem; margin-inline: auto }
 
 @media (width >= 1100px) {
-  .with-aside > aside { position: sticky; top: calc(var(--look-bars) + max(4rem, var(--pinned) + 1rem)) }
+  .with-aside > aside { position: sticky; top: calc(var(--look-bars) + max(4rem, var(--preview-pinned) + 1rem)) }
 }
 
 @media (width < 1100px) {

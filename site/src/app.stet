@@ -62,7 +62,9 @@ view Page() {
       <span class="brand">
         <Icon name={icons.route}/>
         <span class="brand-name">"Barrier Register"</span>
-        <span class="badge primary">"Preview"</span>
+        // preview_banner.css shows this in place of the name only while a screen has a preview's
+        // banner, in a window that's too short to keep that in view.
+        <span class="badge primary preview-badge">"Preview"</span>
       </span>
       <nav>
         for screen in Screen.all {

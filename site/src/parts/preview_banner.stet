@@ -25,7 +25,8 @@ pub view PreviewBanner() {
   </section>
 }
 
-// Its height depends on how the fixes wrap, and style.css has to keep other things clear of it.
+// Its height depends on how the fixes wrap, and preview_banner.css has to keep other things clear
+// of it.
 fn report_height(banner: HTMLElement) {
   root = document.document_element
   ResizeObserver(_ => root.style.set_property("--preview-height", "{banner.offset_height}px"))

@@ -19,7 +19,7 @@
   .trace { grid-template-columns: minmax(0, 1fr) }
 }
 
-/* The panel stays beside a long map as that's scrolled. */
+/* The panel stays beside a long map as that's scrolled, and below any preview's banner. */
 @media screen and (width >= 800px) {
   .trace > :global(.side-panel) {
     position: sticky;
@@ -28,5 +28,5 @@
     overflow-y: auto;
   }
 
-  .trace { --clearance: calc(var(--pinned) + 1rem) }
+  .trace { --clearance: calc(var(--preview-pinned) + 1rem) }
 }
